@@ -1,4 +1,5 @@
 // Steps that the scenes share.
+import json
 import server/scenarios { TestClient, anonymous, as_user }
 import ./main
 
@@ -11,4 +12,46 @@ pub fn sign_up(name: Str) -> TestClient {
 pub fn log_in(name: Str) -> TestClient {
   as_user(name)
     .with_login(anonymous().post("/login", "name={name}&password={name}+password", :form))
+}
+
+// A site with one person for each role and trade. `path` is the site's.
+pub data Crew {
+  path: Text,
+  manager: TestClient,
+  inspector: TestClient,
+  plumber: TestClient,
+  plasterer: TestClient,
+  painter: TestClient,
+}
+
+pub fn new_crew(name: Str = "mill") -> Crew {
+  manager = sign_up("{name}-manager")
+  path = "/sites/{manager.post("/sites", json.object().put("name", name).finish()).text_at("id")}"
+  Crew {
+    path,
+    manager,
+    inspector: hire(manager, path, "{name}-inspector", "inspector"),
+    plumber: hire(manager, path, "{name}-plumber", "subcontractor", ["plumber"]),
+    plasterer: hire(manager, path, "{name}-plasterer", "subcontractor", ["dryliner", "plasterer"]),
+    painter: hire(manager, path, "{name}-painter", "subcontractor", ["Painter"]),
+  }
+}
+
+pub fn hire(
+  manager: TestClient,
+  path: Str,
+  name: Str,
+  role: Str,
+  trades: List<Text> = [],
+) -> TestClient {
+  client = sign_up(name)
+  seat = json.object().put("name", name).put("role", role).put("trades", trades).finish()
+  expect manager.post("{path}/crew", seat).status() == 200
+  client
+}
+
+// The member id of the crew's latest arrival.
+pub fn Crew.newest_id(self) -> Text {
+  crew = @manager.get("{@path}/crew")
+  crew.text_at("items.{crew.int_at("items.size") - 1}.id")
 }

@@ -3,18 +3,27 @@
 import server/access_test { Customer }
 import server/request_search
 import server/scenarios
-import ./helpers { log_in, sign_up, with_server }
+import ./helpers { hire, log_in, new_crew, with_server }
 
 with scenarios
 
 fn set_up_customer(name: Str) -> Customer {
-  (owner, spare) = (sign_up(name), log_in(name))
-  Customer { people: [owner], leavers: [(spare, spare.new_request("POST", "/logout", ""))] }
+  crew = new_crew(name)
+  spare = hire(crew.manager, crew.path, "{name}-spare", "manager")
+  dismissal = crew.manager.new_request("DELETE", "{crew.path}/crew/{crew.newest_id()}", "")
+  device = log_in("{name}-manager")
+  Customer {
+    people: [crew.manager, crew.inspector, crew.plumber],
+    refused: [(crew.inspector, "POST /sites/:site/crew"), (crew.plumber, "POST /sites/:site/crew")],
+    leavers: [(spare, dismissal), (device, device.new_request("POST", "/logout", ""))],
+  }
 }
 
 test "each route keeps sites apart" {
   set_time_limit(5m)
-  access_test.run(with_server, set_up_customer)
+
+  // Tradespeople work on many sites, so a manager may take on any member by name.
+  access_test.run(with_server, set_up_customer, [:shared_input("POST /sites/:site/crew", "name")])
 }
 
 test "no sequence of requests breaks a rule or causes a panic" (seed: request_search.Seed) {

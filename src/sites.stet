@@ -1,20 +1,90 @@
-// The routes for building sites.
+// The routes for building sites and their crews.
+import error
 import json { Json }
 import server/http { Created, Reply, Request, Response, SignedIn }
 import server/private_rows { Private }
 import server/verbs { Verbs }
+import ./access
 import ./names { Name }
-import ./state { database, Site }
+import ./paging { Listing, Wanted, listing }
+import ./state { database, Role, Seat, Site, Trades }
 
-pub fn add_routes(edit router: http.Router<Text>) { router.write("POST /sites", create) }
+pub fn add_routes(edit router: http.Router<Text>) {
+  router.write("POST /sites", create)
+  router.read("GET /sites", list)
+  router.write("POST /sites/:site/crew", seat_member)
+  router.read("GET /sites/:site/crew", list_crew)
+  router.write("DELETE /sites/:site/crew/:member", remove_member)
+}
 
 data NewSite is Json { name: Name }
-data SiteView is Json { id: Text, name: Text }
+data SiteView is Json { id: Text, name: Text, role: Text }
 
 fn create(caller: SignedIn<Text>, request: Request, new: NewSite) -> Response {
   database.write(request, caller, (state, tx) => {
     id = tx.new_id()
-    state.sites.insert(id, Private(id, Site { name: new.name }))
-    Created(SiteView { id, name: new.name }).respond()
+    state.sites.insert(id, Private(id, Site { name: new.name, founder: tx.user_id }))
+    state.seats.insert((id, tx.user_id), Private(id, Seat { role: :manager }))
+    Created(SiteView { id, name: new.name, role: Role.manager.name }).respond()
+  })
+}
+
+fn list(caller: SignedIn<Text>, request: Request, wanted: Wanted) -> Listing<SiteView> {
+  database.read(request, state => {
+    seats = state.seats.all_with_key(it => it.member, caller.id)
+    listing(seats.page(wanted.from, wanted.limit, ((id, _), _) => {
+      viewer = access.admit(state, caller, id, :look)
+      site = state.sites.get(id) else panic("a seat's site exists")
+      SiteView { id, name: viewer.read(site).name, role: viewer.role_name() }
+    }))
+  })
+}
+
+data NewSeat is Json { name: Name, role: Role, trades: Trades = [] }
+data SeatView is Json { id: Text, name: Text, role: Role, trades: List<Name> }
+
+// Adds a member to the crew by their user name, or changes their role and trades.
+fn seat_member(caller: SignedIn<Text>, request: Request, site: Str, new: NewSeat) -> Response {
+  database.write(request, caller, (state, tx) => {
+    viewer = access.admit(state, caller, site, :manage)
+    error.check(
+      (new.role is :subcontractor) != new.trades.is_empty(),
+      "a subcontractor needs a trade, and other roles have none",
+    )
+
+    member = error.check_field("name", tx.members.by_name(new.name), "hasn't signed up")
+    seat = Seat { role: new.role, trades: new.trades }
+    state.seats.put(viewer.key(member.id), Private(site, seat))
+    tx.withhold_stored_responses(member.id)
+    view = SeatView { id: member.id, name: member.name, role: new.role, trades: new.trades }
+    http.json_of(200, view)
+  })
+}
+
+fn list_crew(
+  caller: SignedIn<Text>,
+  request: Request,
+  site: Str,
+  wanted: Wanted,
+) -> Listing<SeatView> {
+  members = database.members()
+  database.read(request, state => {
+    viewer = access.admit(state, caller, site, :look)
+    listing(state.seats.all().under(site).page(wanted.from, wanted.limit, ((_, id), stored) => {
+      Seat { role, trades } = viewer.read(stored)
+      member = try members.get(id)  // They may have signed up since `members` was read.
+      SeatView { id, name: member.name, role, trades }
+    }))
+  })
+}
+
+// Jobs that they had accepted stay booked, since the work may have begun.
+fn remove_member(caller: SignedIn<Text>, request: Request, site: Str, member: Str) -> Response {
+  database.write(request, caller, (state, tx) => {
+    viewer = access.admit_as_self_or_manager(state, caller, site, member)
+    if not state.seats.has(viewer.key(member)) { fail error.not_found() }
+    state.seats.remove(viewer.key(member))
+    tx.withhold_stored_responses(member)
+    http.empty(204)
   })
 }

@@ -1,5 +1,5 @@
 import server/scenarios { anonymous, kill, start }
-import ./helpers { sign_up, with_server }
+import ./helpers { new_crew, sign_up, with_server }
 
 with scenarios
 
@@ -17,5 +17,46 @@ test "a site needs a name and a member" {
   with_server(() => {
     expect sign_up("ann").post("/sites", `{"name":" "}`).status() == 400
     expect anonymous().post("/sites", `{"name":"Mill Lane"}`).status() == 401
+  })
+}
+
+test "a member sees the sites that they're on, until they're removed" {
+  with_server(() => {
+    crew = new_crew()
+    expect crew.painter.get("/sites").text_at("items.0.role") == "subcontractor"
+    expect crew.painter.get("{crew.path}/crew").int_at("items.size") == 5
+
+    painter = "{crew.path}/crew/{crew.newest_id()}"
+    expect crew.inspector.delete(painter).status() == 403
+    expect each(crew.manager, crew.painter).delete(painter).status() == 204
+    expect crew.painter.get("/sites").int_at("items.size") == 0
+    expect crew.painter.get("{crew.path}/crew").status() == 404
+  })
+}
+
+test "a seat needs a known member and fitting trades, and the last manager stays" {
+  with_server(() => {
+    crew = new_crew()
+    for (seat, status) in [
+      (`{"name":"nobody","role":"inspector"}`, 400),
+      (`{"name":"mill-painter","role":"subcontractor"}`, 400),
+      (`{"name":"mill-painter","role":"inspector","trades":["painter"]}`, 400),
+      (`{"name":"mill-manager","role":"inspector"}`, 409),
+      (`{"name":"mill-painter","role":"manager"}`, 200),
+      (`{"name":"mill-manager","role":"inspector"}`, 200),
+      (`{"name":"mill-manager","role":"manager"}`, 403),
+    ] {
+      expect crew.manager.post("{crew.path}/crew", seat).status() == status
+    }
+  })
+}
+
+test "a list comes in pages" {
+  with_server(() => {
+    crew = new_crew()
+    first = crew.manager.get("{crew.path}/crew?limit=3")
+    second = crew.manager.get("{crew.path}/crew?limit=3&from={first.text_at("next")}")
+    expect (first.int_at("items.size"), second.int_at("items.size")) == (3, 2)
+    expect second.json_at("next") == "null"
   })
 }

@@ -1,25 +1,91 @@
 // The stored data, and the rules that every change to it has to pass.
 import server/private_rows { Private }
 import server/saved_state { Tx }
-import server/store
+import server/store { InMemory, Index, Table }
 import ./names { Name }
 
-pub data Site { name: Name }
+pub data Site { name: Name, founder: Text }
+
+pub type Role = manager | inspector | subcontractor
+pub type Trades = List<Name> where it.size <= 50
+
+// A member's place on a site's crew. Only a subcontractor has trades.
+pub data Seat { role: Role, trades: Trades = [] }
+
+// The key of most rows: a site's id, and then that of the member or thing on it.
+pub type Key = (Text, Text)
+
+pub data SiteIndexes { founder: Index<Text> }
+
+pub SiteIndexes is store.Indexes<Text, Private<Site>> {
+  fn add_keys(edit self, _id: Text, site: Private<Site>) {
+    @founder.add(site.read_for_index(@founder).founder)
+  }
+}
+
+pub data SeatIndexes { member: Index<Text>, managed_site: Index<Text> }
+
+pub SeatIndexes is store.Indexes<Key, Private<Seat>> {
+  fn add_keys(edit self, key: Key, seat: Private<Seat>) {
+    @member.add(key.1)
+    if seat.read_for_index(@managed_site).role is :manager { @managed_site.add(key.0) }
+  }
+}
 
 // A `Private` row is owned by its site, and can only be read through access.stet.
-pub type State { pub sites: store.Table<Text, Private<Site>> = store.Table() }
+pub type State {
+  pub sites: Table<Text, Private<Site>, InMemory, SiteIndexes> = Table(),
+  pub seats: Table<Key, Private<Seat>, InMemory, SeatIndexes> = Table(),
+}
+
 pub State is store.Tables
 
 pub const database = saved_state.Database<State>.new()
+
+fn State.is_managed_by(self, site: Str, member: Str) -> Bool {
+  @seats.all_with_key(it => it.managed_site, site).keys().any(key => key.1 == member)
+}
 
 pub State is saved_state.Stored {
   keeps_members = true
 
   fn rules(before: State, after: State, edit tx: Tx) {
     // A new table won't compile until it's listed here.
-    State { sites } = after
+    State { sites, seats } = after
 
-    owned = sites.all_changes(before.sites, (site, _, row) => row is none or row?.owner == site)
+    owned = sites.all_changes(before.sites, (site, _, row) => is_owned_by(row, site))
+      and seats.all_changes(before.seats, ((site, _), _, row) => is_owned_by(row, site))
     tx.guard_rule("a row is owned by the site that it's kept under", owned)
+
+    by_manager = seats.all_changes(before.seats, ((site, member), _, seat) => {
+      is_founding = not before.sites.has(site)
+      before.is_managed_by(site, tx.user_id)
+        or (member == tx.user_id and (is_founding or seat is none))
+    })
+
+    tx.guard_rule("only a manager changes the crew, though anyone may leave it", by_manager)
+
+    // Requests may break the rest, so they have messages, which are sent with a 409.
+    managed = seats.all_changes(before.seats, ((site, _), _, _) => {
+      seats.count_by(it => it.managed_site, site) > 0
+    })
+
+    tx.guard_rule("a site has a manager", managed, message: "A site has to keep a manager.")
+
+    tx.guard_rule(
+      "sites are within the quota",
+      sites.count_by(it => it.founder, tx.user_id) <= 1_000,
+      message: "A member can start at most 1,000 sites.",
+    )
+
+    tx.guard_rule(
+      "crews are within the quota",
+      seats.all_changes(before.seats, ((site, _), _, _) => seats.count_under(site) <= 1_000),
+      message: "A site can have at most 1,000 people.",
+    )
   }
+}
+
+fn is_owned_by<T>(row: Private<T>?, site: Str) -> Bool {
+  if row is some(stored) { stored.owner == site } else { true }
 }

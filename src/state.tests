@@ -1,17 +1,54 @@
 // These tests break each rule in `State.rules` on purpose. The routes never do, so nothing else
 // would notice if a rule were weakened or removed.
 
-// Returns whether the rules let `user_id` make this edit.
+// Returns whether the rules let `user_id` make this edit, starting from one site, "mill", that Meg
+// manages and Ivy inspects.
 fn is_allowed(user_id: Str, make_edit: fn(edit State)) -> Bool {
-  before = State {}
+  var before = State {}
+  add_site(edit before, "mill", "meg")
+  seat(edit before, "mill", "ivy", :inspector)
   var after = copy before, tx = saved_state.fake_tx(user_id, Moment.epoch())
   make_edit(edit after)
   saved_state.run_rules(before, after, edit tx)
   tx.broken_rule is none
 }
 
+fn add_site(edit state: State, id: Str, founder: Str) {
+  state.sites.put(id, Private(id, Site { name: "Mill Lane", founder }))
+  seat(edit state, id, founder, :manager)
+}
+
+fn seat(edit state: State, site: Str, member: Str, role: Role) {
+  state.seats.put((site, member), Private(site, Seat { role }))
+}
+
 test "a row is owned by the site that it's kept under" {
-  site = Site { name: "Mill Lane" }
-  expect is_allowed("ann", state => state.sites.put("mill", Private("mill", site)))
-  expect not is_allowed("ann", state => state.sites.put("mill", Private("dock", site)))
+  site = Site { name: "Mill Lane", founder: "meg" }
+  expect not is_allowed("meg", state => state.sites.put("mill", Private("dock", site)))
+  inspector = Private("dock", Seat { role: :inspector })
+  expect not is_allowed("meg", state => state.seats.put(("mill", "bo"), inspector))
+}
+
+test "only a manager changes the crew, though anyone may leave it" {
+  expect is_allowed("meg", state => seat(edit state, "mill", "bo", :inspector))
+  expect is_allowed("bo", state => add_site(edit state, "dock", "bo"))
+  expect is_allowed("ivy", state => state.seats.remove(("mill", "ivy")))
+  expect not is_allowed("ivy", state => seat(edit state, "mill", "ivy", :manager))
+  expect not is_allowed("bo", state => seat(edit state, "mill", "bo", :inspector))
+  expect not is_allowed("bo", state => state.seats.remove(("mill", "ivy")))
+}
+
+test "a site has a manager" {
+  expect not is_allowed("meg", state => state.seats.remove(("mill", "meg")))
+  expect not is_allowed("meg", state => seat(edit state, "mill", "meg", :inspector))
+}
+
+test "sites and crews have quotas" {
+  last = each(1_000, 1_001)
+  expect is_allowed("bo", state => for i in 1..=last { add_site(edit state, "{i}", "bo") })
+    == (last == 1_000)
+  expect is_allowed(
+    "meg",
+    state => for i in 3..=last { seat(edit state, "mill", "{i}", :inspector) },
+  ) == (last == 1_000)
 }

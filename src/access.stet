@@ -1,0 +1,54 @@
+// Who may do what. Handlers look inside rows only through a Viewer, and don't test roles
+// themselves.
+import error
+import server/http { SignedIn }
+import server/private_rows { Private, Reader }
+import ./state { Key, Role, Seat, State }
+
+pub type Action = look | manage
+
+table may(role: Role, action: Action) -> Bool {
+  _        | :look   => true
+  :manager | :manage => true
+  _        | _       => false
+}
+
+// A member of one site's crew, who has been allowed an action there.
+pub check Viewer { reader: Reader, pub readonly id: Text, seat: Seat }
+
+// A site that the caller isn't on gets 404, as if it didn't exist.
+pub fn admit(state: State, caller: SignedIn<Text>, site: Str, action: Action) -> Viewer {
+  claim if succeeds {
+    result.reader.owner == site
+      and result.id == caller.id
+      and state.seats.row((site, caller.id)) is not none
+      and may(result.seat.role, action)
+  }
+
+  stored = error.found(state.seats.get((site, caller.id)))
+  reader = private_rows.read_as(site)
+  seat = copy error.found(stored.read(reader))
+  if not may(seat.role, action) { fail error.forbidden("your role doesn't allow that") }
+  Viewer { reader, id: caller.id, seat }
+}
+
+// For what a member may do about themselves, and a manager about anyone.
+pub fn admit_as_self_or_manager(
+  state: State,
+  caller: SignedIn<Text>,
+  site: Str,
+  member: Str,
+) -> Viewer {
+  admit(state, caller, site, if member == caller.id { :look } else { :manage })
+}
+
+pub fn Viewer.site(self) -> Str { @reader.owner }
+
+pub fn Viewer.key(self, id: Str) -> Key { (@site(), id) }
+
+pub fn Viewer.role_name(self) -> Str { @seat.role.name }
+
+// Looks inside a row that was found under this viewer's site.
+pub fn Viewer.read<T>(self, stored: Private<T>) -> read T {
+  stored.read(@reader) else panic("the row belongs to another site")
+}
