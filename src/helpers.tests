@@ -1,6 +1,7 @@
 // Steps that the scenes share.
 import json
 import server/scenarios { TestClient, anonymous, as_user }
+import ./layers { LayerSpecs }
 import ./main
 
 pub fn with_server(scene: fn()) { scenarios.run(main.main, scene) }
@@ -55,3 +56,15 @@ pub fn Crew.newest_id(self) -> Text {
   crew = @manager.get("{@path}/crew")
   crew.text_at("items.{crew.int_at("items.size") - 1}.id")
 }
+
+// A pipe behind a finished wall. The plaster dries for a day, and the paint for four hours.
+pub const wall_json = """
+  [
+    \{"name":"paint","trade":"painter","opening":"not_needed","fitting":"wet_paint","dry_minutes":240},
+    \{"name":"plaster","trade":"plasterer","opening":"not_needed","fitting":"clean","dry_minutes":1440},
+    \{"name":"board","trade":"dryliner","opening":"dusty","fitting":"dusty"},
+    \{"name":"pipe","trade":"plumber","opening":"clean","fitting":"clean"}
+  ]
+  """
+
+pub fn wall_layers() -> LayerSpecs { json.decode<LayerSpecs>(wall_json) }

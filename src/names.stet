@@ -1,5 +1,9 @@
 // The names that people give to sites, rooms, surfaces, layers and trades.
+import unicode
 
 pub type Name = Text
   where not it.is_blank() and it.char_count() <= 100,
     "must have 1 to 100 characters, and not be blank"
+
+// Two names that differ only in case, or in spaces at either end, mean the same thing.
+pub fn same(a: Str, b: Str) -> Bool { unicode.name_key(a) == unicode.name_key(b) }

@@ -1,0 +1,137 @@
+// One surface, and the order of the work on it.
+//
+// No list of jobs is stored. A surface records the condition of its layers and its open defects,
+// and `plan` derives the remaining work from those, so any change to them rebuilds the sequence.
+import server/store
+import ./layers { LayerSpec, LayerSpecs, Mess }
+import ./names { Name }
+
+// A damaged layer is partly there, so it's in the way of work beneath it and needs restoring too.
+pub type Condition = intact | damaged | removed
+
+pub data Layer {
+  spec: LayerSpec,
+  condition: Condition = :intact,
+  dry_at: Moment = Moment.epoch(),
+  times_opened: Int = 0,
+  times_restored: Int = 0,
+}
+
+fn Layer.needs_opening(self) -> Bool {
+  @condition is not :removed and @spec.opening is not :not_needed
+}
+
+// A defect that awaits repair, or inspection if it `is_repaired`. `depth` is the layer that it's
+// in.
+pub data Defect { id: Text, depth: Size, is_repaired: Bool = false, failures: Int = 0 }
+
+// A repair and an inspection hold their defect's id.
+pub type Step = open | repair(Text) | inspect(Text) | restore
+
+// One piece of work on the layer at `depth`. `round` counts the times that it was done before, so
+// that a late request about an earlier round can't be taken for this one.
+pub data Task { step: Step, depth: Size, round: Int }
+
+pub type Surface {
+  pub readonly name: Name,
+  pub readonly layers: List<Layer>,
+  pub readonly defects: List<Defect> = [],
+}
+  claim every defect in @defects { defect.depth < @layers.size }
+
+pub Surface is store.Row
+
+pub fn Surface.new(name: Name, specs: LayerSpecs) -> Surface {
+  Surface { name, layers: specs.map(spec => Layer { spec }) }
+}
+
+pub fn Surface.log_defect(edit self, id: Str, depth: Size) {
+  require depth < @layers.size
+  claim @defects == old @defects + [Defect { id, depth }]
+
+  @defects.push(Defect { id, depth })
+}
+
+pub fn Surface.has_defect_beneath(self, depth: Int) -> Bool {
+  @defects.any(defect => defect.depth > depth)
+}
+
+pub spec fn Surface.awaits_restoration(self, depth: Int) -> Bool {
+  (@layers.get(depth) is some(layer) and layer.condition is not :intact)
+    or any defect in @defects { defect.depth > depth }
+}
+
+pub spec fn restorations(tasks: [Task], depth: Int) -> Int {
+  tasks.count(task => task.step is :restore and task.depth == depth)
+}
+
+// All of the remaining work, in order. It opens down to the deepest defect, and then comes back out
+// a layer at a time: the layer is restored, and its own defects are repaired and inspected.
+pub fn Surface.plan(self) -> List<Task> {
+  claim every task in result { task.depth < @layers.size }
+
+  // However many defects there are, a layer has one restoration if it's disturbed or covers a
+  // defect.
+  claim every depth in 0..@layers.size {
+    restorations(result, depth) == if @awaits_restoration(depth) { 1 } else { 0 }
+  }
+
+  var tasks = List<Task>()
+  for depth, layer in @layers {
+    if @has_defect_beneath(depth) and layer.needs_opening() {
+      tasks.push(Task { step: :open, depth, round: layer.times_opened })
+    }
+  }
+
+  for depth, layer in reverse @layers {
+    invariant every other in 0..@layers.size {
+      restorations(tasks, other)
+        == if other >= depth and @awaits_restoration(other) { 1 } else { 0 }
+    }
+
+    if @has_defect_beneath(depth) or layer.condition is not :intact {
+      tasks.push(Task { step: :restore, depth, round: layer.times_restored })
+    }
+
+    tasks.append(@defect_tasks(depth))
+  }
+
+  tasks
+}
+
+fn Surface.defect_tasks(self, depth: Size) -> List<Task> {
+  claim every task in result { task.depth == depth and task.step is not :restore }
+
+  here = @defects.filter(defect => defect.depth == depth)
+  repairs = here
+    .filter(defect => not defect.is_repaired)
+    .map(defect => Task { step: :repair(defect.id), depth, round: defect.failures })
+  repairs + here.map(defect => Task { step: :inspect(defect.id), depth, round: defect.failures })
+}
+
+// Whether all that has to come before this task of the plan has been done.
+pub fn Surface.is_due(self, task: Task) -> Bool {
+  claim if result and task.step is :restore {
+    every defect in @defects { defect.depth <= task.depth }
+  }
+
+  is_exposed = not @layers[..task.depth].any(layer => layer.needs_opening())
+  is_sound_beneath = not @has_defect_beneath(task.depth)
+    and @layers[task.depth + 1..].all(layer => layer.condition is :intact)
+  is_in_place = is_exposed and is_sound_beneath and @layers[task.depth].condition is :intact
+  match task.step {
+    :open => is_exposed
+    :restore => is_sound_beneath
+    :repair(_) => is_in_place
+    :inspect(id) => is_in_place and @defects.any(defect => defect.id == id and defect.is_repaired)
+  }
+}
+
+pub fn Surface.mess_of(self, task: Task) -> Mess {
+  spec = @layers[task.depth].spec
+  match task.step {
+    :open => if spec.opening is :dusty { :dusty } else { :clean }
+    :repair(_) | :restore => spec.fitting
+    :inspect(_) => :clean
+  }
+}

@@ -1,0 +1,50 @@
+import ./helpers { wall_layers }
+
+const paint = 0
+const plaster = 1
+const pipe = 3
+
+fn wall_with(defects: [(Text, Size)]) -> Surface {
+  var wall = Surface("north wall", wall_layers())
+  for (id, depth) in defects { wall.log_defect(id, depth) }
+  wall
+}
+
+// The plan in words, with a star on each task that's due.
+fn Surface.outline(self) -> Text {
+  @plan()
+    .map(task => {
+      layer = @layers[task.depth].spec.name
+      words = match task.step {
+        :open => "open {layer}"
+        :repair(id) => "repair {id}"
+        :inspect(id) => "inspect {id}"
+        :restore => "restore {layer}"
+      }
+
+      if @is_due(task) { "*{words}" } else { words }
+    })
+    .join(", ")
+}
+
+test "a sound wall needs no work, and a scuff needs no opening" {
+  expect wall_with([]).outline() == ""
+  expect wall_with([("scuff", paint)]).outline() == "*repair scuff, inspect scuff"
+}
+
+test "fixing a pipe also means opening, patching and painting its wall" {
+  expect wall_with([("leak", pipe)]).outline()
+    == "*open board, repair leak, inspect leak, restore board, restore plaster, restore paint"
+}
+
+test "defects on one surface share its opening and restoring" {
+  expect wall_with([("leak", pipe), ("rattle", pipe)]).outline()
+    == "*open board, repair leak, repair rattle, inspect leak, inspect rattle, "
+      + "restore board, restore plaster, restore paint"
+}
+
+test "a shallow repair waits until the deeper work can't spoil it" {
+  expect wall_with([("crack", plaster), ("leak", pipe)]).outline()
+    == "*open board, repair leak, inspect leak, restore board, "
+      + "restore plaster, repair crack, inspect crack, restore paint"
+}
