@@ -68,3 +68,19 @@ pub const wall_json = """
   """
 
 pub fn wall_layers() -> LayerSpecs { json.decode<LayerSpecs>(wall_json) }
+
+pub fn surface_json(name: Str) -> Text {
+  `{"name":` + json.quote(name) + `,"layers":` + wall_json + "}"
+}
+
+pub data TestRoom { crew: Crew, id: Text, path: Text }
+
+pub fn Crew.add_room(self, name: Str) -> TestRoom {
+  id = @manager.post("{@path}/rooms", json.object().put("name", name).finish()).text_at("id")
+  TestRoom { crew: self, id, path: "{@path}/rooms/{id}" }
+}
+
+// Returns the surface's id.
+pub fn TestRoom.add_wall(self, name: Str) -> Text {
+  @crew.manager.post("{@path}/surfaces", surface_json(name)).text_at("id")
+}

@@ -12,9 +12,12 @@ fn set_up_customer(name: Str) -> Customer {
   spare = hire(crew.manager, crew.path, "{name}-spare", "manager")
   dismissal = crew.manager.new_request("DELETE", "{crew.path}/crew/{crew.newest_id()}", "")
   device = log_in("{name}-manager")
+  room = crew.add_room("{name} kitchen")
+  _ = room.add_wall("{name} wall")
+  managing = "POST /sites/:site/crew /sites/:site/rooms /sites/:site/rooms/:room/surfaces"
   Customer {
     people: [crew.manager, crew.inspector, crew.plumber],
-    refused: [(crew.inspector, "POST /sites/:site/crew"), (crew.plumber, "POST /sites/:site/crew")],
+    refused: [(crew.inspector, managing), (crew.plumber, managing)],
     leavers: [(spare, dismissal), (device, device.new_request("POST", "/logout", ""))],
   }
 }

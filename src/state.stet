@@ -1,8 +1,10 @@
 // The stored data, and the rules that every change to it has to pass.
+import unicode
 import server/private_rows { Private }
 import server/saved_state { Tx }
 import server/store { InMemory, Index, Table }
 import ./names { Name }
+import ./schedule { Room }
 
 pub data Site { name: Name, founder: Text }
 
@@ -32,10 +34,20 @@ pub SeatIndexes is store.Indexes<Key, Private<Seat>> {
   }
 }
 
+// Names are unique on a site, since two records of one room wouldn't keep its dust and paint apart.
+pub data RoomIndexes { name: Index<Key> }
+
+pub RoomIndexes is store.Indexes<Key, Private<Room>> {
+  fn add_keys(edit self, key: Key, room: Private<Room>) {
+    @name.add_unique((key.0, unicode.name_key(room.read_for_index(@name).name)))
+  }
+}
+
 // A `Private` row is owned by its site, and can only be read through access.stet.
 pub type State {
   pub sites: Table<Text, Private<Site>, InMemory, SiteIndexes> = Table(),
   pub seats: Table<Key, Private<Seat>, InMemory, SeatIndexes> = Table(),
+  pub rooms: Table<Key, Private<Room>, InMemory, RoomIndexes> = Table(),
 }
 
 pub State is store.Tables
@@ -51,10 +63,11 @@ pub State is saved_state.Stored {
 
   fn rules(before: State, after: State, edit tx: Tx) {
     // A new table won't compile until it's listed here.
-    State { sites, seats } = after
+    State { sites, seats, rooms } = after
 
     owned = sites.all_changes(before.sites, (site, _, row) => is_owned_by(row, site))
       and seats.all_changes(before.seats, ((site, _), _, row) => is_owned_by(row, site))
+      and rooms.all_changes(before.rooms, ((site, _), _, row) => is_owned_by(row, site))
     tx.guard_rule("a row is owned by the site that it's kept under", owned)
 
     by_manager = seats.all_changes(before.seats, ((site, member), _, seat) => {
@@ -64,6 +77,10 @@ pub State is saved_state.Stored {
     })
 
     tx.guard_rule("only a manager changes the crew, though anyone may leave it", by_manager)
+
+    by_crew =
+      rooms.all_changes(before.rooms, ((site, _), _, _) => before.seats.has((site, tx.user_id)))
+    tx.guard_rule("only its crew changes a site", by_crew)
 
     // Requests may break the rest, so they have messages, which are sent with a 409.
     managed = seats.all_changes(before.seats, ((site, _), _, _) => {
@@ -82,6 +99,12 @@ pub State is saved_state.Stored {
       "crews are within the quota",
       seats.all_changes(before.seats, ((site, _), _, _) => seats.count_under(site) <= 1_000),
       message: "A site can have at most 1,000 people.",
+    )
+
+    tx.guard_rule(
+      "rooms are within the quota",
+      rooms.all_changes(before.rooms, ((site, _), _, _) => rooms.count_under(site) <= 5_000),
+      message: "A site can have at most 5,000 rooms.",
     )
   }
 }

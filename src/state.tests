@@ -22,11 +22,22 @@ fn seat(edit state: State, site: Str, member: Str, role: Role) {
   state.seats.put((site, member), Private(site, Seat { role }))
 }
 
+fn add_room(edit state: State, id: Name) {
+  state.rooms.put(("mill", id), Private("mill", Room(id)))
+}
+
 test "a row is owned by the site that it's kept under" {
   site = Site { name: "Mill Lane", founder: "meg" }
   expect not is_allowed("meg", state => state.sites.put("mill", Private("dock", site)))
   inspector = Private("dock", Seat { role: :inspector })
   expect not is_allowed("meg", state => state.seats.put(("mill", "bo"), inspector))
+  room = Private("dock", Room("Hall"))
+  expect not is_allowed("meg", state => state.rooms.put(("mill", "hall"), room))
+}
+
+test "only its crew changes a site" {
+  expect is_allowed("ivy", state => add_room(edit state, "hall"))
+  expect not is_allowed("bo", state => add_room(edit state, "hall"))
 }
 
 test "only a manager changes the crew, though anyone may leave it" {
@@ -51,4 +62,10 @@ test "sites and crews have quotas" {
     "meg",
     state => for i in 3..=last { seat(edit state, "mill", "{i}", :inspector) },
   ) == (last == 1_000)
+}
+
+test "rooms have a quota" {
+  count = each(5_000, 5_001)
+  expect is_allowed("meg", state => for i in 0..count { add_room(edit state, "{i}") })
+    == (count == 5_000)
 }

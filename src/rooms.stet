@@ -1,0 +1,111 @@
+// The routes by which a manager describes rooms and their surfaces.
+import error
+import format
+import json { Json }
+import server/http { Created, Reply, Request, Response, SignedIn }
+import server/private_rows { Private }
+import server/verbs { Verbs }
+import ./access { Viewer }
+import ./layers { LayerSpec, LayerSpecs }
+import ./names { Name }
+import ./paging { Listing, Wanted, listing }
+import ./schedule { Refusal, Room }
+import ./sequence { Condition, Surface }
+import ./state { database, State }
+
+pub fn add_routes(edit router: http.Router<Text>) {
+  router.write("POST /sites/:site/rooms", create)
+  router.read("GET /sites/:site/rooms", list)
+  router.read("GET /sites/:site/rooms/:room", show)
+  router.write("POST /sites/:site/rooms/:room/surfaces", add_surface)
+}
+
+pub fn find(state: State, viewer: Viewer, id: Str) -> Room {
+  viewer.read(error.found(state.rooms.get(viewer.key(id))))
+}
+
+// Edits a room and saves it, or turns its refusal into an error for the client.
+pub fn change<R: Owned>(
+  edit state: State,
+  viewer: Viewer,
+  id: Str,
+  make_edit: fn(edit Room) -> R fails Refusal | error.Error,
+) -> R {
+  var room = find(state, viewer, id)
+  outcome = make_edit(edit room) catch Refusal(refusal) { fail error_for(refusal) }
+  state.rooms.put(viewer.key(id), Private(viewer.site(), room))
+  outcome
+}
+
+table error_for(refusal: Refusal) -> error.Error {
+  :name_taken        => error.conflict("that name is already in use", code: "name_taken")
+  :too_many_surfaces => error.conflict("the room has too many surfaces", code: "over_quota")
+}
+
+data NewRoom is Json { name: Name }
+data RoomSummary is Json { id: Text, name: Text }
+
+fn create(caller: SignedIn<Text>, request: Request, site: Str, new: NewRoom) -> Response {
+  database.write(request, caller, (state, tx) => {
+    viewer = access.admit(state, caller, site, :manage)
+    id = tx.new_id()
+    row = Private(site, Room(new.name))
+    if state.rooms.has_conflict(viewer.key(id), row) { fail error_for(:name_taken) }
+    state.rooms.insert(viewer.key(id), row)
+    Created(RoomSummary { id, name: new.name }).respond()
+  })
+}
+
+fn list(
+  caller: SignedIn<Text>,
+  request: Request,
+  site: Str,
+  wanted: Wanted,
+) -> Listing<RoomSummary> {
+  database.read(request, state => {
+    viewer = access.admit(state, caller, site, :look)
+    listing(state.rooms.all().under(site).page(wanted.from, wanted.limit, ((_, id), stored) => {
+      RoomSummary { id, name: viewer.read(stored).name }
+    }))
+  })
+}
+
+data LayerView is Json { spec: format.Flat<LayerSpec>, condition: Condition }
+data SurfaceView is Json { id: Text, name: Text, layers: List<LayerView> }
+data RoomView is Json { id: Text, name: Text, surfaces: List<SurfaceView> }
+
+fn surface_view(id: Str, surface: Surface) -> SurfaceView {
+  views = surface.layers.map(layer => LayerView {
+    spec: format.Flat(layer.spec),
+    condition: layer.condition,
+  })
+
+  SurfaceView { id, name: surface.name, layers: views }
+}
+
+fn show(caller: SignedIn<Text>, request: Request, site: Str, room: Str) -> RoomView {
+  database.read(request, state => {
+    found = find(state, access.admit(state, caller, site, :look), room)
+    surfaces = found.surfaces.map((id, surface) => surface_view(id, surface))
+    RoomView { id: room, name: found.name, surfaces }
+  })
+}
+
+data NewSurface is Json { name: Name, layers: LayerSpecs }
+
+fn add_surface(
+  caller: SignedIn<Text>,
+  request: Request,
+  site: Str,
+  room: Str,
+  new: NewSurface,
+) -> Response {
+  database.write(request, caller, (state, tx) => {
+    viewer = access.admit(state, caller, site, :manage)
+    id = tx.new_id()
+    change(edit state, viewer, room, edited => {
+      edited.add_surface(id, new.name, new.layers)
+      Created(surface_view(id, edited.surfaces[id])).respond()
+    })
+  })
+}

@@ -1,0 +1,24 @@
+// One room: its surfaces, and which of their jobs may start.
+import server/store
+import ./layers { LayerSpecs }
+import ./names { Name }
+import ./sequence { Surface }
+
+const max_surfaces = 100
+
+pub type Refusal = name_taken | too_many_surfaces
+
+pub type Room { pub readonly name: Name, pub readonly surfaces: Map<Text, Surface> = Map() }
+
+pub Room is store.Row
+
+pub fn Room.new(name: Name) -> Room { Room { name } }
+
+// Names are unique, since two descriptions of one wall wouldn't share their work.
+pub fn Room.add_surface(edit self, id: Str, name: Name, specs: LayerSpecs) {
+  require not @surfaces.has(id)
+
+  if @surfaces.size >= max_surfaces { fail Refusal.too_many_surfaces }
+  if @surfaces.any((_, other) => names.same(other.name, name)) { fail Refusal.name_taken }
+  @surfaces[id] = Surface(name, specs)
+}
