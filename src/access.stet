@@ -5,12 +5,13 @@ import server/http { SignedIn }
 import server/private_rows { Private, Reader }
 import ./state { Key, Role, Seat, State }
 
-pub type Action = look | manage
+pub type Action = look | manage | log_defects
 
 table may(role: Role, action: Action) -> Bool {
-  _        | :look   => true
-  :manager | :manage => true
-  _        | _       => false
+  _          | :look                   => true
+  :manager   | :manage or :log_defects => true
+  :inspector | :log_defects            => true
+  _          | _                       => false
 }
 
 // A member of one site's crew, who has been allowed an action there.

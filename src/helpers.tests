@@ -1,6 +1,6 @@
 // Steps that the scenes share.
 import json
-import server/scenarios { TestClient, anonymous, as_user }
+import server/scenarios { Reply, TestClient, anonymous, as_user }
 import ./layers { LayerSpecs }
 import ./main
 
@@ -83,4 +83,17 @@ pub fn Crew.add_room(self, name: Str) -> TestRoom {
 // Returns the surface's id.
 pub fn TestRoom.add_wall(self, name: Str) -> Text {
   @crew.manager.post("{@path}/surfaces", surface_json(name)).text_at("id")
+}
+
+pub fn defect_json(surface: Str, layer: Str, description: Str) -> Text {
+  json.object().put("surface", surface).put("layer", layer).put("description", description).finish()
+}
+
+pub fn TestRoom.send_defects(self, defects: [Text]) -> Reply {
+  @crew.inspector.post("{@path}/defects", `{"defects":[` + defects.join(",") + "]}")
+}
+
+// Returns the defect's id.
+pub fn TestRoom.log_defect(self, surface: Str, layer: Str, description: Str) -> Text {
+  @send_defects([defect_json(surface, layer, description)]).text_at("defects.0.id")
 }

@@ -11,6 +11,7 @@ import server/private_rows
 import server/saved_state
 import ./access
 import ./accounts
+import ./defects
 import ./rooms
 import ./sites
 import ./state { database }
@@ -22,6 +23,7 @@ fn add_routes(edit router: http.Router<Text>) {
   accounts.add_routes(edit router)
   sites.add_routes(edit router)
   rooms.add_routes(edit router)
+  defects.add_routes(edit router)
   router.health("/healthz", () => true)
 }
 

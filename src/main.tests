@@ -13,11 +13,16 @@ fn set_up_customer(name: Str) -> Customer {
   dismissal = crew.manager.new_request("DELETE", "{crew.path}/crew/{crew.newest_id()}", "")
   device = log_in("{name}-manager")
   room = crew.add_room("{name} kitchen")
-  _ = room.add_wall("{name} wall")
+  wall = room.add_wall("{name} wall")
+  _ = room.log_defect(wall, "pipe", "{name} leak")
   managing = "POST /sites/:site/crew /sites/:site/rooms /sites/:site/rooms/:room/surfaces"
   Customer {
     people: [crew.manager, crew.inspector, crew.plumber],
-    refused: [(crew.inspector, managing), (crew.plumber, managing)],
+    refused: [
+      (crew.inspector, managing),
+      (crew.plumber, managing),
+      (crew.plumber, "POST /sites/:site/rooms/:room/defects"),
+    ],
     leavers: [(spare, dismissal), (device, device.new_request("POST", "/logout", ""))],
   }
 }

@@ -40,6 +40,7 @@ pub fn change<R: Owned>(
 table error_for(refusal: Refusal) -> error.Error {
   :name_taken        => error.conflict("that name is already in use", code: "name_taken")
   :too_many_surfaces => error.conflict("the room has too many surfaces", code: "over_quota")
+  :too_many_defects  => error.conflict("the room has too many open defects", code: "over_quota")
 }
 
 data NewRoom is Json { name: Name }

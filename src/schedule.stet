@@ -5,8 +5,9 @@ import ./names { Name }
 import ./sequence { Surface }
 
 const max_surfaces = 100
+const max_open_defects = 500
 
-pub type Refusal = name_taken | too_many_surfaces
+pub type Refusal = name_taken | too_many_surfaces | too_many_defects
 
 pub type Room { pub readonly name: Name, pub readonly surfaces: Map<Text, Surface> = Map() }
 
@@ -21,4 +22,10 @@ pub fn Room.add_surface(edit self, id: Str, name: Name, specs: LayerSpecs) {
   if @surfaces.size >= max_surfaces { fail Refusal.too_many_surfaces }
   if @surfaces.any((_, other) => names.same(other.name, name)) { fail Refusal.name_taken }
   @surfaces[id] = Surface(name, specs)
+}
+
+pub fn Room.log_defect(edit self, surface_id: Str, id: Str, depth: Size) {
+  open_defects = @surfaces.map((_, surface) => surface.defects.size).sum()
+  if open_defects >= max_open_defects { fail Refusal.too_many_defects }
+  @surfaces[surface_id].log_defect(id, depth)
 }

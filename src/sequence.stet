@@ -45,6 +45,14 @@ pub fn Surface.new(name: Name, specs: LayerSpecs) -> Surface {
   Surface { name, layers: specs.map(spec => Layer { spec }) }
 }
 
+pub fn Surface.depth_of(self, layer_name: Str) -> Size? {
+  @layers.find_where(layer => names.same(layer.spec.name, layer_name))
+}
+
+pub fn Surface.defect(self, id: Str) -> read Defect? {
+  @defects.first_where(defect => defect.id == id)
+}
+
 pub fn Surface.log_defect(edit self, id: Str, depth: Size) {
   require depth < @layers.size
   claim @defects == old @defects + [Defect { id, depth }]

@@ -14,6 +14,20 @@ pub type Trades = List<Name> where it.size <= 50
 // A member's place on a site's crew. Only a subcontractor has trades.
 pub data Seat { role: Role, trades: Trades = [] }
 
+pub type Remark = Text
+  where not it.is_blank() and it.char_count() <= 1_000,
+    "must have 1 to 1,000 characters, and not be blank"
+
+// What was written about a defect. Its room holds only what the order of work depends on, since the
+// whole room is saved again at every change.
+pub data Report {
+  surface: Text,
+  layer: Name,
+  description: Remark,
+  logged_by: Text,
+  logged_at: Moment,
+}
+
 // The key of most rows: a site's id, and then that of the member or thing on it.
 pub type Key = (Text, Text)
 
@@ -48,11 +62,14 @@ pub type State {
   pub sites: Table<Text, Private<Site>, InMemory, SiteIndexes> = Table(),
   pub seats: Table<Key, Private<Seat>, InMemory, SeatIndexes> = Table(),
   pub rooms: Table<Key, Private<Room>, InMemory, RoomIndexes> = Table(),
+  pub reports: Table<(Text, Text, Text), Private<Report>> = Table(),  // by site, room and defect
 }
 
 pub State is store.Tables
 
 pub const database = saved_state.Database<State>.new()
+
+fn State.has_on_crew(self, site: Str, member: Str) -> Bool { @seats.has((site, member)) }
 
 fn State.is_managed_by(self, site: Str, member: Str) -> Bool {
   @seats.all_with_key(it => it.managed_site, site).keys().any(key => key.1 == member)
@@ -63,11 +80,12 @@ pub State is saved_state.Stored {
 
   fn rules(before: State, after: State, edit tx: Tx) {
     // A new table won't compile until it's listed here.
-    State { sites, seats, rooms } = after
+    State { sites, seats, rooms, reports } = after
 
     owned = sites.all_changes(before.sites, (site, _, row) => is_owned_by(row, site))
       and seats.all_changes(before.seats, ((site, _), _, row) => is_owned_by(row, site))
       and rooms.all_changes(before.rooms, ((site, _), _, row) => is_owned_by(row, site))
+      and reports.all_changes(before.reports, ((site, _, _), _, row) => is_owned_by(row, site))
     tx.guard_rule("a row is owned by the site that it's kept under", owned)
 
     by_manager = seats.all_changes(before.seats, ((site, member), _, seat) => {
@@ -78,8 +96,14 @@ pub State is saved_state.Stored {
 
     tx.guard_rule("only a manager changes the crew, though anyone may leave it", by_manager)
 
-    by_crew =
-      rooms.all_changes(before.rooms, ((site, _), _, _) => before.seats.has((site, tx.user_id)))
+    by_crew = rooms.all_changes(
+      before.rooms,
+      ((site, _), _, _) => before.has_on_crew(site, tx.user_id),
+    )
+      and reports.all_changes(
+        before.reports,
+        ((site, _, _), _, _) => before.has_on_crew(site, tx.user_id),
+      )
     tx.guard_rule("only its crew changes a site", by_crew)
 
     // Requests may break the rest, so they have messages, which are sent with a 409.
@@ -105,6 +129,15 @@ pub State is saved_state.Stored {
       "rooms are within the quota",
       rooms.all_changes(before.rooms, ((site, _), _, _) => rooms.count_under(site) <= 5_000),
       message: "A site can have at most 5,000 rooms.",
+    )
+
+    tx.guard_rule(
+      "defects are within the quota",
+      reports.all_changes(
+        before.reports,
+        ((site, _, _), _, _) => reports.count_under(site) <= 100_000,
+      ),
+      message: "A site can have at most 100,000 defects.",
     )
   }
 }

@@ -26,6 +26,18 @@ fn add_room(edit state: State, id: Name) {
   state.rooms.put(("mill", id), Private("mill", Room(id)))
 }
 
+fn add_report(edit state: State, id: Str, owner: Str = "mill") {
+  report = Report {
+    surface: "wall",
+    layer: "pipe",
+    description: "leak",
+    logged_by: "ivy",
+    logged_at: Moment.epoch(),
+  }
+
+  state.reports.put(("mill", "hall", id), Private(owner, report))
+}
+
 test "a row is owned by the site that it's kept under" {
   site = Site { name: "Mill Lane", founder: "meg" }
   expect not is_allowed("meg", state => state.sites.put("mill", Private("dock", site)))
@@ -33,11 +45,14 @@ test "a row is owned by the site that it's kept under" {
   expect not is_allowed("meg", state => state.seats.put(("mill", "bo"), inspector))
   room = Private("dock", Room("Hall"))
   expect not is_allowed("meg", state => state.rooms.put(("mill", "hall"), room))
+  expect not is_allowed("meg", state => add_report(edit state, "leak", owner: "dock"))
 }
 
 test "only its crew changes a site" {
   expect is_allowed("ivy", state => add_room(edit state, "hall"))
   expect not is_allowed("bo", state => add_room(edit state, "hall"))
+  expect is_allowed("ivy", state => add_report(edit state, "leak"))
+  expect not is_allowed("bo", state => add_report(edit state, "leak"))
 }
 
 test "only a manager changes the crew, though anyone may leave it" {
@@ -68,4 +83,11 @@ test "rooms have a quota" {
   count = each(5_000, 5_001)
   expect is_allowed("meg", state => for i in 0..count { add_room(edit state, "{i}") })
     == (count == 5_000)
+}
+
+test "defects have a quota" {
+  set_time_limit(120s)
+  count = each(100_000, 100_001)
+  expect is_allowed("ivy", state => for i in 0..count { add_report(edit state, "{i}") })
+    == (count == 100_000)
 }
