@@ -41,6 +41,10 @@ table error_for(refusal: Refusal) -> error.Error {
   :name_taken        => error.conflict("that name is already in use", code: "name_taken")
   :too_many_surfaces => error.conflict("the room has too many surfaces", code: "over_quota")
   :too_many_defects  => error.conflict("the room has too many open defects", code: "over_quota")
+  :no_such_job       => error.not_found()
+  :wrong_trade       => error.forbidden("that job isn't in your trades", code: "wrong_trade")
+  :not_ready         => error.conflict("that job isn't on offer now", code: "not_ready")
+  :not_yours         => error.conflict("you haven't accepted that job", code: "not_yours")
 }
 
 data NewRoom is Json { name: Name }

@@ -1,15 +1,53 @@
 // One room: its surfaces, and which of their jobs may start.
 import server/store
-import ./layers { LayerSpecs }
+import ./layers { LayerSpecs, Mess }
 import ./names { Name }
-import ./sequence { Surface }
+import ./sequence { Surface, Task }
 
 const max_surfaces = 100
 const max_open_defects = 500
 
-pub type Refusal = name_taken | too_many_surfaces | too_many_defects
+pub type Refusal =
+  | name_taken
+  | too_many_surfaces
+  | too_many_defects
+  | no_such_job
+  | wrong_trade
+  | not_ready
+  | not_yours
 
-pub type Room { pub readonly name: Name, pub readonly surfaces: Map<Text, Surface> = Map() }
+// A job that's `ready` is on offer. The cases after `recalled` say what a job is waiting for.
+pub type Status =
+  | ready
+  | under_way
+  | recalled  // It's under way, but a defect has since been logged beneath it.
+  | after_earlier_jobs
+  | surface_in_use
+  | drying(Moment)
+  | wet_paint
+  | dusty_work
+
+// A task of a surface's plan, as it stands at some moment. An inspection has no trade.
+pub data Job { id: Text, surface: Text, task: Task, trade: Name?, mess: Mess, status: Status }
+
+// A job that a subcontractor has accepted.
+pub data Booking { job: Text, surface: Text, task: Task, mess: Mess, by: Text, since: Moment }
+
+pub type Room {
+  pub readonly name: Name,
+  pub readonly surfaces: Map<Text, Surface> = Map(),
+  pub readonly bookings: List<Booking> = [],
+  pub readonly paint_dry_at: Moment? = none,
+}
+  // Dusty work is never under way beside painting, or beside paint that isn't known to have dried.
+  claim if @bookings.any(booking => booking.mess is :dusty) {
+    @bookings.all(booking => booking.mess is not :wet_paint) and @paint_dry_at is none
+  }
+  // No job is booked twice.
+  // allow(slow-guard): a room has at most one booking for each open defect and each surface.
+  claim every i in 0..@bookings.size {
+    every j in 0..i { @bookings[i].job != @bookings[j].job }
+  }
 
 pub Room is store.Row
 
@@ -28,4 +66,132 @@ pub fn Room.log_defect(edit self, surface_id: Str, id: Str, depth: Size) {
   open_defects = @surfaces.map((_, surface) => surface.defects.size).sum()
   if open_defects >= max_open_defects { fail Refusal.too_many_defects }
   @surfaces[surface_id].log_defect(id, depth)
+}
+
+pub fn Room.booking(self, job_id: Str) -> read Booking? {
+  @bookings.first_where(booking => booking.job == job_id)
+}
+
+fn Room.has_booked(self, mess: Mess) -> Bool { @bookings.any(booking => booking.mess == mess) }
+
+pub fn Room.has_wet_paint(self, now: Moment) -> Bool {
+  @has_booked(:wet_paint) or (@paint_dry_at is some(dry_at) and now < dry_at)
+}
+
+// Every remaining job in the room, with each surface's in their order.
+pub fn Room.jobs(self, now: Moment) -> List<Job> {
+  claim every job in result { @is_safe_on_surface(job, now) }
+  claim not (@schedules_dust(result) and @schedules_paint(result, now))
+
+  var jobs = List<Job>()
+  for id, surface in @surfaces {
+    for task in surface.plan() { jobs.push(@job_on_surface(id, surface, task, now)) }
+  }
+
+  // Dust goes before paint, even if it has to wait for other paint to dry first. So a run of
+  // painting jobs can't hold it up for good.
+  has_paint = @has_wet_paint(now)
+  has_dust = @has_booked(:dusty) or jobs.any(job => job.status is :ready and job.mess is :dusty)
+  jobs.map(job => match (job.status, job.mess) {
+    (:ready, :dusty) if has_paint => Job { ..job, status: :wet_paint }
+    (:ready, :wet_paint) if has_dust => Job { ..job, status: :dusty_work }
+    else => job
+  })
+}
+
+// A job that's on offer isn't booked, has a dry surface, and closes no layer over a defect.
+spec fn Room.is_safe_on_surface(self, job: Job, now: Moment) -> Bool {
+  @surfaces.get(job.surface) is some(surface)
+    and job.task.depth < surface.layers.size
+    and job.mess == surface.mess_of(job.task)
+    and if job.status is :ready {
+      (every booking in @bookings { booking.job != job.id })
+        and surface.is_dry_for(job.task, now)
+        and if job.task.step is :restore {
+          every defect in surface.defects { defect.depth <= job.task.depth }
+        }
+    }
+}
+
+spec fn Room.schedules_dust(self, jobs: [Job]) -> Bool {
+  (any job in jobs { job.status is :ready and job.mess is :dusty })
+    or (any booking in @bookings { booking.mess is :dusty })
+}
+
+spec fn Room.schedules_paint(self, jobs: [Job], now: Moment) -> Bool {
+  (any job in jobs { job.status is :ready and job.mess is :wet_paint })
+    or (any booking in @bookings { booking.mess is :wet_paint })
+    or (@paint_dry_at is some(dry_at) and now < dry_at)
+}
+
+// The job as its own surface would have it, whatever is going on elsewhere in the room.
+fn Room.job_on_surface(self, surface_id: Str, surface: Surface, task: Task, now: Moment) -> Job {
+  id = job_id_of(surface_id, task)
+  status: Status = if @booking(id) is not none {
+    if surface.is_due(task) { :under_way } else { :recalled }
+  } else if not surface.is_due(task) {
+    :after_earlier_jobs
+  } else if @bookings.any(
+    other => not other.task.can_overlap(task) and other.surface == surface_id
+  ) {
+    :surface_in_use
+  } else if surface.drying_until(task, now) is some(until) {
+    :drying(until)
+  } else {
+    :ready
+  }
+
+  trade: Name? = if task.step is :inspect(_) { none } else { surface.layers[task.depth].spec.trade }
+  Job { id, surface: surface_id, task, trade, mess: surface.mess_of(task), status }
+}
+
+// A job keeps its id however often the sequence is rebuilt, and no later job gets it again.
+fn job_id_of(surface_id: Str, task: Task) -> Text {
+  match task.step {
+    :open => "{surface_id}-open-{task.depth}-{task.round}"
+    :repair(defect) => "{defect}-repair-{task.round}"
+    :inspect(defect) => "{defect}-inspect-{task.round}"
+    :restore => "{surface_id}-restore-{task.depth}-{task.round}"
+  }
+}
+
+pub fn Room.job(self, id: Str, now: Moment) -> Job {
+  @jobs(now).first_where(job => job.id == id) else fail Refusal.no_such_job
+}
+
+pub fn Job.is_for(self, trades: [Name]) -> Bool {
+  @trade is some(needed) and trades.any(trade => names.same(trade, needed))
+}
+
+// Books a job that's on offer for a subcontractor who has these trades.
+pub fn Room.accept(edit self, job_id: Str, by: Str, trades: [Name], now: Moment) {
+  // The record of drying paint is only dropped once it's dry.
+  claim @paint_dry_at == old @paint_dry_at or (old @paint_dry_at is some(dry_at) and dry_at <= now)
+
+  job = @job(job_id, now)
+  if not job.is_for(trades) { fail Refusal.wrong_trade }
+  if job.status is not :ready { fail Refusal.not_ready }
+  if job.mess is :dusty { @paint_dry_at = none }
+  @bookings.push(Booking {
+    job: job.id,
+    surface: job.surface,
+    task: job.task,
+    mess: job.mess,
+    by,
+    since: now,
+  })
+}
+
+// A recalled job can be finished too, since the record has to follow what was really done. The plan
+// then opens its layer again.
+pub fn Room.finish(edit self, job_id: Str, by: Str, now: Moment) {
+  _ = @job(job_id, now)
+  booking = copy (@booking(job_id) else fail Refusal.not_yours)
+  if booking.by != by { fail Refusal.not_yours }
+  @surfaces[booking.surface].finish(booking.task, now)
+  @bookings.retain(other => other.job != job_id)
+  if booking.mess is :wet_paint {
+    dry_at = @surfaces[booking.surface].layers[booking.task.depth].dry_at
+    @paint_dry_at = max(@paint_dry_at else dry_at, dry_at)
+  }
 }

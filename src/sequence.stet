@@ -32,6 +32,13 @@ pub type Step = open | repair(Text) | inspect(Text) | restore
 // that a late request about an earlier round can't be taken for this one.
 pub data Task { step: Step, depth: Size, round: Int }
 
+// Work on the defects of one layer can go on side by side. Any other task needs the whole surface.
+pub fn Task.can_overlap(self, other: Task) -> Bool {
+  @depth == other.depth
+    and @step is :repair(_) | :inspect(_)
+    and other.step is :repair(_) | :inspect(_)
+}
+
 pub type Surface {
   pub readonly name: Name,
   pub readonly layers: List<Layer>,
@@ -141,5 +148,58 @@ pub fn Surface.mess_of(self, task: Task) -> Mess {
     :open => if spec.opening is :dusty { :dusty } else { :clean }
     :repair(_) | :restore => spec.fitting
     :inspect(_) => :clean
+  }
+}
+
+// Returns when the surface will be dry enough for this task, or none if it is now. A repair doesn't
+// wait for its own layer, so that a trade can do all of its work there in one visit.
+pub fn Surface.drying_until(self, task: Task, now: Moment) -> Moment? {
+  claim (result is none) == @is_dry_for(task, now)
+
+  var until = now
+  for depth, layer in @layers {
+    if task.step is :repair(_) and depth == task.depth { continue }
+    until = max(until, layer.dry_at)
+  }
+
+  if until > now { until } else { none }
+}
+
+pub spec fn Surface.is_dry_for(self, task: Task, now: Moment) -> Bool {
+  every depth, layer in @layers {
+    layer.dry_at <= now or (task.step is :repair(_) and depth == task.depth)
+  }
+}
+
+// Records that a trade has done this task.
+pub fn Surface.finish(edit self, task: Task, now: Moment) {
+  require task.depth < @layers.size, task.step is not :inspect(_)
+  claim if task.step is not :open {
+    @layers[task.depth].dry_at >= now + 1m * @layers[task.depth].spec.dry_minutes
+  }
+
+  @disturb(task, now)
+  match task.step {
+    :open => {
+      @layers[task.depth].condition = :removed
+      @layers[task.depth].times_opened += 1
+    }
+    :repair(id) => for edit defect in @defects {
+      if defect.id == id { defect.is_repaired = true }
+    }
+    :restore => {
+      @layers[task.depth].condition = :intact
+      @layers[task.depth].times_restored += 1
+    }
+    :inspect(_) => panic("an inspection ends with a verdict")
+  }
+}
+
+// Work on a layer takes away the coats over it, and whatever it applies has to dry.
+fn Surface.disturb(edit self, task: Task, now: Moment) {
+  for depth in 0..task.depth { @layers[depth].condition = :removed }
+  if task.step is not :open {
+    edit layer = @layers[task.depth]
+    layer.dry_at = max(layer.dry_at, now + 1m * layer.spec.dry_minutes)
   }
 }
