@@ -3,15 +3,18 @@
 import error
 import server/http { SignedIn }
 import server/private_rows { Private, Reader }
+import ./names { Name }
+import ./schedule { Job, Room }
 import ./state { Key, Role, Seat, State }
 
-pub type Action = look | manage | log_defects
+pub type Action = look | manage | log_defects | do_jobs
 
 table may(role: Role, action: Action) -> Bool {
-  _          | :look                   => true
-  :manager   | :manage or :log_defects => true
-  :inspector | :log_defects            => true
-  _          | _                       => false
+  _              | :look                   => true
+  :manager       | :manage or :log_defects => true
+  :inspector     | :log_defects            => true
+  :subcontractor | :do_jobs                => true
+  _              | _                       => false
 }
 
 // A member of one site's crew, who has been allowed an action there.
@@ -48,6 +51,19 @@ pub fn Viewer.site(self) -> Str { @reader.owner }
 pub fn Viewer.key(self, id: Str) -> Key { (@site(), id) }
 
 pub fn Viewer.role_name(self) -> Str { @seat.role.name }
+
+pub fn Viewer.trades(self) -> [Name] { @seat.trades }
+
+// Whether a job belongs on this viewer's list. A manager's has all that's on offer or accepted.
+pub fn Viewer.is_concerned_with(self, room: Room, job: Job) -> Bool {
+  is_offered = job.status is :ready
+  holder = room.booking(job.id)?.by
+  match @seat.role {
+    :manager => is_offered or holder is not none
+    :inspector => is_offered and job.task.step is :inspect(_)
+    :subcontractor => (is_offered and job.is_for(@seat.trades)) or holder == @id
+  }
+}
 
 // Looks inside a row that was found under this viewer's site.
 pub fn Viewer.read<T>(self, stored: Private<T>) -> read T {

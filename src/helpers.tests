@@ -1,6 +1,7 @@
 // Steps that the scenes share.
 import json
 import server/scenarios { Reply, TestClient, anonymous, as_user }
+import ./job_views { JobView }
 import ./layers { LayerSpecs }
 import ./main
 
@@ -96,4 +97,35 @@ pub fn TestRoom.send_defects(self, defects: [Text]) -> Reply {
 // Returns the defect's id.
 pub fn TestRoom.log_defect(self, surface: Str, layer: Str, description: Str) -> Text {
   @send_defects([defect_json(surface, layer, description)]).text_at("defects.0.id")
+}
+
+// Tests name a job by its kind, and then its defect's description or else its layer.
+pub fn label(job: JobView) -> Text { "{job.kind} {job.description else job.layer}" }
+
+pub fn TestRoom.jobs(self) -> List<JobView> {
+  json.decode<List<JobView>>(@crew.manager.get("{@path}/jobs").json_at("jobs"))
+}
+
+pub fn TestRoom.labels(self) -> List<Text> { @jobs().map(job => label(job)) }
+
+pub fn TestRoom.job(self, wanted: Str) -> JobView {
+  @jobs().first_where(job => label(job) == wanted) else panic("no such job")
+}
+
+pub fn TestRoom.job_path(self, wanted: Str) -> Text { "{@path}/jobs/{@job(wanted).id}" }
+
+pub fn TestRoom.act(self, client: TestClient, wanted: Str, verb: Str, body: Str = "") -> Reply {
+  client.post("{@job_path(wanted)}/{verb}", body)
+}
+
+pub fn TestRoom.work(self, client: TestClient, wanted: Str) {
+  for verb in ["accept", "finish"] { expect @act(client, wanted, verb).status() == 204 }
+}
+
+data RoomJobs is json.Json { jobs: List<JobView> }
+
+// The jobs that the site lists for this client.
+pub fn Crew.work_list(self, client: TestClient) -> List<Text> {
+  rooms = json.decode<List<RoomJobs>>(client.get("{@path}/jobs").json_at("items"))
+  rooms.flat_map(room => room.jobs.map(job => label(job)))
 }

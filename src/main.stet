@@ -12,6 +12,7 @@ import server/saved_state
 import ./access
 import ./accounts
 import ./defects
+import ./jobs
 import ./rooms
 import ./sites
 import ./state { database }
@@ -24,6 +25,7 @@ fn add_routes(edit router: http.Router<Text>) {
   sites.add_routes(edit router)
   rooms.add_routes(edit router)
   defects.add_routes(edit router)
+  jobs.add_routes(edit router)
   router.health("/healthz", () => true)
 }
 
@@ -37,7 +39,7 @@ fn main() {
   host = settings.host("HOST") else "127.0.0.1"
   port = settings.port("PORT") else 8080
 
-  http_config = http.Config { max_body: 65_536, logged_params: ["site", "room"] }
+  http_config = http.Config { max_body: 65_536, logged_params: ["site", "room", "job"] }
 
   // Check the settings first, since opening the data may upgrade it, and that can't be undone.
   http_config.validate(host)

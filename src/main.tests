@@ -14,14 +14,19 @@ fn set_up_customer(name: Str) -> Customer {
   device = log_in("{name}-manager")
   room = crew.add_room("{name} kitchen")
   wall = room.add_wall("{name} wall")
-  _ = room.log_defect(wall, "pipe", "{name} leak")
-  managing = "POST /sites/:site/crew /sites/:site/rooms /sites/:site/rooms/:room/surfaces"
+  for fault in ["leak", "drip", "rattle"] { _ = room.log_defect(wall, "pipe", "{name} {fault}") }
+  room.work(crew.plasterer, "open board")
+  room.work(crew.plumber, "repair {name} leak")
+  expect room.act(crew.plumber, "repair {name} drip", "accept").status() == 204
+
+  (job, defects) = ("/sites/:site/rooms/:room/jobs/:job", "/sites/:site/rooms/:room/defects")
+  writes = "POST PUT DELETE /sites/:site/* except /sites/:site/crew/:member"
   Customer {
-    people: [crew.manager, crew.inspector, crew.plumber],
+    people: [crew.manager, crew.inspector, crew.plumber, crew.plasterer],
     refused: [
-      (crew.inspector, managing),
-      (crew.plumber, managing),
-      (crew.plumber, "POST /sites/:site/rooms/:room/defects"),
+      (crew.manager, "{job}/*"),
+      (crew.inspector, "{writes} {defects}"),
+      (crew.plumber, "{writes} {job}/accept {job}/finish"),
     ],
     leavers: [(spare, dismissal), (device, device.new_request("POST", "/logout", ""))],
   }

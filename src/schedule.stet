@@ -78,6 +78,15 @@ pub fn Room.has_wet_paint(self, now: Moment) -> Bool {
   @has_booked(:wet_paint) or (@paint_dry_at is some(dry_at) and now < dry_at)
 }
 
+// When a job with this status will stop waiting for something to dry, if that's known.
+pub fn Room.end_of_wait(self, status: Status) -> Moment? {
+  match status {
+    :drying(until) => until
+    :wet_paint if not @has_booked(:wet_paint) => @paint_dry_at
+    else => none
+  }
+}
+
 // Every remaining job in the room, with each surface's in their order.
 pub fn Room.jobs(self, now: Moment) -> List<Job> {
   claim every job in result { @is_safe_on_surface(job, now) }

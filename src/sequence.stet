@@ -32,11 +32,17 @@ pub type Step = open | repair(Text) | inspect(Text) | restore
 // that a late request about an earlier round can't be taken for this one.
 pub data Task { step: Step, depth: Size, round: Int }
 
+// The one defect that a repair or an inspection is for.
+pub fn Task.defect(self) -> Str? {
+  match @step {
+    :repair(id) | :inspect(id) => id
+    :open | :restore => none
+  }
+}
+
 // Work on the defects of one layer can go on side by side. Any other task needs the whole surface.
 pub fn Task.can_overlap(self, other: Task) -> Bool {
-  @depth == other.depth
-    and @step is :repair(_) | :inspect(_)
-    and other.step is :repair(_) | :inspect(_)
+  @depth == other.depth and @defect() is not none and other.defect() is not none
 }
 
 pub type Surface {
