@@ -7,14 +7,14 @@ import ./names { Name }
 import ./schedule { Job, Room }
 import ./state { Key, Role, Seat, State }
 
-pub type Action = look | manage | log_defects | do_jobs
+pub type Action = look | manage | log_defects | inspect | do_jobs
 
 table may(role: Role, action: Action) -> Bool {
-  _              | :look                   => true
-  :manager       | :manage or :log_defects => true
-  :inspector     | :log_defects            => true
-  :subcontractor | :do_jobs                => true
-  _              | _                       => false
+  _              | :look                    => true
+  :manager       | :manage or :log_defects  => true
+  :inspector     | :log_defects or :inspect => true
+  :subcontractor | :do_jobs                 => true
+  _              | _                        => false
 }
 
 // A member of one site's crew, who has been allowed an action there.

@@ -1,15 +1,15 @@
-// The routes for a room's defects.
+// The routes for a room's defects, and their inspections.
 import error
 import json { Json }
 import server/http { Created, Reply, Request, Response, SignedIn }
 import server/private_rows { Private }
 import server/verbs { Verbs }
-import ./access
+import ./access { Viewer }
 import ./names { Name }
 import ./paging { Listing, Wanted, listing }
 import ./rooms
 import ./schedule { Room }
-import ./state { database, Remark, Report }
+import ./state { database, Inspection, Remark, Report, State }
 
 pub fn add_routes(edit router: http.Router<Text>) {
   router.with(http.Options { max_body: 2 << 20 }, group => {
@@ -17,9 +17,11 @@ pub fn add_routes(edit router: http.Router<Text>) {
   })
 
   router.read("GET /sites/:site/rooms/:room/defects", list)
+  router.write("POST /sites/:site/rooms/:room/jobs/:job/pass", pass_inspection)
+  router.write("POST /sites/:site/rooms/:room/jobs/:job/fail", fail_inspection)
 }
 
-type Status = awaiting_repair | awaiting_inspection
+type Status = awaiting_repair | awaiting_inspection | passed
 
 data DefectView is Json {
   id: Text,
@@ -29,13 +31,23 @@ data DefectView is Json {
   status: Status,
   logged_by: Text,
   logged_at: Moment,
+  last_inspection: Inspection?,
 }
 
 fn view(id: Str, report: Report, room: Room) -> DefectView {
-  Report { surface, layer, description, logged_by, logged_at } = report
-  defect = room.surfaces[surface].defect(id) else panic("an open defect is on its surface")
-  status = if defect.is_repaired { Status.awaiting_inspection } else { :awaiting_repair }
-  DefectView { id, surface, layer, description, status, logged_by, logged_at }
+  Report { surface, layer, description, logged_by, logged_at, last_inspection } = report
+  status: Status = if last_inspection?.passed == true {
+    :passed
+  } else {
+    defect = room.surfaces[surface].defect(id) else panic("an open defect is on its surface")
+    if defect.is_repaired { :awaiting_inspection } else { :awaiting_repair }
+  }
+
+  DefectView { id, surface, layer, description, status, logged_by, logged_at, last_inspection }
+}
+
+pub fn find_report(state: State, viewer: Viewer, room: Str, id: Str) -> Report {
+  viewer.read(state.reports.get((viewer.site(), room, id)) else panic("a defect has a report"))
 }
 
 data NewDefect { surface: Text, layer: Name, description: Remark }
@@ -103,5 +115,62 @@ fn list(
     listing(reports.page(wanted.from, wanted.limit, ((_, _, id), stored) => {
       view(id, viewer.read(stored), found)
     }))
+  })
+}
+
+fn pass_inspection(
+  caller: SignedIn<Text>,
+  request: Request,
+  site: Str,
+  room: Str,
+  job: Str,
+) -> Response {
+  database.write(request, caller, (state, tx) => {
+    viewer = access.admit(state, caller, site, :inspect)
+    id = rooms.change(edit state, viewer, room, edited => edited.inspect(job, :passed, tx.now))
+    var report = find_report(state, viewer, room, id)
+    report.last_inspection = Inspection { passed: true, note: none, by: viewer.id, at: tx.now }
+    state.reports.put((site, room, id), Private(site, report))
+    http.empty(204)
+  })
+}
+
+// `layer` is for when the inspector finds that the cause lies in another one.
+data Failure is Json { note: Remark, layer: Name? = none }
+
+fn fail_inspection(
+  caller: SignedIn<Text>,
+  request: Request,
+  site: Str,
+  room: Str,
+  job: Str,
+  failure: Failure,
+) -> Response {
+  database.write(request, caller, (state, tx) => {
+    viewer = access.admit(state, caller, site, :inspect)
+    (id, layer) = rooms.change(edit state, viewer, room, edited => {
+      inspection = edited.job(job, tx.now)
+      surface = edited.surfaces[inspection.surface]
+      depth = if failure.layer is some(name) {
+        error.check_field("layer", surface.depth_of(name), "isn't in this surface")
+      } else {
+        inspection.task.depth
+      }
+
+      at_fault = copy surface.layers[depth].spec.name
+      (edited.inspect(job, :failed(depth), tx.now), at_fault)
+    })
+
+    var report = find_report(state, viewer, room, id)
+    report.layer = layer
+    report.last_inspection = Inspection {
+      passed: false,
+      note: failure.note,
+      by: viewer.id,
+      at: tx.now,
+    }
+
+    state.reports.put((site, room, id), Private(site, report))
+    http.empty(204)
   })
 }

@@ -1,5 +1,5 @@
 import tasks
-import server/scenarios
+import server/scenarios { move_clock }
 import ./helpers { defect_json, new_crew, with_server }
 
 with scenarios
@@ -42,5 +42,78 @@ test "whatever fails, an acknowledged defect is kept and a retry doesn't log it 
 
     expect senders.all(sender => sender.post(path, body).status() == 201)
     expect room.crew.inspector.get(path).int_at("items.size") == 3
+  })
+}
+
+test "a pipe is fixed and passed, and then its wall is closed as drying times allow" {
+  with_server(() => {
+    crew = new_crew()
+    room = crew.add_room("Kitchen")
+    _ = room.log_defect(room.add_wall("north wall"), "pipe", "leak")
+    room.work(crew.plasterer, "open board")
+    expect room.act(crew.inspector, "inspect leak", "pass").text_at("error") == "not_ready"
+    expect room.act(crew.inspector, "repair leak", "pass").text_at("error") == "not_an_inspection"
+
+    room.work(crew.plumber, "repair leak")
+    expect room.act(crew.plasterer, "restore board", "accept").text_at("error") == "not_ready"
+    expect room.act(crew.plumber, "inspect leak", "accept").status() == 403
+    for client in [crew.plumber, crew.manager] {
+      expect room.act(client, "inspect leak", "pass").status() == 403
+    }
+
+    expect room.act(crew.inspector, "inspect leak", "pass").status() == 204
+    expect crew.manager.get("{room.path}/defects").text_at("items.0.status") == "passed"
+
+    room.work(crew.plasterer, "restore board")
+    room.work(crew.plasterer, "restore plaster")
+    move_clock(23h)
+    expect room.job("restore paint").status == "waits_for_drying"
+    move_clock(1h)
+    room.work(crew.painter, "restore paint")
+    expect room.labels() == []
+  })
+}
+
+test "a failed inspection brings a new repair, and keeps the wall's restorations" {
+  with_server(() => {
+    crew = new_crew()
+    room = crew.add_room("Kitchen")
+    _ = room.log_defect(room.add_wall("north wall"), "pipe", "leak")
+    room.work(crew.plasterer, "open board")
+    room.work(crew.plumber, "repair leak")
+    (first_inspection, painting) = (room.job_path("inspect leak"), room.job("restore paint").id)
+
+    expect crew.inspector.post("{first_inspection}/fail", `{"note":"still drips"}`).status() == 204
+    expect room.labels()
+      == ["repair leak", "inspect leak", "restore board", "restore plaster", "restore paint"]
+    expect room.job("repair leak").note == "still drips"
+    expect room.job("restore paint").id == painting
+
+    // A late verdict on the first repair says nothing about the second.
+    room.work(crew.plumber, "repair leak")
+    expect crew.inspector.post("{first_inspection}/pass", "").status() == 404
+  })
+}
+
+test "a failed inspection that blames a deeper layer has the wall opened down to it" {
+  with_server(() => {
+    crew = new_crew()
+    room = crew.add_room("Kitchen")
+    _ = room.log_defect(room.add_wall("north wall"), "paint", "stain")
+    room.work(crew.painter, "repair stain")
+    move_clock(4h)
+    expect room.act(crew.inspector, "inspect stain", "fail", `{"note":"damp","layer":"roof"}`)
+        .status()
+      == 400
+    expect room.act(crew.inspector, "inspect stain", "fail", `{"note":"damp","layer":"pipe"}`)
+        .status()
+      == 204
+
+    expect room.labels() == [
+      "open board", "repair stain", "inspect stain", "restore board", "restore plaster",
+      "restore paint",
+    ]
+    expect room.job("repair stain").trade == "plumber"
+    expect crew.manager.get("{room.path}/defects").text_at("items.0.layer") == "pipe"
   })
 }

@@ -1,13 +1,14 @@
 // How a job is shown to clients.
 import json { Json }
 import ./access { Viewer }
+import ./defects
 import ./layers { Mess }
 import ./schedule { Job, Room, Status }
 import ./sequence { Step, Surface, Task }
 import ./state { State }
 
-// `defects` has the open defects that the job serves, and `description` is a repair's or an
-// inspection's own.
+// `defects` has the open defects that the job serves. A repair or an inspection also has its
+// defect's `description`, and the `note` from its last inspection if that failed.
 pub data JobView is Json {
   id: Text,
   kind: Text,
@@ -18,6 +19,7 @@ pub data JobView is Json {
   mess: Mess,
   defects: List<Text>,
   description: Text?,
+  note: Text?,
   status: Text,
   until: Moment?,
   accepted_by: Text?,
@@ -27,11 +29,7 @@ pub data JobView is Json {
 pub fn job_view(state: State, viewer: Viewer, room_id: Str, room: Room, job: Job) -> JobView {
   surface = room.surfaces[job.surface]
   booking = room.booking(job.id)
-  report = job.task.defect().map(id => {
-    copy viewer.read(
-      state.reports.get((viewer.site(), room_id, id)) else panic("a defect has a report")
-    )
-  })
+  report = job.task.defect().map(id => defects.find_report(state, viewer, room_id, id))
 
   JobView {
     id: job.id,
@@ -43,6 +41,7 @@ pub fn job_view(state: State, viewer: Viewer, room_id: Str, room: Room, job: Job
     mess: job.mess,
     defects: defects_served(surface, job.task),
     description: report?.description,
+    note: report?.last_inspection?.note,
     status: status_name(job.status),
     until: room.end_of_wait(job.status),
     accepted_by: booking?.by,

@@ -14,9 +14,14 @@ fn set_up_customer(name: Str) -> Customer {
   device = log_in("{name}-manager")
   room = crew.add_room("{name} kitchen")
   wall = room.add_wall("{name} wall")
-  for fault in ["leak", "drip", "rattle"] { _ = room.log_defect(wall, "pipe", "{name} {fault}") }
+  for fault in ["leak", "drip", "rattle", "knock", "kink"] {
+    _ = room.log_defect(wall, "pipe", "{name} {fault}")
+  }
+
   room.work(crew.plasterer, "open board")
-  room.work(crew.plumber, "repair {name} leak")
+  for fault in ["leak", "knock", "kink"] { room.work(crew.plumber, "repair {name} {fault}") }
+  expect room.act(crew.inspector, "inspect {name} knock", "pass").status() == 204
+  expect room.act(crew.inspector, "inspect {name} kink", "fail", `{"note":"bent"}`).status() == 204
   expect room.act(crew.plumber, "repair {name} drip", "accept").status() == 204
 
   (job, defects) = ("/sites/:site/rooms/:room/jobs/:job", "/sites/:site/rooms/:room/defects")
@@ -25,7 +30,7 @@ fn set_up_customer(name: Str) -> Customer {
     people: [crew.manager, crew.inspector, crew.plumber, crew.plasterer],
     refused: [
       (crew.manager, "{job}/*"),
-      (crew.inspector, "{writes} {defects}"),
+      (crew.inspector, "{writes} {defects} {job}/pass {job}/fail"),
       (crew.plumber, "{writes} {job}/accept {job}/finish"),
     ],
     leavers: [(spare, dismissal), (device, device.new_request("POST", "/logout", ""))],

@@ -45,6 +45,7 @@ table error_for(refusal: Refusal) -> error.Error {
   :wrong_trade       => error.forbidden("that job isn't in your trades", code: "wrong_trade")
   :not_ready         => error.conflict("that job isn't on offer now", code: "not_ready")
   :not_yours         => error.conflict("you haven't accepted that job", code: "not_yours")
+  :not_an_inspection => error.conflict("that job isn't an inspection", code: "not_an_inspection")
 }
 
 data NewRoom is Json { name: Name }

@@ -15,6 +15,7 @@ pub type Refusal =
   | wrong_trade
   | not_ready
   | not_yours
+  | not_an_inspection
 
 // A job that's `ready` is on offer. The cases after `recalled` say what a job is waiting for.
 pub type Status =
@@ -203,4 +204,20 @@ pub fn Room.finish(edit self, job_id: Str, by: Str, now: Moment) {
     dry_at = @surfaces[booking.surface].layers[booking.task.depth].dry_at
     @paint_dry_at = max(@paint_dry_at else dry_at, dry_at)
   }
+}
+
+// A failed defect needs repair again, in the layer at this depth.
+pub type Verdict = passed | failed(Size)
+
+// Returns the id of the defect that was inspected.
+pub fn Room.inspect(edit self, job_id: Str, verdict: Verdict, now: Moment) -> Text {
+  job = @job(job_id, now)
+  :inspect(defect) = job.task.step else fail Refusal.not_an_inspection
+  if job.status is not :ready { fail Refusal.not_ready }
+  match verdict {
+    :passed => @surfaces[job.surface].close_defect(defect)
+    :failed(depth) => @surfaces[job.surface].reopen_defect(defect, depth)
+  }
+
+  defect
 }

@@ -201,6 +201,21 @@ pub fn Surface.finish(edit self, task: Task, now: Moment) {
   }
 }
 
+pub fn Surface.close_defect(edit self, id: Str) {
+  claim @defects == (old @defects).filter(defect => defect.id != id)
+
+  @defects.retain(defect => defect.id != id)
+}
+
+// Sends a defect back for repair, at the depth where its cause is now thought to lie.
+pub fn Surface.reopen_defect(edit self, id: Str, depth: Size) {
+  require depth < @layers.size
+
+  for edit defect in @defects {
+    if defect.id == id { defect = Defect { id, depth, failures: defect.failures + 1 } }
+  }
+}
+
 // Work on a layer takes away the coats over it, and whatever it applies has to dry.
 fn Surface.disturb(edit self, task: Task, now: Moment) {
   for depth in 0..task.depth { @layers[depth].condition = :removed }

@@ -1,4 +1,5 @@
 // The stored data, and the rules that every change to it has to pass.
+import json { Json }
 import unicode
 import server/private_rows { Private }
 import server/saved_state { Tx }
@@ -18,6 +19,8 @@ pub type Remark = Text
   where not it.is_blank() and it.char_count() <= 1_000,
     "must have 1 to 1,000 characters, and not be blank"
 
+pub data Inspection is Json { passed: Bool, note: Remark?, by: Text, at: Moment }
+
 // What was written about a defect. Its room holds only what the order of work depends on, since the
 // whole room is saved again at every change.
 pub data Report {
@@ -26,6 +29,7 @@ pub data Report {
   description: Remark,
   logged_by: Text,
   logged_at: Moment,
+  last_inspection: Inspection? = none,
 }
 
 // The key of most rows: a site's id, and then that of the member or thing on it.
