@@ -4,17 +4,17 @@ import error
 import server/http { SignedIn }
 import server/private_rows { Private, Reader }
 import ./names { Name }
-import ./schedule { Job, Room }
+import ./schedule { Job, Refusal, Room }
 import ./state { Key, Role, Seat, State }
 
-pub type Action = look | manage | log_defects | inspect | do_jobs
+pub type Action = look | manage | log_defects | inspect | do_jobs | give_back
 
 table may(role: Role, action: Action) -> Bool {
-  _              | :look                    => true
-  :manager       | :manage or :log_defects  => true
-  :inspector     | :log_defects or :inspect => true
-  :subcontractor | :do_jobs                 => true
-  _              | _                        => false
+  _              | :look                                 => true
+  :manager       | :manage or :log_defects or :give_back => true
+  :inspector     | :log_defects or :inspect              => true
+  :subcontractor | :do_jobs or :give_back                => true
+  _              | _                                     => false
 }
 
 // A member of one site's crew, who has been allowed an action there.
@@ -62,6 +62,13 @@ pub fn Viewer.is_concerned_with(self, room: Room, job: Job) -> Bool {
     :manager => is_offered or holder is not none
     :inspector => is_offered and job.task.step is :inspect(_)
     :subcontractor => (is_offered and job.is_for(@seat.trades)) or holder == @id
+  }
+}
+
+// A manager may take back anyone's job, as when its subcontractor has left the site.
+pub fn Viewer.check_may_give_back(self, room: Room, job_id: Str) {
+  if room.booking(job_id) is some(booking) and booking.by != @id and @seat.role is not :manager {
+    fail Refusal.not_yours
   }
 }
 

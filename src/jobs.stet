@@ -1,4 +1,4 @@
-// The routes by which jobs are offered, accepted and finished.
+// The routes by which jobs are offered, accepted, finished and given back.
 import json { Json }
 import server/http { Request, Response, SignedIn }
 import server/verbs { Verbs }
@@ -13,6 +13,7 @@ pub fn add_routes(edit router: http.Router<Text>) {
   router.read("GET /sites/:site/rooms/:room/jobs", list_in_room)
   router.write("POST /sites/:site/rooms/:room/jobs/:job/accept", accept)
   router.write("POST /sites/:site/rooms/:room/jobs/:job/finish", finish)
+  router.write("POST /sites/:site/rooms/:room/jobs/:job/give-back", give_back)
 }
 
 data RoomJobs is Json { room: Text, name: Text, jobs: List<JobView> }
@@ -67,6 +68,28 @@ fn finish(caller: SignedIn<Text>, request: Request, site: Str, room: Str, job: S
   database.write(request, caller, (state, tx) => {
     viewer = access.admit(state, caller, site, :do_jobs)
     rooms.change(edit state, viewer, room, edited => edited.finish(job, viewer.id, tx.now))
+    http.empty(204)
+  })
+}
+
+// There's no default, since a wrong guess would either hide wet paint or hold up a dry room.
+data GiveBack is Json { started: Bool }
+
+fn give_back(
+  caller: SignedIn<Text>,
+  request: Request,
+  site: Str,
+  room: Str,
+  job: Str,
+  body: GiveBack,
+) -> Response {
+  database.write(request, caller, (state, tx) => {
+    viewer = access.admit(state, caller, site, :give_back)
+    rooms.change(edit state, viewer, room, edited => {
+      viewer.check_may_give_back(edited, job)
+      edited.give_back(job, body.started, tx.now)
+    })
+
     http.empty(204)
   })
 }

@@ -100,3 +100,31 @@ test "when painting is accepted just as dusty work is logged and accepted, only 
     expect statuses.sorted() == [204, 409]
   })
 }
+
+test "a job stays booked when its subcontractor leaves, until a manager takes it back" {
+  with_server(() => {
+    crew = new_crew()
+    room = crew.add_room("Kitchen")
+    _ = room.log_defect(room.add_wall("north wall"), "paint", "scuff")
+    untouched = `{"started":false}`
+    expect room.act(crew.painter, "repair scuff", "give-back", untouched).text_at("error")
+      == "not_accepted"
+    expect room.act(crew.painter, "repair scuff", "accept").status() == 204
+    expect room.act(crew.painter, "repair scuff", "give-back", "\{}").status() == 400
+    expect room.act(crew.painter, "repair scuff", "give-back", untouched).status() == 204
+    expect room.act(crew.painter, "repair scuff", "accept").status() == 204
+
+    expect crew.manager.delete("{crew.path}/crew/{crew.newest_id()}").status() == 204
+    expect room.job("repair scuff").status == "under_way"
+    for (client, status) in [
+      (crew.painter, 404),
+      (crew.plumber, 403),
+      (crew.inspector, 403),
+      (crew.manager, 204),
+    ] {
+      expect room.act(client, "repair scuff", "give-back", untouched).status() == status
+    }
+
+    expect room.job("repair scuff").status == "offered"
+  })
+}

@@ -29,9 +29,9 @@ fn set_up_customer(name: Str) -> Customer {
   Customer {
     people: [crew.manager, crew.inspector, crew.plumber, crew.plasterer],
     refused: [
-      (crew.manager, "{job}/*"),
+      (crew.manager, "{job}/* except {job}/give-back"),
       (crew.inspector, "{writes} {defects} {job}/pass {job}/fail"),
-      (crew.plumber, "{writes} {job}/accept {job}/finish"),
+      (crew.plumber, "{writes} {job}/accept {job}/finish {job}/give-back"),
     ],
     leavers: [(spare, dismissal), (device, device.new_request("POST", "/logout", ""))],
   }

@@ -44,7 +44,8 @@ table error_for(refusal: Refusal) -> error.Error {
   :no_such_job       => error.not_found()
   :wrong_trade       => error.forbidden("that job isn't in your trades", code: "wrong_trade")
   :not_ready         => error.conflict("that job isn't on offer now", code: "not_ready")
-  :not_yours         => error.conflict("you haven't accepted that job", code: "not_yours")
+  :not_yours         => error.forbidden("someone else accepted that job", code: "not_yours")
+  :not_accepted      => error.conflict("nobody has accepted that job", code: "not_accepted")
   :not_an_inspection => error.conflict("that job isn't an inspection", code: "not_an_inspection")
 }
 

@@ -15,6 +15,7 @@ pub type Refusal =
   | wrong_trade
   | not_ready
   | not_yours
+  | not_accepted
   | not_an_inspection
 
 // A job that's `ready` is on offer. The cases after `recalled` say what a job is waiting for.
@@ -195,13 +196,51 @@ pub fn Room.accept(edit self, job_id: Str, by: Str, trades: [Name], now: Moment)
 // A recalled job can be finished too, since the record has to follow what was really done. The plan
 // then opens its layer again.
 pub fn Room.finish(edit self, job_id: Str, by: Str, now: Moment) {
-  _ = @job(job_id, now)
-  booking = copy (@booking(job_id) else fail Refusal.not_yours)
+  claim if succeeds { (old self).booking(job_id)?.by == by }
+  claim if succeeds { @waits_for_paint_of(old self, job_id, now) }
+
+  booking = @booking_of_job(job_id, now)
   if booking.by != by { fail Refusal.not_yours }
   @surfaces[booking.surface].finish(booking.task, now)
-  @bookings.retain(other => other.job != job_id)
+  @end_work(booking, now)
+}
+
+// Puts an accepted job back among those to be offered. If it was started, its layer is left damaged
+// and what was applied has to dry.
+pub fn Room.give_back(edit self, job_id: Str, was_started: Bool, now: Moment) {
+  claim if succeeds and was_started { @waits_for_paint_of(old self, job_id, now) }
+
+  booking = @booking_of_job(job_id, now)
+  if was_started {
+    @surfaces[booking.surface].abandon(booking.task, now)
+    @end_work(booking, now)
+  } else {
+    @bookings.retain(other => other.job != job_id)
+  }
+}
+
+// If that job was painting, the room now counts as wet for at least its layer's drying time.
+spec fn Room.waits_for_paint_of(self, before: Room, job_id: Str, now: Moment) -> Bool {
+  if before.booking(job_id) is some(booking) and booking.mess is :wet_paint {
+    @paint_dry_at is some(dry_at)
+      and before.surfaces.get(booking.surface) is some(surface)
+      and surface.layers.get(booking.task.depth) is some(layer)
+      and dry_at >= now + 1m * layer.spec.dry_minutes
+  }
+}
+
+fn Room.booking_of_job(self, job_id: Str, now: Moment) -> Booking {
+  _ = @job(job_id, now)
+  @booking(job_id) else fail Refusal.not_accepted
+}
+
+// Ends a booking under which some work was done.
+fn Room.end_work(edit self, booking: Booking, now: Moment) {
+  require @bookings.has(booking)
+
+  @bookings.retain(other => other.job != booking.job)
   if booking.mess is :wet_paint {
-    dry_at = @surfaces[booking.surface].layers[booking.task.depth].dry_at
+    dry_at = now + 1m * @surfaces[booking.surface].layers[booking.task.depth].spec.dry_minutes
     @paint_dry_at = max(@paint_dry_at else dry_at, dry_at)
   }
 }

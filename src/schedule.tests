@@ -38,6 +38,12 @@ fn Trial.accept(edit self, label: Str) { @room.accept(@job(label).id, "sam", all
 
 fn Trial.finish(edit self, label: Str) { @room.finish(@job(label).id, "sam", @now) }
 
+fn Trial.give_back(edit self, label: Str, was_started: Bool) {
+  @room.give_back(@job(label).id, was_started, @now)
+}
+
+fn Trial.pass(edit self, label: Str) { _ = @room.inspect(@job(label).id, :passed, @now) }
+
 fn Trial.work(edit self, labels: [Text]) {
   for label in labels {
     @accept(label)
@@ -50,7 +56,7 @@ test "a job goes to one subcontractor of its trade, who alone can finish it" {
   (id, now) = (trial.job("open north board").id, trial.now)
   expect trial.accept("repair leak") fails :not_ready
   expect trial.room.accept(id, "bo", ["plumber"], now) fails :wrong_trade
-  expect trial.finish("open north board") fails :not_yours
+  expect trial.finish("open north board") fails :not_accepted
 
   trial.accept("open north board")
   expect trial.room.accept(id, "bo", all_trades, now) fails :not_ready
@@ -103,6 +109,40 @@ test "a job is recalled by a defect beneath it, and keeps its surface until it e
   trial.room.log_defect("north", "crack", plaster)
   expect trial.job("repair scuff").status == :recalled
   expect trial.job("repair crack").status == :surface_in_use
+}
+
+test "a recalled closing is opened again, unless it hadn't been started" {
+  var trial = trial_with([("north", "leak", pipe)])
+  trial.work(["open north board", "repair leak"])
+  trial.pass("inspect leak")
+  trial.accept("restore north board")
+  trial.room.log_defect("north", "rattle", pipe)
+  expect trial.job("restore north board").status == :recalled and trial.offers() == []
+
+  match each("untouched", "begun", "finished") {
+    "untouched" => trial.give_back("restore north board", false)
+    "begun" => {
+      trial.give_back("restore north board", true)
+      trial.work(["open north board"])
+    }
+    else => {
+      trial.finish("restore north board")
+      trial.work(["open north board"])
+    }
+  }
+
+  expect trial.offers() == ["repair rattle"]
+}
+
+test "painting that's given back half done still has to dry" {
+  var trial = trial_with([("north", "scuff", paint)])
+  trial.accept("repair scuff")
+  trial.room.log_defect("east", "hole", board)
+  was_started = each(true, false)
+  trial.give_back("repair scuff", was_started)
+  expect trial.offers() == if was_started { [] } else { ["repair hole"] }
+  trial.now += 4h
+  expect trial.offers() == ["repair hole"]
 }
 
 test "a room has at most 100 surfaces" {

@@ -201,6 +201,14 @@ pub fn Surface.finish(edit self, task: Task, now: Moment) {
   }
 }
 
+// Records that a trade began this task and left it unfinished.
+pub fn Surface.abandon(edit self, task: Task, now: Moment) {
+  require task.depth < @layers.size
+
+  @disturb(task, now)
+  if task.step is :open | :restore { @layers[task.depth].condition = :damaged }
+}
+
 pub fn Surface.close_defect(edit self, id: Str) {
   claim @defects == (old @defects).filter(defect => defect.id != id)
 
