@@ -12,6 +12,7 @@ import server/saved_state
 import ./access
 import ./accounts
 import ./defects
+import ./holdups
 import ./jobs
 import ./rooms
 import ./sites
@@ -26,6 +27,7 @@ fn add_routes(edit router: http.Router<Text>) {
   rooms.add_routes(edit router)
   defects.add_routes(edit router)
   jobs.add_routes(edit router)
+  holdups.add_routes(edit router)
   router.health("/healthz", () => true)
 }
 

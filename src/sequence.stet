@@ -157,6 +157,15 @@ pub fn Surface.mess_of(self, task: Task) -> Mess {
   }
 }
 
+pub fn Surface.has_work_left(self) -> Bool {
+  not @defects.is_empty() or @layers.any(layer => layer.condition is not :intact)
+}
+
+// When its last layer dried, or will.
+pub fn Surface.dry_at(self) -> Moment {
+  @layers.map(layer => layer.dry_at).max() else panic("a surface has a layer")
+}
+
 // Returns when the surface will be dry enough for this task, or none if it is now. A repair doesn't
 // wait for its own layer, so that a trade can do all of its work there in one visit.
 pub fn Surface.drying_until(self, task: Task, now: Moment) -> Moment? {
