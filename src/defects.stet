@@ -17,11 +17,12 @@ pub fn add_routes(edit router: http.Router<Text>) {
   })
 
   router.read("GET /sites/:site/rooms/:room/defects", list)
+  router.write("POST /sites/:site/rooms/:room/defects/:defect/withdraw", withdraw)
   router.write("POST /sites/:site/rooms/:room/jobs/:job/pass", pass_inspection)
   router.write("POST /sites/:site/rooms/:room/jobs/:job/fail", fail_inspection)
 }
 
-type Status = awaiting_repair | awaiting_inspection | passed
+type Status = awaiting_repair | awaiting_inspection | passed | withdrawn
 
 data DefectView is Json {
   id: Text,
@@ -32,18 +33,30 @@ data DefectView is Json {
   logged_by: Text,
   logged_at: Moment,
   last_inspection: Inspection?,
+  withdrawn_by: Text?,
 }
 
 fn view(id: Str, report: Report, room: Room) -> DefectView {
-  Report { surface, layer, description, logged_by, logged_at, last_inspection } = report
-  status: Status = if last_inspection?.passed == true {
-    :passed
-  } else {
-    defect = room.surfaces[surface].defect(id) else panic("an open defect is on its surface")
-    if defect.is_repaired { :awaiting_inspection } else { :awaiting_repair }
+  DefectView {
+    id,
+    surface: report.surface,
+    layer: report.layer,
+    description: report.description,
+    status: status_of(id, report, room),
+    logged_by: report.logged_by,
+    logged_at: report.logged_at,
+    last_inspection: report.last_inspection,
+    withdrawn_by: report.withdrawn_by,
   }
+}
 
-  DefectView { id, surface, layer, description, status, logged_by, logged_at, last_inspection }
+fn status_of(id: Str, report: Report, room: Room) -> Status {
+  match room.surfaces[report.surface].defect(id) {
+    some(defect) => if defect.is_repaired { :awaiting_inspection } else { :awaiting_repair }
+    none if report.withdrawn_by is not none => :withdrawn
+    none if report.last_inspection?.passed == true => :passed
+    none => panic("a defect ends by passing or being withdrawn")
+  }
 }
 
 pub fn find_report(state: State, viewer: Viewer, room: Str, id: Str) -> Report {
@@ -115,6 +128,30 @@ fn list(
     listing(reports.page(wanted.from, wanted.limit, ((_, _, id), stored) => {
       view(id, viewer.read(stored), found)
     }))
+  })
+}
+
+fn withdraw(
+  caller: SignedIn<Text>,
+  request: Request,
+  site: Str,
+  room: Str,
+  defect: Str,
+) -> Response {
+  database.write(request, caller, (state, _) => {
+    viewer = access.admit(state, caller, site, :log_defects)
+    var report = copy viewer.read(error.found(state.reports.get((site, room, defect))))
+    rooms.change(edit state, viewer, room, edited => {
+      if status_of(defect, report, edited) is :passed | :withdrawn {
+        fail error.conflict("that defect is already closed", code: "closed")
+      }
+
+      edited.withdraw_defect(report.surface, defect)
+    })
+
+    report.withdrawn_by = viewer.id
+    state.reports.put((site, room, defect), Private(site, report))
+    http.empty(204)
   })
 }
 

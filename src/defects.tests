@@ -117,3 +117,31 @@ test "a failed inspection that blames a deeper layer has the wall opened down to
     expect crew.manager.get("{room.path}/defects").text_at("items.0.layer") == "pipe"
   })
 }
+
+test "a defect can be withdrawn until it's worked on, and what was opened for it is restored" {
+  with_server(() => {
+    crew = new_crew()
+    room = crew.add_room("Kitchen")
+    wall = room.add_wall("north wall")
+    [leak, twin] = ["leak", "twin"].map(
+      fault => "{room.path}/defects/{room.log_defect(wall, "pipe", fault)}/withdraw"
+    ) else panic("two defects")
+    expect room.act(crew.plasterer, "open board", "accept").status() == 204
+    expect crew.plumber.post(twin, "").status() == 403
+    expect crew.inspector.post(twin, "").status() == 204
+    expect crew.inspector.post(twin, "").text_at("error") == "closed"
+    expect crew.manager.get("{room.path}/defects").text_at("items.1.status") == "withdrawn"
+
+    expect crew.manager.post(leak, "").text_at("error") == "work_under_way"
+    expect room.act(crew.plasterer, "open board", "finish").status() == 204
+    if each(true, false) {
+      expect crew.manager.post(leak, "").status() == 204
+      expect room.labels() == ["restore board", "restore plaster", "restore paint"]
+    } else {
+      room.work(crew.plumber, "repair leak")
+      expect crew.manager.post(leak, "").text_at("error") == "needs_inspection"
+      expect room.act(crew.inspector, "inspect leak", "fail", `{"note":"drips"}`).status() == 204
+      expect crew.manager.post(leak, "").text_at("error") == "needs_inspection"
+    }
+  })
+}

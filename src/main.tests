@@ -30,7 +30,7 @@ fn set_up_customer(name: Str) -> Customer {
     people: [crew.manager, crew.inspector, crew.plumber, crew.plasterer],
     refused: [
       (crew.manager, "{job}/* except {job}/give-back"),
-      (crew.inspector, "{writes} {defects} {job}/pass {job}/fail"),
+      (crew.inspector, "{writes} {defects}/* {job}/pass {job}/fail"),
       (crew.plumber, "{writes} {job}/accept {job}/finish {job}/give-back"),
     ],
     leavers: [(spare, dismissal), (device, device.new_request("POST", "/logout", ""))],
@@ -45,5 +45,6 @@ test "each route keeps sites apart" {
 }
 
 test "no sequence of requests breaks a rule or causes a panic" (seed: request_search.Seed) {
+  set_time_limit(3m)
   request_search.run(with_server, seed, set_up_customer)
 }

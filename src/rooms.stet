@@ -47,6 +47,8 @@ table error_for(refusal: Refusal) -> error.Error {
   :not_yours         => error.forbidden("someone else accepted that job", code: "not_yours")
   :not_accepted      => error.conflict("nobody has accepted that job", code: "not_accepted")
   :not_an_inspection => error.conflict("that job isn't an inspection", code: "not_an_inspection")
+  :needs_inspection  => error.conflict("it has been worked on", code: "needs_inspection")
+  :work_under_way    => error.conflict("an accepted job depends on it", code: "work_under_way")
 }
 
 data NewRoom is Json { name: Name }

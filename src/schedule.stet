@@ -17,6 +17,8 @@ pub type Refusal =
   | not_yours
   | not_accepted
   | not_an_inspection
+  | needs_inspection
+  | work_under_way
 
 // A job that's `ready` is on offer. The cases after `recalled` say what a job is waiting for.
 pub type Status =
@@ -259,4 +261,21 @@ pub fn Room.inspect(edit self, job_id: Str, verdict: Verdict, now: Moment) -> Te
   }
 
   defect
+}
+
+// Drops a defect that was logged by mistake. Once it has been worked on, only an inspection ends
+// it.
+pub fn Room.withdraw_defect(edit self, surface_id: Str, id: Str) {
+  var surface = copy @surfaces[surface_id]
+  defect = surface.defect(id) else panic("an open defect is on its surface")
+  if defect.was_worked_on { fail Refusal.needs_inspection }
+  surface.close_defect(id)
+
+  // An accepted job has to stay in the plan, or nobody could finish it.
+  plan = surface.plan()
+  if @bookings.any(booking => booking.surface == surface_id and not plan.has(booking.task)) {
+    fail Refusal.work_under_way
+  }
+
+  @surfaces[surface_id] = surface
 }

@@ -23,7 +23,13 @@ fn Layer.needs_opening(self) -> Bool {
 
 // A defect that awaits repair, or inspection if it `is_repaired`. `depth` is the layer that it's
 // in.
-pub data Defect { id: Text, depth: Size, is_repaired: Bool = false, failures: Int = 0 }
+pub data Defect {
+  id: Text,
+  depth: Size,
+  is_repaired: Bool = false,
+  was_worked_on: Bool = false,
+  failures: Int = 0,
+}
 
 // A repair and an inspection hold their defect's id.
 pub type Step = open | repair(Text) | inspect(Text) | restore
@@ -229,13 +235,19 @@ pub fn Surface.reopen_defect(edit self, id: Str, depth: Size) {
   require depth < @layers.size
 
   for edit defect in @defects {
-    if defect.id == id { defect = Defect { id, depth, failures: defect.failures + 1 } }
+    if defect.id == id {
+      defect = Defect { ..defect, depth, is_repaired: false, failures: defect.failures + 1 }
+    }
   }
 }
 
 // Work on a layer takes away the coats over it, and whatever it applies has to dry.
 fn Surface.disturb(edit self, task: Task, now: Moment) {
   for depth in 0..task.depth { @layers[depth].condition = :removed }
+  for edit defect in @defects {
+    if task.defect() == defect.id { defect.was_worked_on = true }
+  }
+
   if task.step is not :open {
     edit layer = @layers[task.depth]
     layer.dry_at = max(layer.dry_at, now + 1m * layer.spec.dry_minutes)

@@ -30,6 +30,7 @@ pub data Report {
   logged_by: Text,
   logged_at: Moment,
   last_inspection: Inspection? = none,
+  withdrawn_by: Text? = none,
 }
 
 // The key of most rows: a site's id, and then that of the member or thing on it.
