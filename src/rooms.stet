@@ -18,6 +18,7 @@ pub fn add_routes(edit router: http.Router<Text>) {
   router.read("GET /sites/:site/rooms", list)
   router.read("GET /sites/:site/rooms/:room", show)
   router.write("POST /sites/:site/rooms/:room/surfaces", add_surface)
+  router.write("PUT /sites/:site/rooms/:room/surfaces/:surface", redescribe_surface)
 }
 
 pub fn find(state: State, viewer: Viewer, id: Str) -> Room {
@@ -49,6 +50,8 @@ table error_for(refusal: Refusal) -> error.Error {
   :not_an_inspection => error.conflict("that job isn't an inspection", code: "not_an_inspection")
   :needs_inspection  => error.conflict("it has been worked on", code: "needs_inspection")
   :work_under_way    => error.conflict("an accepted job depends on it", code: "work_under_way")
+  :no_such_surface   => error.not_found()
+  :layers_in_use     => error.conflict("its layers are being worked on", code: "layers_in_use")
 }
 
 data NewRoom is Json { name: Name }
@@ -115,6 +118,23 @@ fn add_surface(
     change(edit state, viewer, room, edited => {
       edited.add_surface(id, new.name, new.layers)
       Created(surface_view(id, edited.surfaces[id])).respond()
+    })
+  })
+}
+
+fn redescribe_surface(
+  caller: SignedIn<Text>,
+  request: Request,
+  site: Str,
+  room: Str,
+  surface: Str,
+  new: NewSurface,
+) -> Response {
+  database.write(request, caller, (state, tx) => {
+    viewer = access.admit(state, caller, site, :manage)
+    change(edit state, viewer, room, edited => {
+      edited.redescribe_surface(surface, new.name, new.layers, tx.now)
+      http.json_of(200, surface_view(surface, edited.surfaces[surface]))
     })
   })
 }

@@ -19,6 +19,8 @@ pub type Refusal =
   | not_an_inspection
   | needs_inspection
   | work_under_way
+  | no_such_surface
+  | layers_in_use
 
 // A job that's `ready` is on offer. The cases after `recalled` say what a job is waiting for.
 pub type Status =
@@ -64,6 +66,19 @@ pub fn Room.add_surface(edit self, id: Str, name: Name, specs: LayerSpecs) {
   if @surfaces.size >= max_surfaces { fail Refusal.too_many_surfaces }
   if @surfaces.any((_, other) => names.same(other.name, name)) { fail Refusal.name_taken }
   @surfaces[id] = Surface(name, specs)
+}
+
+// An accepted job keeps the terms that it was offered on, so this waits until there's none.
+pub fn Room.redescribe_surface(edit self, id: Str, name: Name, specs: LayerSpecs, now: Moment) {
+  surface = @surfaces.get(id) else fail Refusal.no_such_surface
+  if @surfaces.any((other_id, other) => other_id != id and names.same(other.name, name)) {
+    fail Refusal.name_taken
+  }
+
+  if @bookings.any(booking => booking.surface == id) { fail Refusal.work_under_way }
+  is_in_use = surface.has_work_left() or now < surface.dry_at()
+  if is_in_use and not surface.has_layers_named_as(specs) { fail Refusal.layers_in_use }
+  @surfaces[id].redescribe(name, specs)
 }
 
 pub fn Room.log_defect(edit self, surface_id: Str, id: Str, depth: Size) {

@@ -64,6 +64,26 @@ pub fn Surface.new(name: Name, specs: LayerSpecs) -> Surface {
   Surface { name, layers: specs.map(spec => Layer { spec }) }
 }
 
+pub fn Surface.has_layers_named_as(self, specs: LayerSpecs) -> Bool {
+  specs.size == @layers.size
+    and every depth, spec in specs { names.same(spec.name, @layers[depth].spec.name) }
+}
+
+// Corrects the description. While there's work left, the layers themselves have to stay the same.
+pub fn Surface.redescribe(edit self, name: Name, specs: LayerSpecs) {
+  require @has_layers_named_as(specs) or not @has_work_left()
+
+  @name = name
+  if @has_layers_named_as(specs) {
+    for depth, spec in specs { @layers[depth].spec = spec }
+  } else {
+    // Rounds go on from the highest so far, so that no job's id is used again.
+    round = @layers.map(layer => max(layer.times_opened, layer.times_restored)).max()
+      else panic("a surface has a layer")
+    @layers = specs.map(spec => Layer { spec, times_opened: round, times_restored: round })
+  }
+}
+
 pub fn Surface.depth_of(self, layer_name: Str) -> Size? {
   @layers.find_where(layer => names.same(layer.spec.name, layer_name))
 }
