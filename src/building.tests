@@ -141,7 +141,12 @@ fn Building.has_wet_coat(self, matches: fn(Coat) -> Bool) -> Bool {
 
 fn Building.expect_sensible_offer(self, job: Job) {
   (coats, at) = (@walls[job.surface], job.task.depth)
-  expect not @in_hand.any(held => held.id == job.id)
+  for held in @in_hand.filter(held => held.surface == job.surface) {
+    // Only work on different defects of one layer can share a wall.
+    expect held.id != job.id and held.task.depth == at
+    expect held.task.step is :repair(_) and job.task.step is :repair(_) | :inspect(_)
+  }
+
   expect coats[..at].all(coat => coat.is_gone or coat.spec.opening is :not_needed)
   for depth, coat in coats {
     expect coat.wet_until <= @now or (depth == at and job.task.step is :repair(_))
