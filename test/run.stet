@@ -1,5 +1,6 @@
-// Tries the built server, for what a simulation can't show: real sockets and files, and speed. It's
-// given the program's path in PROGRAM, a free port in PORT, and that port's address in URL.
+// Takes the largest room that the limits allow through the built server, and kills it
+// on the way. It's given the program's path in PROGRAM, a free port in PORT, and its address in
+// URL.
 import exec
 import json { Json }
 import settings
@@ -7,8 +8,16 @@ import unix
 import web
 
 data Login is Json { name: Text, password: Text }
-data Joined is Json { token: Text }
-data Named is Json { name: Text }
+data Seat is Json { name: Text, role: Text, trades: List<Text> }
+data Layer { name: Text, trade: Text, opening: Text, fitting: Text }
+data Surface is Json { name: Text, layers: List<Layer> }
+data Defect { surface: Text, layer: Text, description: Text }
+data Defects is Json { defects: List<Defect> }
+
+data Token is Json { token: Text }
+data Made is Json { id: Text }
+data Job { id: Text, kind: Text, status: Text, defects: List<Text> }
+data Jobs is Json { jobs: List<Job> }
 
 // Starts the server, and waits until it says that it's ready.
 fn start() -> exec.Child {
@@ -19,15 +28,102 @@ fn start() -> exec.Child {
   server
 }
 
-fn main() {
+fn sign_up(name: Str) -> web.Client {
   url = settings.url("URL") else panic("URL isn't set")
-  var api = web.Client { site: web.site(url) }
+  var client = web.Client { site: web.site(url) }
+  login = Login { name, password: "a long password" }
+  client.auth =
+    web.bearer_from_secret(client.post_json<Token>("/join", json.encode(login)).token, url)
+  client
+}
+
+// Fails unless the reply is a 2xx.
+fn send(client: web.Client, method: Str, path: Url, body: Str = "") {
+  request = web.Request { method, body: :bytes("application/json", body), max_body: 256 << 20 }
+  _ = client.request(
+    path,
+    if body == "" { web.Request { ..request, body: :empty } } else { request },
+  )
+}
+
+// A name of the full 100 characters, nearly all of which take four bytes.
+fn long_name(number: Int) -> Text { "𐐀".repeat(97) + number.zero_pad(3) }
+
+fn largest_surface(number: Int) -> Text {
+  layers = List.filled_by(16, depth => Layer {
+    name: long_name(depth),
+    trade: long_name(49),
+    opening: "dusty",
+    fitting: "clean",
+  })
+
+  json.encode(Surface { name: long_name(number), layers })
+}
+
+fn main() {
+  var server = start()
+  (manager, inspector, builder) = (sign_up("meg"), sign_up("ivy"), sign_up("sam"))
+  named = json.object().put("name", long_name(0)).finish()
+  site = manager.post_json<Made>("/sites", named).id
+  for seat in [
+    Seat { name: "ivy", role: "inspector", trades: [] },
+    Seat { name: "sam", role: "subcontractor", trades: List.filled_by(50, i => long_name(i)) },
+  ] {
+    send(manager, "POST", "/sites/{site}/crew", json.encode(seat))
+  }
+
+  room = manager.post_json<Made>("/sites/{site}/rooms", named).id
+  surfaces = List.filled_by(100, i => {
+    manager.post_json<Made>("/sites/{site}/rooms/{room}/surfaces", largest_surface(i)).id
+  })
+
+  send(manager, "PUT", "/sites/{site}/rooms/{room}/surfaces/{surfaces[0]}", largest_surface(0))
+
+  // One defect is at the bottom of each of 99 surfaces, and the other 401 are on top of the last.
+  description = "𐐀".repeat(1_000)
+  defects = List.filled_by(500, i => if i < 99 {
+    Defect { surface: surfaces[i], layer: long_name(15), description }
+  } else {
+    Defect { surface: surfaces[99], layer: long_name(0), description }
+  })
+
+  for list in defects.chunks(200) {
+    send(inspector, "POST", "/sites/{site}/rooms/{room}/defects", json.encode(Defects {
+      defects: list,
+    }))
+  }
+
+  jobs = manager.get_json<Jobs>("/sites/{site}/rooms/{room}/jobs").jobs
+  offers = jobs.filter(job => job.status == "offered")
+  if jobs.size != 99 * 32 + 401 * 2 or offers.size != 500 { panic("the plan is the wrong size") }
+  send(manager, "GET", "/sites/{site}/jobs")
+  send(inspector, "GET", "/sites/{site}/jobs")
+  send(builder, "GET", "/sites/{site}/jobs")
+  for job in offers.last_items(50) {
+    send(builder, "POST", "/sites/{site}/rooms/{room}/jobs/{job.id}/accept")
+  }
+
+  _ = exec.stop(server, :kill, 0s)
   server = start()
-  login = Login { name: "ann", password: "a long password" }
-  token = api.post_json<Joined>("/join", json.encode(login)).token
-  api.auth = web.bearer_from_secret(copy token, url)
-  site = api.post_json<Named>("/sites", json.encode(Named { name: "Mill Lane" }))
-  if site.name != "Mill Lane" { panic("the site wasn't made") }
+
+  [first, second, third] = offers.last_items(3) else panic("there are three offers")
+  for job in [first, second] {
+    send(builder, "POST", "/sites/{site}/rooms/{room}/jobs/{job.id}/finish")
+  }
+
+  send(builder, "POST", "/sites/{site}/rooms/{room}/jobs/{third.id}/give-back", `{"started":false}`)
+  send(inspector, "POST", "/sites/{site}/rooms/{room}/defects/{third.defects[0]}/withdraw")
+
+  [good, bad] = manager.get_json<Jobs>("/sites/{site}/rooms/{room}/jobs").jobs
+      .filter(job => job.kind == "inspect" and job.status == "offered")
+    else panic("a repair was lost")
+  send(inspector, "POST", "/sites/{site}/rooms/{room}/jobs/{good.id}/pass")
+  failure = json.object().put("note", description).put("layer", long_name(15)).finish()
+  send(inspector, "POST", "/sites/{site}/rooms/{room}/jobs/{bad.id}/fail", failure)
+
+  send(manager, "GET", "/sites/{site}/rooms/{room}")
+  send(manager, "GET", "/sites/{site}/rooms/{room}/defects?limit=200")
+  send(manager, "GET", "/sites/{site}/holdups")
 
   // On Windows, :term is a kill.
   stopped = exec.stop(server, :term, 10s)
