@@ -3,9 +3,9 @@
 import error
 import server/http { SignedIn }
 import server/private_rows { Private, Reader }
-import ./names { Name }
+import ./names { NameSet }
 import ./schedule { Job, Refusal, Room }
-import ./state { Key, Role, Seat, State }
+import ./state { Key, Role, State }
 
 pub type Action = look | manage | log_defects | inspect | do_jobs | give_back
 
@@ -18,7 +18,7 @@ table may(role: Role, action: Action) -> Bool {
 }
 
 // A member of one site's crew, who has been allowed an action there.
-pub check Viewer { reader: Reader, pub readonly id: Text, seat: Seat }
+pub check Viewer { reader: Reader, pub readonly id: Text, role: Role, pub readonly trades: NameSet }
 
 // A site that the caller isn't on gets 404, as if it didn't exist.
 pub fn admit(state: State, caller: SignedIn<Text>, site: Str, action: Action) -> Viewer {
@@ -26,14 +26,14 @@ pub fn admit(state: State, caller: SignedIn<Text>, site: Str, action: Action) ->
     result.reader.owner == site
       and result.id == caller.id
       and state.seats.row((site, caller.id)) is not none
-      and may(result.seat.role, action)
+      and may(result.role, action)
   }
 
   stored = error.found(state.seats.get((site, caller.id)))
   reader = private_rows.read_as(site)
   seat = copy error.found(stored.read(reader))
   if not may(seat.role, action) { fail error.forbidden("your role doesn't allow that") }
-  Viewer { reader, id: caller.id, seat }
+  Viewer { reader, id: caller.id, role: seat.role, trades: NameSet(seat.trades) }
 }
 
 // For what a member may do about themselves, and a manager about anyone.
@@ -50,24 +50,22 @@ pub fn Viewer.site(self) -> Str { @reader.owner }
 
 pub fn Viewer.key(self, id: Str) -> Key { (@site(), id) }
 
-pub fn Viewer.role_name(self) -> Str { @seat.role.name }
-
-pub fn Viewer.trades(self) -> [Name] { @seat.trades }
+pub fn Viewer.role_name(self) -> Str { @role.name }
 
 // Whether a job belongs on this viewer's list. A manager's has all that's on offer or accepted.
 pub fn Viewer.is_concerned_with(self, room: Room, job: Job) -> Bool {
   is_offered = job.status is :ready
   holder = room.booking(job.id)?.by
-  match @seat.role {
+  match @role {
     :manager => is_offered or holder is not none
     :inspector => is_offered and job.task.step is :inspect(_)
-    :subcontractor => (is_offered and job.is_for(@seat.trades)) or holder == @id
+    :subcontractor => (is_offered and job.is_for(@trades)) or holder == @id
   }
 }
 
 // A manager may take back anyone's job, as when its subcontractor has left the site.
 pub fn Viewer.check_may_give_back(self, room: Room, job_id: Str) {
-  if room.booking(job_id) is some(booking) and booking.by != @id and @seat.role is not :manager {
+  if room.booking(job_id) is some(booking) and booking.by != @id and @role is not :manager {
     fail Refusal.not_yours
   }
 }

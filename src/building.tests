@@ -2,7 +2,7 @@
 // record is written from the spec's words, and shares no logic with the planner.
 import random { Rng }
 import ./layers { LayerSpec, LayerSpecs, Mess, Opening }
-import ./names { Name }
+import ./names { NameSet }
 import ./schedule { Job, Refusal, Room }
 
 // A layer as it really is.
@@ -24,7 +24,7 @@ type Building {
   ended: Set<Text> = Set(),
 }
 
-const trades: List<Name> = ["builder"]
+const trades: NameSet = NameSet(["builder"])
 
 fn random_layers(edit rng: Rng) -> LayerSpecs {
   List.filled_by(1 + rng.below(4), depth => {

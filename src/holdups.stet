@@ -1,10 +1,10 @@
 // The manager's view of what holds up each room.
 import json { Json }
-import unicode
 import server/http { Request, SignedIn }
 import server/verbs { Verbs }
 import ./access { Viewer }
 import ./job_views { JobView, job_view }
+import ./names { NameSet }
 import ./paging { Listing, Wanted, listing }
 import ./schedule { Job, Room }
 import ./state { database, State }
@@ -25,10 +25,10 @@ type Reason =
   | wet_paint
   | dusty_work
 
-// Who a site has to do its work. `trades` holds name keys.
+// Who a site has to do its work.
 data Workforce {
   subcontractors: Set<Text> = Set(),
-  trades: Set<Text> = Set(),
+  trades: NameSet = NameSet([]),
   has_inspector: Bool = false,
 }
 
@@ -43,7 +43,7 @@ fn workforce_of(state: State, viewer: Viewer) -> Workforce {
       :subcontractor => workforce.subcontractors.add(row.key().1)
     }
 
-    for trade in seat.trades { workforce.trades.add(unicode.name_key(trade)) }
+    workforce.trades.extend(seat.trades)
   }
 
   workforce
@@ -57,7 +57,7 @@ fn reason_for(job: Job, room: Room, workforce: Workforce) -> Reason? {
 
   match job.status {
     :ready => match job.trade {
-      some(trade) if workforce.trades.has(unicode.name_key(trade)) => :awaiting_acceptance
+      some(trade) if workforce.trades.has(trade) => :awaiting_acceptance
       some(_) => :no_subcontractor
       none => if workforce.has_inspector { :awaiting_inspection } else { :no_inspector }
     }

@@ -58,7 +58,7 @@ fn accept(caller: SignedIn<Text>, request: Request, site: Str, room: Str, job: S
       edit state,
       viewer,
       room,
-      edited => edited.accept(job, viewer.id, viewer.trades(), tx.now),
+      edited => edited.accept(job, viewer.id, viewer.trades, tx.now),
     )
     http.empty(204)
   })

@@ -7,3 +7,18 @@ pub type Name = Text
 
 // Two names that differ only in case, or in spaces at either end, mean the same thing.
 pub fn same(a: Str, b: Str) -> Bool { unicode.name_key(a) == unicode.name_key(b) }
+
+// Names that are compared as `same` does, for when many lookups would make that slow.
+pub type NameSet { keys: Set<Text> = Set() }
+
+pub fn NameSet.new(names: [Name]) -> NameSet {
+  var set = NameSet {}
+  set.extend(names)
+  set
+}
+
+pub fn NameSet.extend(edit self, names: [Name]) {
+  for name in names { @keys.add(unicode.name_key(name)) }
+}
+
+pub fn NameSet.has(self, name: Str) -> Bool { @keys.has(unicode.name_key(name)) }

@@ -1,7 +1,7 @@
 // One room: its surfaces, and which of their jobs may start.
 import server/store
 import ./layers { LayerSpecs, Mess }
-import ./names { Name }
+import ./names { Name, NameSet }
 import ./sequence { Surface, Task }
 
 const max_surfaces = 100
@@ -187,12 +187,10 @@ pub fn Room.job(self, id: Str, now: Moment) -> Job {
   @jobs(now).first_where(job => job.id == id) else fail Refusal.no_such_job
 }
 
-pub fn Job.is_for(self, trades: [Name]) -> Bool {
-  @trade is some(needed) and trades.any(trade => names.same(trade, needed))
-}
+pub fn Job.is_for(self, trades: NameSet) -> Bool { @trade is some(needed) and trades.has(needed) }
 
 // Books a job that's on offer for a subcontractor who has these trades.
-pub fn Room.accept(edit self, job_id: Str, by: Str, trades: [Name], now: Moment) {
+pub fn Room.accept(edit self, job_id: Str, by: Str, trades: NameSet, now: Moment) {
   // The record of drying paint is only dropped once it's dry.
   claim @paint_dry_at == old @paint_dry_at or (old @paint_dry_at is some(dry_at) and dry_at <= now)
 

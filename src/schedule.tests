@@ -4,7 +4,7 @@ const paint = 0
 const plaster = 1
 const board = 2
 const pipe = 3
-const all_trades: List<Name> = ["painter", "plasterer", "dryliner", "plumber"]
+const all_trades: NameSet = NameSet(["painter", "plasterer", "dryliner", "plumber"])
 
 // A room with a north and an east wall, and its clock. Jobs are named as `label` gives them.
 data Trial { room: Room, now: Moment = Moment.from_seconds(1_800_000_000) }
@@ -55,7 +55,7 @@ test "a job goes to one subcontractor of its trade, who alone can finish it" {
   var trial = trial_with([("north", "leak", pipe)])
   (id, now) = (trial.job("open north board").id, trial.now)
   expect trial.accept("repair leak") fails :not_ready
-  expect trial.room.accept(id, "bo", ["plumber"], now) fails :wrong_trade
+  expect trial.room.accept(id, "bo", NameSet(["plumber"]), now) fails :wrong_trade
   expect trial.finish("open north board") fails :not_accepted
 
   trial.accept("open north board")
