@@ -12,7 +12,8 @@ import ./schedule { Room }
 import ./state { database, Inspection, Remark, Report, State }
 
 pub fn add_routes(edit router: http.Router<Text>) {
-  router.with(http.Options { max_body: 2 << 20 }, group => {
+  // This fits the longest list, even if JSON's escapes make each character 12 bytes.
+  router.with(http.Options { max_body: 3 << 20 }, group => {
     group.write("POST /sites/:site/rooms/:room/defects", log_list)
   })
 

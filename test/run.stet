@@ -88,9 +88,8 @@ fn main() {
   })
 
   for list in defects.chunks(200) {
-    send(inspector, "POST", "/sites/{site}/rooms/{room}/defects", json.encode(Defects {
-      defects: list,
-    }))
+    escaped = json.encode(Defects { defects: list }).replace("𐐀", `\ud801\udc00`)
+    send(inspector, "POST", "/sites/{site}/rooms/{room}/defects", escaped)
   }
 
   jobs = manager.get_json<Jobs>("/sites/{site}/rooms/{room}/jobs").jobs
