@@ -54,6 +54,10 @@ pub type Room {
   claim every i in 0..@bookings.size {
     every j in 0..i { @bookings[i].job != @bookings[j].job }
   }
+  // Nothing cuts short the wait for paint. `accept` has its own claim.
+  claim every method except [accept] {
+    if old @paint_dry_at is some(was) { @paint_dry_at is some(dry_at) and dry_at >= was }
+  }
 
 pub Room is store.Row
 
@@ -78,6 +82,8 @@ pub fn Room.redescribe_surface(edit self, id: Str, name: Name, specs: LayerSpecs
   if @bookings.any(booking => booking.surface == id) { fail Refusal.work_under_way }
   is_in_use = surface.has_work_left() or now < surface.dry_at()
   if is_in_use and not surface.has_layers_named_as(specs) { fail Refusal.layers_in_use }
+
+  // allow(slow-guard): a surface has at most 16 layers.
   @surfaces[id].redescribe(name, specs)
 }
 
@@ -93,7 +99,7 @@ pub fn Room.booking(self, job_id: Str) -> read Booking? {
 
 fn Room.has_booked(self, mess: Mess) -> Bool { @bookings.any(booking => booking.mess == mess) }
 
-pub fn Room.has_wet_paint(self, now: Moment) -> Bool {
+fn Room.has_wet_paint(self, now: Moment) -> Bool {
   @has_booked(:wet_paint) or (@paint_dry_at is some(dry_at) and now < dry_at)
 }
 
@@ -127,17 +133,23 @@ pub fn Room.jobs(self, now: Moment) -> List<Job> {
   })
 }
 
-// A job that's on offer isn't booked, has a dry surface, and closes no layer over a defect.
+// A job has its layer's mess, and if it's on offer, it isn't booked and is safe to start.
 spec fn Room.is_safe_on_surface(self, job: Job, now: Moment) -> Bool {
   @surfaces.get(job.surface) is some(surface)
     and job.task.depth < surface.layers.size
     and job.mess == surface.mess_of(job.task)
     and if job.status is :ready {
       (every booking in @bookings { booking.job != job.id })
-        and surface.is_dry_for(job.task, now)
-        and if job.task.step is :restore {
-          every defect in surface.defects { defect.depth <= job.task.depth }
-        }
+        and @is_safe_to_start(job.surface, job.task, now)
+    }
+}
+
+// The surface is dry enough, and the task closes no layer over a defect.
+spec fn Room.is_safe_to_start(self, surface_id: Str, task: Task, now: Moment) -> Bool {
+  @surfaces.get(surface_id) is some(surface)
+    and surface.is_dry_for(task, now)
+    and if task.step is :restore {
+      every defect in surface.defects { defect.depth <= task.depth }
     }
 }
 
@@ -193,6 +205,14 @@ pub fn Job.is_for(self, trades: NameSet) -> Bool { @trade is some(needed) and tr
 pub fn Room.accept(edit self, job_id: Str, by: Str, trades: NameSet, now: Moment) {
   // The record of drying paint is only dropped once it's dry.
   claim @paint_dry_at == old @paint_dry_at or (old @paint_dry_at is some(dry_at) and dry_at <= now)
+  claim if fails { identical(self, old self) }
+  claim if succeeds {
+    @bookings.last() is some(booking)
+      and @bookings == old @bookings + [booking]
+      and booking.job == job_id
+      and booking.by == by
+      and @is_safe_to_start(booking.surface, booking.task, now)
+  }
 
   job = @job(job_id, now)
   if not job.is_for(trades) { fail Refusal.wrong_trade }
@@ -251,7 +271,7 @@ fn Room.booking_of_job(self, job_id: Str, now: Moment) -> Booking {
 
 // Ends a booking under which some work was done.
 fn Room.end_work(edit self, booking: Booking, now: Moment) {
-  require @bookings.has(booking)
+  proved require @bookings.has(booking)
 
   @bookings.retain(other => other.job != booking.job)
   if booking.mess is :wet_paint {
