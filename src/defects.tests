@@ -59,6 +59,7 @@ test "a pipe is fixed and passed, and then its wall is closed as drying times al
     expect room.act(crew.plumber, "inspect leak", "accept").status() == 403
     for client in [crew.plumber, crew.manager] {
       expect room.act(client, "inspect leak", "pass").status() == 403
+      expect room.act(client, "inspect leak", "fail", `{"note":"drips"}`).status() == 403
     }
 
     expect room.act(crew.inspector, "inspect leak", "pass").status() == 204
