@@ -18,3 +18,28 @@
 5. A job goes to one subcontractor, of the right trade.
 6. A room with work left always has something that can happen next, at once or after a drying time.
 7. Only a site's crew can see or change it, and each of them only as their role allows.
+
+## Other rules that a user would notice
+- A surface is opened down to its deepest defect, and closed a layer at a time. A shallower defect is
+  repaired and inspected once its own layer is back, and before the next one covers it.
+- Repairs and inspections in one layer may go on side by side. Any other job has its surface to itself.
+- A repair doesn't wait for its own layer to dry, so a trade can do all of its work there in one visit.
+- Dusty work that's next on its surface holds up the room's painting, even if nobody accepts it.
+- Only repairs are inspected. A defect that comes back after it has passed is logged as a new one.
+- A job keeps its id when the sequence is rebuilt. Work that has to be done again gets a new id.
+- A job that's given back as `started` has to dry as if it were finished. A half-opened or half-closed
+  layer then counts as damaged: it's opened if there's work beneath it, and it's restored.
+- An accepted job never expires, even if its subcontractor leaves. A manager can take it back.
+- A defect list is logged whole or not at all.
+- A defect can't be withdrawn once it has been worked on, or while an accepted job depends on it.
+  Whatever was opened for it is still restored.
+- A surface can't be corrected while one of its jobs is accepted, and its layers can only be added,
+  removed or renamed once it's finished and dry. A correction doesn't change drying that has begun.
+- A room is clear when it has no jobs left and everything in it is dry.
+- Names of rooms on a site, surfaces in a room and layers in a surface are unique. Those and trades are
+  compared without regard to case, or to spaces at either end.
+- Anyone can sign up, and a manager can add any member to a crew without asking them. A member has one
+  role on each site. Accounts, sites, rooms and surfaces can't be deleted.
+- A member may start 1,000 sites. A site may have 1,000 people, 5,000 rooms and 100,000 defects, a room
+  100 surfaces and 500 open defects, a surface 16 layers, a subcontractor 50 trades and a list 200
+  defects. A name has up to 100 characters, a description or note 1,000, and drying takes up to 90 days.

@@ -1,3 +1,108 @@
 # Building Defects in Trade Order
 
-An HTTP service that turns inspectors' defect lists into jobs for building trades.
+An HTTP service that turns inspectors' defect lists into jobs for building trades. A manager
+describes each surface's layers, and inspectors log defects in them. The service adds the opening and
+restoring that each fix causes, shares those jobs between the defects of a surface, and offers them to
+subcontractors as drying times, dust and wet paint allow. NOTES.md has the finer rules.
+
+## Running it
+
+    stet build
+    tmp/main
+
+It listens on `HOST` (127.0.0.1) and `PORT` (8080), and keeps its data in the folder `DATA` (data).
+When it's deployed, set `HOSTS` to the names that it answers to.
+
+This takes a leaking pipe as far as its first job. It needs curl and jq.
+
+```sh
+api() { curl -sS "127.0.0.1:8080$2" -H "Authorization: Bearer $1" ${3:+--json "$3"}; }
+join() { curl -sS 127.0.0.1:8080/join -d "name=$1&password=a+long+password" | jq -r .token; }
+meg=$(join meg) ivy=$(join ivy) dan=$(join dan)
+
+site=/sites/$(api $meg /sites '{"name": "Mill Lane"}' | jq -r .id)
+api $meg $site/crew '{"name": "ivy", "role": "inspector"}'
+api $meg $site/crew '{"name": "dan", "role": "subcontractor", "trades": ["dryliner"]}'
+
+room=$site/rooms/$(api $meg $site/rooms '{"name": "Kitchen"}' | jq -r .id)
+wall=$(api $meg $room/surfaces '{"name": "north wall", "layers": [
+  {"name": "paint", "trade": "painter", "opening": "not_needed", "fitting": "wet_paint", "dry_minutes": 240},
+  {"name": "plaster", "trade": "plasterer", "opening": "not_needed", "fitting": "clean", "dry_minutes": 1440},
+  {"name": "board", "trade": "dryliner", "opening": "dusty", "fitting": "dusty"},
+  {"name": "pipe", "trade": "plumber", "opening": "clean", "fitting": "clean"}]}' | jq -r .id)
+
+api $ivy $room/defects '{"defects": [{"surface": "'$wall'", "layer": "pipe", "description": "leak"}]}'
+api $meg $room/jobs | jq -r '.jobs[] | "\(.kind) \(.layer): \(.status)"'
+
+job=$room/jobs/$(api $dan $site/jobs | jq -r '.items[0].jobs[0].id')
+api $dan $job/accept '{}'
+api $dan $job/finish '{}'
+api $meg $site/holdups | jq -r '.items[].holdups[] | "\(.reason): \(.job.trade)"'
+```
+
+The room's jobs are: open board, repair pipe, inspect pipe, and restore board, plaster and paint. The
+last line prints `no_subcontractor: plumber`, since the site has none yet.
+
+Layers go from the outside in. `opening` is `clean`, `dusty`, or `not_needed` for a coat that comes
+away with the work beneath it. `fitting` (`clean`, `dusty` or `wet_paint`) and `dry_minutes` apply
+whenever the layer is repaired or restored.
+
+## Routes
+
+`POST /join` and `POST /login` take a `name` and a `password`, and return a bearer `token`, which
+`POST /logout` ends. Below, SITE is `/sites/:site`, ROOM is `SITE/rooms/:room` and JOB is
+`ROOM/jobs/:job`.
+
+| Route | Who | Body, or what it returns |
+|-|-|-|
+| `POST /sites` | any member, who becomes its manager | `name` |
+| `GET /sites` | any member | the sites that they're on |
+| `POST SITE/crew` | manager | `name`, `role` (`manager`, `inspector` or `subcontractor`), and a subcontractor's `trades`. It also changes a seat |
+| `DELETE SITE/crew/:member` | manager, or that member | |
+| `POST SITE/rooms` | manager | `name` |
+| `POST ROOM/surfaces`, `PUT ROOM/surfaces/:surface` | manager | `name`, `layers` |
+| `GET SITE/crew`, `SITE/rooms`, `ROOM`, `ROOM/defects` | crew | |
+| `POST ROOM/defects` | inspector, manager | `defects`, each with a `surface` id, a `layer` name and a `description` |
+| `POST ROOM/defects/:defect/withdraw` | inspector, manager | |
+| `GET ROOM/jobs` | crew | all remaining jobs, with each surface's in order |
+| `GET SITE/jobs` | crew | by room, what the caller can take on or has accepted. A manager sees everyone's |
+| `POST JOB/accept`, `JOB/finish` | subcontractor | |
+| `POST JOB/give-back` | its subcontractor, manager | `started`: true or false |
+| `POST JOB/pass`, `JOB/fail` | inspector | to fail: a `note`, and a `layer` if the cause is in another one |
+| `GET SITE/holdups` | manager | for each room, `is_clear`, `jobs_left` and `holdups` |
+
+A job's `status` is `offered`, `under_way`, `recalled`, or `waits_for_` and one of `earlier_jobs`,
+`surface`, `drying`, `wet_paint` and `dusty_work`. A wait for drying has an `until`.
+
+A holdup's `reason` is `no_subcontractor`, `no_inspector` or `subcontractor_left`, which need the
+manager, or else `awaiting_acceptance`, `awaiting_inspection`, `under_way`, `recalled`,
+`surface_in_use`, `drying`, `wet_paint` or `dusty_work`.
+
+Lists other than a room's jobs come as `items` and `next`, and take `?limit=` (up to 200) and `?from=`
+with the last `next`. An error has an `error` code and a `message`. A write that repeats its
+`idempotency-key` header gets the first reply.
+
+## What's proved, and what's only tested
+
+These are proved of the planner (src/sequence.stet and src/schedule.stet):
+
+- A layer's closing is never offered or accepted while its surface has an open defect beneath it.
+  That a defect stays open until it's passed or withdrawn is only tested.
+- A surface's plan has exactly one restoration for each layer that covers a defect or is recorded as
+  disturbed, and none for any other. Keeping that record is only tested.
+- A room never has dusty work offered or accepted while painting is offered, accepted or recorded as
+  wet. Painting that's finished, or given back as started, is recorded as wet for its layer's drying
+  time, and nothing cuts that short. Which jobs count as dusty or as painting is only tested.
+- No job is offered or accepted while its surface is recorded as drying, apart from a repair to the
+  drying layer itself. Keeping that record is only tested.
+- A job has one holder at a time, and nobody else can finish it.
+
+It's also proved that a site's rows are only read for someone with a seat on its crew.
+
+The store checks at every change that only its crew changes a site, that only a manager changes the
+crew (though anyone may leave), and that a manager remains.
+
+The rest is only tested: the order of jobs, that work is offered whenever it can be and always reaches
+its end, trades and roles, holdups, and what the routes pass to the planner and send back. The tests
+include random days of work checked against a plain record of the building, simultaneous requests,
+crashes and disk faults, and the largest room on the built server.

@@ -1,4 +1,7 @@
 // Turns inspectors' defect lists into jobs for building trades, in the order that they can be done.
+//
+// sequence.stet orders the work on one surface, and schedule.stet decides what may start in a room.
+// state.stet has the stored data, and access.stet says who may do what. NOTES.md lists the rules.
 
 import cores
 import settings
