@@ -34,7 +34,10 @@
 - A defect can't be withdrawn once it has been worked on, or while an accepted job depends on it.
   Whatever was opened for it is still restored.
 - A surface can't be corrected while one of its jobs is accepted, and its layers can only be added,
-  removed or renamed once it's finished and dry. A correction doesn't change drying that has begun.
+  removed or renamed once it's finished and dry. A correction doesn't change when a layer will be dry.
+- A drying layer that's corrected to `wet_paint` keeps dust out of its room until it's dry. While dusty
+  work is under way there, that correction is refused with `dust_under_way`, so the manager first takes
+  the dusty job back. Correcting paint to something else doesn't end the room's wait for it.
 - A room is clear when it has no jobs left and everything in it is dry.
 - Names of rooms on a site, surfaces in a room and layers in a surface are unique. Those and trades are
   compared without regard to case, or to spaces at either end.

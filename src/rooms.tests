@@ -1,5 +1,6 @@
+import tasks
 import server/scenarios { kill, move_clock, start }
-import ./helpers { new_crew, surface_json, with_server }
+import ./helpers { TestRoom, new_crew, surface_json, with_server }
 
 with scenarios
 
@@ -61,5 +62,71 @@ test "a layer's details can be corrected between jobs, and the layers once the s
     expect crew.manager.put(path, relayered).text_at("layers.2.name") == "lath"
     _ = room.log_defect(wall, "lath", "rot")
     expect room.job("restore paint").id != first_painting
+  })
+}
+
+// Finishes a repair to paint that was described as clean, and returns its surface's path.
+fn apply_misdescribed_paint(room: TestRoom) -> Text {
+  mistaken = surface_json("north wall").replace("wet_paint", "clean")
+  wall = room.crew.manager.post("{room.path}/surfaces", mistaken).text_at("id")
+  _ = room.log_defect(wall, "paint", "scuff")
+  room.work(room.crew.painter, "repair scuff")
+  "{room.path}/surfaces/{wall}"
+}
+
+test "a drying layer that's corrected to wet paint keeps dust out until it's dry" {
+  with_server(() => {
+    crew = new_crew()
+    room = crew.add_room("Kitchen")
+    path = apply_misdescribed_paint(room)
+    move_clock(1h)
+    expect crew.manager.put(path, surface_json("north wall")).status() == 200
+    _ = room.log_defect(room.add_wall("east wall"), "pipe", "leak")
+
+    move_clock(179m)
+    expect room.job("open board").status == "waits_for_wet_paint"
+    expect room.job("open board").until == room.job("inspect scuff").until
+    expect room.act(crew.plasterer, "open board", "accept").text_at("error") == "not_ready"
+    move_clock(1m)
+    expect room.job("open board").status == "offered"
+  })
+}
+
+test "a drying layer can't be corrected to wet paint while dusty work is under way" {
+  with_server(() => {
+    crew = new_crew()
+    room = crew.add_room("Kitchen")
+    path = apply_misdescribed_paint(room)
+    _ = room.log_defect(room.add_wall("east wall"), "pipe", "leak")
+    expect room.act(crew.plasterer, "open board", "accept").status() == 204
+    expect crew.manager.put(path, surface_json("north wall")).text_at("error") == "dust_under_way"
+
+    is_taken_back = each(true, false)
+    if is_taken_back {
+      expect room.act(crew.manager, "open board", "give-back", `{"started":true}`).status() == 204
+    } else {
+      move_clock(4h)
+    }
+
+    expect crew.manager.put(path, surface_json("north wall")).status() == 200
+    expect room.job("open board").status
+      == if is_taken_back { "waits_for_wet_paint" } else { "under_way" }
+  })
+}
+
+test "when paint is corrected just as dusty work is accepted, only one of them succeeds" {
+  with_server(() => {
+    crew = new_crew()
+    room = crew.add_room("Kitchen")
+    path = apply_misdescribed_paint(room)
+    _ = room.log_defect(room.add_wall("east wall"), "pipe", "leak")
+    opening = room.job_path("open board")
+    statuses = simulate(only: [], () => tasks.map_index(2, i => if i == 0 {
+      crew.manager.put(path, surface_json("north wall")).status()
+    } else {
+      crew.plasterer.post("{opening}/accept", "").status()
+    }))
+
+    expect statuses == [200, 409] or statuses == [409, 204]
   })
 }

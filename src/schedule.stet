@@ -21,6 +21,7 @@ pub type Refusal =
   | work_under_way
   | no_such_surface
   | layers_in_use
+  | dust_under_way
 
 // A job that's `ready` is on offer. The cases after `recalled` say what a job is waiting for.
 pub type Status =
@@ -83,8 +84,18 @@ pub fn Room.redescribe_surface(edit self, id: Str, name: Name, specs: LayerSpecs
   is_in_use = surface.has_work_left() or now < surface.dry_at()
   if is_in_use and not surface.has_layers_named_as(specs) { fail Refusal.layers_in_use }
 
+  var corrected = copy surface
+
   // allow(slow-guard): a surface has at most 16 layers.
-  @surfaces[id].redescribe(name, specs)
+  corrected.redescribe(name, specs)
+
+  // A layer that's still drying may have turned out to be paint.
+  if corrected.paint_wet_until(now) is some(dry_at) {
+    if @has_booked(:dusty) { fail Refusal.dust_under_way }
+    @paint_dry_at = max(@paint_dry_at else dry_at, dry_at)
+  }
+
+  @surfaces[id] = corrected
 }
 
 pub fn Room.log_defect(edit self, surface_id: Str, id: Str, depth: Size) {

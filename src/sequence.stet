@@ -192,6 +192,16 @@ pub fn Surface.dry_at(self) -> Moment {
   @layers.map(layer => layer.dry_at).max() else panic("a surface has a layer")
 }
 
+// Returns when its last layer of paint will be dry, or none if none is wet now.
+pub fn Surface.paint_wet_until(self, now: Moment) -> Moment? {
+  var until = now
+  for layer in @layers {
+    if layer.spec.fitting is :wet_paint { until = max(until, layer.dry_at) }
+  }
+
+  if until > now { until } else { none }
+}
+
 // Returns when the surface will be dry enough for this task, or none if it is now. A repair doesn't
 // wait for its own layer, so that a trade can do all of its work there in one visit.
 pub fn Surface.drying_until(self, task: Task, now: Moment) -> Moment? {
