@@ -5,12 +5,37 @@ import ./layers { LayerSpec, LayerSpecs, Mess, Opening }
 import ./names { NameSet }
 import ./schedule { Job, Refusal, Room }
 
-// A layer as it really is.
+// A layer as it really is. `paint_wet_until` covers whatever was ever called paint while it was
+// wet.
 data Coat {
   spec: LayerSpec,
   is_whole: Bool = true,
   is_gone: Bool = false,
   wet_until: Moment = Moment.epoch(),
+  paint_wet_until: Moment = Moment.epoch(),
+}
+
+fn Coat.applied_at(self, now: Moment) -> Coat {
+  dry_at = now + 1m * @spec.dry_minutes
+  Coat {
+    ..self,
+    wet_until: max(@wet_until, dry_at),
+    paint_wet_until: if @spec.fitting is :wet_paint {
+      max(@paint_wet_until, dry_at)
+    } else {
+      @paint_wet_until
+    },
+  }
+}
+
+// Returns the wall under its corrected description. It's a new wall if it has other layers.
+fn redescribed(coats: [Coat], specs: LayerSpecs) -> List<Coat> {
+  if specs.size != coats.size { return specs.map(spec => Coat { spec }) }
+  List.filled_by(coats.size, depth => {
+    var coat = Coat { ..coats[depth], spec: specs[depth] }
+    if coat.spec.fitting is :wet_paint { coat.paint_wet_until = coat.wet_until }
+    coat
+  })
 }
 
 data Fault { wall: Text, depth: Size, is_fixed: Bool = false }
@@ -26,8 +51,8 @@ type Building {
 
 const trades: NameSet = NameSet(["builder"])
 
-fn random_layers(edit rng: Rng) -> LayerSpecs {
-  List.filled_by(1 + rng.below(4), depth => {
+fn random_layers(edit rng: Rng, count: Size) -> LayerSpecs {
+  List.filled_by(count, depth => {
     fitting = Mess.all[rng.below(3)]
     hours = if fitting is :wet_paint { 1 + rng.below(2) } else { rng.below(3) }
     LayerSpec {
@@ -43,7 +68,7 @@ fn random_layers(edit rng: Rng) -> LayerSpecs {
 fn new_building(edit rng: Rng) -> Building {
   var building = Building { room: Room("Kitchen") }
   for wall in ["north", "east", "south"] {
-    specs = random_layers(edit rng)
+    specs = random_layers(edit rng, 1 + rng.below(4))
     building.room.add_surface(wall, wall, specs)
     building.walls[wall] = specs.map(spec => Coat { spec })
   }
@@ -64,6 +89,28 @@ fn Building.withdraw_fault(edit self, edit rng: Rng) {
   id = copy (rng.choice(@faults.keys()) else return)
   @room.withdraw_defect(@faults[id].wall, id) catch :needs_inspection | :work_under_way { return }
   _ = @faults.swap_remove(id)
+}
+
+// Describes a wall afresh, and now and then with another number of layers.
+fn Building.correct_wall(edit self, edit rng: Rng) {
+  wall = @walls.keys()[rng.below(3)]
+  coats = copy @walls[wall]
+  specs = random_layers(edit rng, if rng.below(4) == 0 { 1 + rng.below(4) } else { coats.size })
+  corrected = redescribed(coats, specs)
+  is_in_use =
+    @has_fault_under(wall, -1) or coats.any(coat => not coat.is_whole or coat.wet_until > @now)
+  has_wet_paint = corrected.any(coat => coat.paint_wet_until > @now)
+
+  if @in_hand.any(job => job.surface == wall) {
+    expect @room.redescribe_surface(wall, wall, specs, @now) fails Refusal.work_under_way
+  } else if is_in_use and specs.size != coats.size {
+    expect @room.redescribe_surface(wall, wall, specs, @now) fails Refusal.layers_in_use
+  } else if has_wet_paint and @in_hand.any(job => @mess_of(job) is :dusty) {
+    expect @room.redescribe_surface(wall, wall, specs, @now) fails Refusal.dust_under_way
+  } else {
+    @room.redescribe_surface(wall, wall, specs, @now)
+    @walls[wall] = corrected
+  }
 }
 
 // Tries to accept a job, or to inspect it. An inspection blames the layer at `blamed`, or passes.
@@ -93,13 +140,12 @@ fn Building.work_on(edit self, job: Job, is_finished: Bool) {
   }
 
   for depth, coat in copy @walls[job.surface] {
-    wet_until = @now + 1m * coat.spec.dry_minutes
     @walls[job.surface][depth] = match job.task.step {
       _ if depth > job.task.depth => coat
       _ if depth < job.task.depth => Coat { ..coat, is_whole: false, is_gone: true }
       :open => Coat { ..coat, is_whole: false, is_gone: is_finished }
-      :restore => Coat { ..coat, is_whole: is_finished, is_gone: false, wet_until }
-      else => Coat { ..coat, wet_until }
+      :restore => Coat { ..coat.applied_at(@now), is_whole: is_finished, is_gone: false }
+      else => coat.applied_at(@now)
     }
   }
 
@@ -107,7 +153,7 @@ fn Building.work_on(edit self, job: Job, is_finished: Bool) {
 }
 
 fn Building.take_random_step(edit self, number: Int, edit rng: Rng) {
-  match rng.below(20) {
+  match rng.below(23) {
     0..=1 => @log_fault("fault {number}", edit rng)
     2 => if rng.below(3) == 0 { @withdraw_fault(edit rng) }
     3..=5 => @now += 30m * rng.below(4)
@@ -120,6 +166,7 @@ fn Building.take_random_step(edit self, number: Int, edit rng: Rng) {
       job = copy (rng.choice(@offers()) else return)
       @take_on(job, if rng.below(3) == 0 { rng.below(@walls[job.surface].size) } else { none })
     }
+    14..=16 => @correct_wall(edit rng)
     else => if not @in_hand.is_empty() {
       job = @in_hand.remove(rng.below(@in_hand.size))
       match rng.below(6) {
@@ -137,6 +184,15 @@ fn Building.has_fault_under(self, wall: Str, depth: Int) -> Bool {
 
 fn Building.has_wet_coat(self, matches: fn(Coat) -> Bool) -> Bool {
   @walls.any((_, coats) => coats.any(coat => coat.wet_until > @now and matches(coat)))
+}
+
+fn Building.mess_of(self, job: Job) -> Mess {
+  spec = @walls[job.surface][job.task.depth].spec
+  match job.task.step {
+    :open if spec.opening is :dusty => :dusty
+    :repair(_) | :restore => spec.fitting
+    else => :clean
+  }
 }
 
 fn Building.expect_sensible_offer(self, job: Job) {
@@ -181,17 +237,9 @@ fn Building.expect_no_harm(self) {
     }
   }
 
-  var has_dust = false, has_paint = @has_wet_coat(coat => coat.spec.fitting is :wet_paint)
-  for job in offers + @in_hand {
-    spec = @walls[job.surface][job.task.depth].spec
-    if job.task.step is :open and spec.opening is :dusty { has_dust = true }
-    if job.task.step is :repair(_) | :restore {
-      if spec.fitting is :dusty { has_dust = true }
-      if spec.fitting is :wet_paint { has_paint = true }
-    }
-  }
-
-  expect not (has_dust and has_paint)
+  messes = (offers + @in_hand).map(job => @mess_of(job))
+  has_paint = messes.has(:wet_paint) or @has_wet_coat(coat => coat.paint_wet_until > @now)
+  expect not (messes.has(:dusty) and has_paint)
 
   is_stuck = offers.is_empty() and @in_hand.is_empty() and not @has_wet_coat(_ => true)
   expect jobs.is_empty() or not is_stuck
@@ -201,7 +249,7 @@ test "no run of events does harm, and the work can always be completed" (seed: u
   set_time_limit(120s)
   var rng = random.new(seed)
   var building = new_building(edit rng)
-  for number in 0..200 {
+  for number in 0..230 {
     building.take_random_step(number, edit rng)
     building.expect_no_harm()
   }
