@@ -1,176 +1,112 @@
-// Random days of work in one room, watched by a plain record of what has physically been done. The
-// record is written from the spec's words, and shares no logic with the planner.
+// Random days of work on the planner itself. After each step, its jobs have to be those that the
+// plain record expects. In case both have a rule wrong, they're also checked for harm.
 import random { Rng }
-import ./layers { LayerSpec, LayerSpecs, Mess, Opening }
 import ./names { NameSet }
+import ./record { Chore, Coat, Fault, Record, random_layers }
 import ./schedule { Job, Refusal, Room }
 
-// A layer as it really is. `paint_wet_until` covers whatever was ever called paint while it was
-// wet.
-data Coat {
-  spec: LayerSpec,
-  is_whole: Bool = true,
-  is_gone: Bool = false,
-  wet_until: Moment = Moment.epoch(),
-  paint_wet_until: Moment = Moment.epoch(),
-}
+type Building { room: Room, record: Record, in_hand: List<Job> = [], ended: Set<Text> = Set() }
 
-fn Coat.applied_at(self, now: Moment) -> Coat {
-  dry_at = now + 1m * @spec.dry_minutes
-  Coat {
-    ..self,
-    wet_until: max(@wet_until, dry_at),
-    paint_wet_until: if @spec.fitting is :wet_paint {
-      max(@paint_wet_until, dry_at)
-    } else {
-      @paint_wet_until
-    },
-  }
-}
-
-// Returns the wall under its corrected description. It's a new wall if it has other layers.
-fn redescribed(coats: [Coat], specs: LayerSpecs) -> List<Coat> {
-  if specs.size != coats.size { return specs.map(spec => Coat { spec }) }
-  List.filled_by(coats.size, depth => {
-    var coat = Coat { ..coats[depth], spec: specs[depth] }
-    if coat.spec.fitting is :wet_paint { coat.paint_wet_until = coat.wet_until }
-    coat
-  })
-}
-
-data Fault { wall: Text, depth: Size, is_fixed: Bool = false }
-
-type Building {
-  room: Room,
-  now: Moment = Moment.from_seconds(1_800_000_000),
-  walls: Map<Text, List<Coat>> = Map(),
-  faults: Map<Text, Fault> = Map(),
-  in_hand: List<Job> = [],
-  ended: Set<Text> = Set(),
-}
-
-const trades: NameSet = NameSet(["builder"])
-
-fn random_layers(edit rng: Rng, count: Size) -> LayerSpecs {
-  List.filled_by(count, depth => {
-    fitting = Mess.all[rng.below(3)]
-    hours = if fitting is :wet_paint { 1 + rng.below(2) } else { rng.below(3) }
-    LayerSpec {
-      name: "layer {depth}",
-      trade: "builder",
-      opening: Opening.all[rng.below(3)],
-      fitting,
-      dry_minutes: 60 * hours,
-    }
-  })
-}
+const all_trades: NameSet = NameSet(record.trades)
 
 fn new_building(edit rng: Rng) -> Building {
-  var building = Building { room: Room("Kitchen") }
+  now = Moment.from_seconds(1_800_000_000)
+  var building = Building { room: Room("Kitchen"), record: Record { now } }
   for wall in ["north", "east", "south"] {
     specs = random_layers(edit rng, 1 + rng.below(4))
     building.room.add_surface(wall, wall, specs)
-    building.walls[wall] = specs.map(spec => Coat { spec })
+    building.record.walls[wall] = specs.map(spec => Coat { spec })
   }
 
   building
 }
 
-fn Building.offers(self) -> List<Job> { @room.jobs(@now).filter(job => job.status is :ready) }
+fn chore_of(job: Job) -> Chore {
+  Chore { wall: job.surface, step: job.task.step, depth: job.task.depth }
+}
+
+fn Building.jobs(self) -> List<Job> { @room.jobs(@record.now) }
+
+fn Building.offers(self) -> List<Job> { @jobs().filter(job => job.status is :ready) }
 
 fn Building.log_fault(edit self, id: Str, edit rng: Rng) {
-  wall = @walls.keys()[rng.below(3)]
-  depth = rng.below(@walls[wall].size)
+  wall = @record.walls.keys()[rng.below(3)]
+  depth = rng.below(@record.walls[wall].size)
   @room.log_defect(wall, id, depth)
-  @faults[id] = Fault { wall, depth }
+  @record.faults[id] = Fault { wall, depth }
+}
+
+fn refusal_of(attempt: fn() fails Refusal) -> Refusal? {
+  attempt() catch refusal { return refusal }
+  none
 }
 
 fn Building.withdraw_fault(edit self, edit rng: Rng) {
-  id = copy (rng.choice(@faults.keys()) else return)
-  @room.withdraw_defect(@faults[id].wall, id) catch :needs_inspection | :work_under_way { return }
-  _ = @faults.swap_remove(id)
+  id = copy (rng.choice(@record.faults.keys()) else return)
+  refusal = refusal_of(() => @room.withdraw_defect(@record.faults[id].wall, id))
+  expected = @record.withdraw(id)
+  expect refusal == expected
 }
 
-// Describes a wall afresh, and now and then with another number of layers.
 fn Building.correct_wall(edit self, edit rng: Rng) {
-  wall = @walls.keys()[rng.below(3)]
-  coats = copy @walls[wall]
-  specs = random_layers(edit rng, if rng.below(4) == 0 { 1 + rng.below(4) } else { coats.size })
-  corrected = redescribed(coats, specs)
-  is_in_use =
-    @has_fault_under(wall, -1) or coats.any(coat => not coat.is_whole or coat.wet_until > @now)
-  has_wet_paint = corrected.any(coat => coat.paint_wet_until > @now)
-
-  if @in_hand.any(job => job.surface == wall) {
-    expect @room.redescribe_surface(wall, wall, specs, @now) fails Refusal.work_under_way
-  } else if is_in_use and specs.size != coats.size {
-    expect @room.redescribe_surface(wall, wall, specs, @now) fails Refusal.layers_in_use
-  } else if has_wet_paint and @in_hand.any(job => @mess_of(job) is :dusty) {
-    expect @room.redescribe_surface(wall, wall, specs, @now) fails Refusal.dust_under_way
-  } else {
-    @room.redescribe_surface(wall, wall, specs, @now)
-    @walls[wall] = corrected
-  }
+  wall = @record.walls.keys()[rng.below(3)]
+  specs = @record.random_correction(wall, edit rng)
+  refusal = refusal_of(() => @room.redescribe_surface(wall, wall, specs, @record.now))
+  expected = @record.correct(wall, specs)
+  expect refusal == expected
 }
 
 // Tries to accept a job, or to inspect it. An inspection blames the layer at `blamed`, or passes.
 fn Building.take_on(edit self, job: Job, blamed: Size?) {
   :inspect(id) = job.task.step else {
-    @room.accept(job.id, "sam", trades, @now)
+    @room.accept(job.id, "sam", all_trades, @record.now)
+    @record.holders[chore_of(job)] = "sam"
     return @in_hand.push(job)
   }
 
-  if blamed is some(depth) {
-    _ = @room.inspect(job.id, :failed(depth), @now)
-    @faults[id] = Fault { wall: job.surface, depth }
-  } else {
-    _ = @room.inspect(job.id, :passed, @now)
-    _ = @faults.swap_remove(id)
-  }
-
+  _ = @room.inspect(
+    job.id,
+    if blamed is some(depth) { :failed(depth) } else { :passed },
+    @record.now,
+  )
+  @record.inspect(id, blamed)
   @ended.add(job.id)
 }
 
 fn Building.work_on(edit self, job: Job, is_finished: Bool) {
   if is_finished {
-    @room.finish(job.id, "sam", @now)
+    @room.finish(job.id, "sam", @record.now)
     @ended.add(job.id)
   } else {
-    @room.give_back(job.id, true, @now)
+    @room.give_back(job.id, true, @record.now)
   }
 
-  for depth, coat in copy @walls[job.surface] {
-    @walls[job.surface][depth] = match job.task.step {
-      _ if depth > job.task.depth => coat
-      _ if depth < job.task.depth => Coat { ..coat, is_whole: false, is_gone: true }
-      :open => Coat { ..coat, is_whole: false, is_gone: is_finished }
-      :restore => Coat { ..coat.applied_at(@now), is_whole: is_finished, is_gone: false }
-      else => coat.applied_at(@now)
-    }
-  }
-
-  if is_finished and job.task.step is :repair(id) { @faults[id].is_fixed = true }
+  @record.work_on(chore_of(job), is_finished)
 }
 
 fn Building.take_random_step(edit self, number: Int, edit rng: Rng) {
   match rng.below(23) {
     0..=1 => @log_fault("fault {number}", edit rng)
     2 => if rng.below(3) == 0 { @withdraw_fault(edit rng) }
-    3..=5 => @now += 30m * rng.below(4)
+    3..=5 => @record.now += 30m * rng.below(4)
     6 => {
       // Whatever isn't on offer has to be refused.
-      job = copy (rng.choice(@room.jobs(@now)) else return)
+      job = copy (rng.choice(@jobs()) else return)
       if job.status is not :ready { expect @take_on(job, none) fails Refusal.not_ready }
     }
     7..=13 => {
       job = copy (rng.choice(@offers()) else return)
-      @take_on(job, if rng.below(3) == 0 { rng.below(@walls[job.surface].size) } else { none })
+      layers = @record.walls[job.surface].size
+      @take_on(job, if rng.below(3) == 0 { rng.below(layers) } else { none })
     }
     14..=16 => @correct_wall(edit rng)
     else => if not @in_hand.is_empty() {
       job = @in_hand.remove(rng.below(@in_hand.size))
       match rng.below(6) {
-        0 => @room.give_back(job.id, false, @now)
+        0 => {
+          @room.give_back(job.id, false, @record.now)
+          _ = @record.holders.swap_remove(chore_of(job))
+        }
         1 => @work_on(job, false)
         else => @work_on(job, true)
       }
@@ -179,24 +115,11 @@ fn Building.take_random_step(edit self, number: Int, edit rng: Rng) {
 }
 
 fn Building.has_fault_under(self, wall: Str, depth: Int) -> Bool {
-  @faults.any((_, fault) => fault.wall == wall and fault.depth > depth)
-}
-
-fn Building.has_wet_coat(self, matches: fn(Coat) -> Bool) -> Bool {
-  @walls.any((_, coats) => coats.any(coat => coat.wet_until > @now and matches(coat)))
-}
-
-fn Building.mess_of(self, job: Job) -> Mess {
-  spec = @walls[job.surface][job.task.depth].spec
-  match job.task.step {
-    :open if spec.opening is :dusty => :dusty
-    :repair(_) | :restore => spec.fitting
-    else => :clean
-  }
+  @record.faults.any((_, fault) => fault.wall == wall and fault.depth > depth)
 }
 
 fn Building.expect_sensible_offer(self, job: Job) {
-  (coats, at) = (@walls[job.surface], job.task.depth)
+  (coats, at) = (@record.walls[job.surface], job.task.depth)
   for held in @in_hand.filter(held => held.surface == job.surface) {
     // Only work on different defects of one layer can share a wall.
     expect held.id != job.id and held.task.depth == at
@@ -205,7 +128,7 @@ fn Building.expect_sensible_offer(self, job: Job) {
 
   expect coats[..at].all(coat => coat.is_gone or coat.spec.opening is :not_needed)
   for depth, coat in coats {
-    expect coat.wet_until <= @now or (depth == at and job.task.step is :repair(_))
+    expect coat.wet_until <= @record.now or (depth == at and job.task.step is :repair(_))
   }
 
   match job.task.step {
@@ -215,34 +138,36 @@ fn Building.expect_sensible_offer(self, job: Job) {
       expect not coats[at].is_whole and coats[at + 1..].all(coat => coat.is_whole)
     }
     :repair(id) | :inspect(id) => {
-      is_fixed = job.task.step is :inspect(_)
-      expect @faults[id] == Fault { wall: job.surface, depth: at, is_fixed }
+      Fault { wall, depth, is_fixed, .. } = @record.faults[id]
+      expect (wall, depth, is_fixed) == (job.surface, at, job.task.step is :inspect(_))
       expect coats[at..].all(coat => coat.is_whole)
     }
   }
 }
 
 fn Building.expect_no_harm(self) {
-  (jobs, offers) = (@room.jobs(@now), @offers())
+  (jobs, offers, now) = (@jobs(), @offers(), @record.now)
   for job in offers { @expect_sensible_offer(job) }
   expect Set.of(jobs.map(job => job.id)).size == jobs.size
   expect not jobs.any(job => @ended.has(job.id))
 
-  for wall, coats in @walls {
+  for wall, coats in @record.walls {
     for depth, coat in coats {
-      pending = jobs.count(
-        job => job.surface == wall and job.task.depth == depth and job.task.step is :restore
-      )
+      pending = jobs.count(job => chore_of(job) == Chore { wall, step: :restore, depth })
       expect pending == if not coat.is_whole or @has_fault_under(wall, depth) { 1 } else { 0 }
     }
   }
 
-  messes = (offers + @in_hand).map(job => @mess_of(job))
-  has_paint = messes.has(:wet_paint) or @has_wet_coat(coat => coat.paint_wet_until > @now)
-  expect not (messes.has(:dusty) and has_paint)
+  messes = (offers + @in_hand).map(job => @record.mess_of(chore_of(job)))
+  expect not (messes.has(:dusty) and (messes.has(:wet_paint) or @record.paint_dry_at() > now))
 
-  is_stuck = offers.is_empty() and @in_hand.is_empty() and not @has_wet_coat(_ => true)
-  expect jobs.is_empty() or not is_stuck
+  is_drying = @record.walls.keys().any(wall => @record.dry_at(wall) > now)
+  expect jobs.is_empty() or not offers.is_empty() or not @in_hand.is_empty() or is_drying
+}
+
+fn Building.expect_jobs_of_record(self) {
+  expect @jobs().map(job => (chore_of(job), job.status))
+    == @record.chores().map(chore => (chore, @record.status(chore)))
 }
 
 test "no run of events does harm, and the work can always be completed" (seed: u64) {
@@ -252,6 +177,7 @@ test "no run of events does harm, and the work can always be completed" (seed: u
   for number in 0..230 {
     building.take_random_step(number, edit rng)
     building.expect_no_harm()
+    building.expect_jobs_of_record()
   }
 
   for _ in 0..1_000 {
@@ -259,15 +185,16 @@ test "no run of events does harm, and the work can always be completed" (seed: u
       building.work_on(job, true)
     } else if building.offers().first() is some(job) {
       building.take_on(job, none)
-    } else if building.room.jobs(building.now).is_empty() {
+    } else if building.jobs().is_empty() {
       break
     } else {
-      building.now += 1h
+      building.record.now += 1h
     }
 
     building.expect_no_harm()
+    building.expect_jobs_of_record()
   }
 
-  expect building.faults.is_empty()
-  expect building.walls.all((_, coats) => coats.all(coat => coat.is_whole))
+  expect building.record.faults.is_empty()
+  expect building.record.walls.all((_, coats) => coats.all(coat => coat.is_whole))
 }

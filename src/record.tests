@@ -1,0 +1,196 @@
+// A plain record of what has physically been done in one room, and of what should happen next. It's
+// written from SPEC.md and NOTES.md, and shares types with the planner but no logic.
+import random { Rng }
+import ./layers { LayerSpec, LayerSpecs, Mess, Opening }
+import ./names { Name }
+import ./schedule { Refusal, Status }
+import ./sequence { Step }
+
+// A layer as it really is. `paint_wet_until` covers whatever was called paint while it was wet.
+pub data Coat {
+  spec: LayerSpec,
+  is_whole: Bool = true,
+  is_gone: Bool = false,
+  wet_until: Moment = Moment.epoch(),
+  paint_wet_until: Moment = Moment.epoch(),
+}
+
+pub data Fault { wall: Text, depth: Size, is_fixed: Bool = false, was_touched: Bool = false }
+
+// A job, known by what it does.
+pub data Chore { wall: Text, step: Step, depth: Size }
+
+pub data Record {
+  now: Moment,
+  walls: Map<Text, List<Coat>> = Map(),
+  faults: Map<Text, Fault> = Map(),
+  holders: Map<Chore, Text> = Map(),
+}
+
+pub const trades: List<Name> = ["joiner", "plumber", "painter"]
+
+pub fn random_layers(edit rng: Rng, count: Size) -> LayerSpecs {
+  List.filled_by(count, depth => {
+    fitting = Mess.all[rng.below(3)]
+    hours = if fitting is :wet_paint { 1 + rng.below(2) } else { rng.below(3) }
+    LayerSpec {
+      name: "layer {depth}",
+      trade: trades[rng.below(3)],
+      opening: Opening.all[rng.below(3)],
+      fitting,
+      dry_minutes: 60 * hours,
+    }
+  })
+}
+
+// Describes a wall afresh, and now and then with another number of layers.
+pub fn Record.random_correction(self, wall: Str, edit rng: Rng) -> LayerSpecs {
+  random_layers(edit rng, if rng.below(4) == 0 { 1 + rng.below(4) } else { @walls[wall].size })
+}
+
+fn Coat.applied_at(self, now: Moment) -> Coat {
+  dry_at = now + 1m * @spec.dry_minutes
+  var coat = Coat { ..self, wet_until: max(@wet_until, dry_at) }
+  if @spec.fitting is :wet_paint { coat.paint_wet_until = max(@paint_wet_until, dry_at) }
+  coat
+}
+
+// Ends an accepted job on which some work was done.
+pub fn Record.work_on(edit self, chore: Chore, is_finished: Bool) {
+  _ = @holders.swap_remove(chore)
+  for depth, coat in copy @walls[chore.wall] {
+    @walls[chore.wall][depth] = match chore.step {
+      _ if depth > chore.depth => coat
+      _ if depth < chore.depth => Coat { ..coat, is_whole: false, is_gone: true }
+      :open => Coat { ..coat, is_whole: false, is_gone: is_finished }
+      :restore => Coat { ..coat.applied_at(@now), is_whole: is_finished, is_gone: false }
+      else => coat.applied_at(@now)
+    }
+  }
+
+  if chore.step is :repair(id) {
+    @faults[id] = Fault { ..@faults[id], is_fixed: is_finished, was_touched: true }
+  }
+}
+
+// An inspection blames the layer at `blamed`, or passes.
+pub fn Record.inspect(edit self, id: Str, blamed: Size?) {
+  match blamed {
+    some(depth) => @faults[id] = Fault { ..@faults[id], depth, is_fixed: false }
+    none => @faults.retain((other, _) => other != id)
+  }
+}
+
+// Returns why the fault can't be withdrawn, or else withdraws it.
+pub fn Record.withdraw(edit self, id: Str) -> Refusal? {
+  if @faults[id].was_touched { return :needs_inspection }
+  var without = copy self
+  without.faults.retain((other, _) => other != id)
+  if @holders.any((chore, _) => not without.chores().has(chore)) { return :work_under_way }
+  self = without
+  none
+}
+
+// Returns why the wall's description can't be corrected, or else corrects it.
+pub fn Record.correct(edit self, wall: Str, specs: LayerSpecs) -> Refusal? {
+  if @holders.any((chore, _) => chore.wall == wall) { return :work_under_way }
+  var coats = copy @walls[wall]
+  if specs.size != coats.size {
+    if not @sequence(wall).is_empty() or @dry_at(wall) > @now { return :layers_in_use }
+    coats = specs.map(spec => Coat { spec })
+  }
+
+  for depth, spec in specs {
+    coats[depth].spec = spec
+    if spec.fitting is :wet_paint {
+      coats[depth].paint_wet_until = coats[depth].wet_until
+      if coats[depth].wet_until > @now and @has_in_hand(:dusty) { return :dust_under_way }
+    }
+  }
+
+  @walls[wall] = coats
+  none
+}
+
+pub fn Record.faults_under(self, wall: Str, depth: Int) -> List<Text> {
+  @faults.keys().filter(id => @faults[id].wall == wall and @faults[id].depth > depth)
+}
+
+pub fn Record.dry_at(self, wall: Str) -> Moment {
+  @walls[wall].map(coat => coat.wet_until).max() else panic("a wall has a layer")
+}
+
+pub fn Record.paint_dry_at(self) -> Moment {
+  @walls.values().flat_map(coats => coats.map(coat => coat.paint_wet_until)).max()
+    else panic("the room has a wall")
+}
+
+pub fn Record.mess_of(self, chore: Chore) -> Mess {
+  spec = @walls[chore.wall][chore.depth].spec
+  match chore.step {
+    :open if spec.opening is :dusty => :dusty
+    :repair(_) | :restore => spec.fitting
+    else => :clean
+  }
+}
+
+pub fn Record.has_in_hand(self, mess: Mess) -> Bool {
+  @holders.any((chore, _) => @mess_of(chore) == mess)
+}
+
+// Goes in as far as the deepest fault, and then comes back out a layer at a time.
+pub fn Record.sequence(self, wall: Str) -> List<Chore> {
+  var going_in = List<Chore>(), coming_out = List<Chore>()
+  for depth, coat in @walls[wall] {
+    covers_fault = not @faults_under(wall, depth).is_empty()
+    if covers_fault and not coat.is_gone and coat.spec.opening is not :not_needed {
+      going_in.push(Chore { wall, step: :open, depth })
+    }
+
+    here = @faults_under(wall, depth - 1).filter(id => @faults[id].depth == depth)
+    var steps = List<Step>()
+    if covers_fault or not coat.is_whole { steps.push(:restore) }
+    for id in here.filter(id => not @faults[id].is_fixed) { steps.push(:repair(id)) }
+    for id in here { steps.push(:inspect(id)) }
+    coming_out = steps.map(step => Chore { wall, step, depth }) + coming_out
+  }
+
+  going_in + coming_out
+}
+
+pub fn Record.chores(self) -> List<Chore> { @walls.keys().flat_map(wall => @sequence(wall)) }
+
+// Repairs and inspections in one layer may go on side by side.
+fn are_side_by_side(a: Chore, b: Chore) -> Bool {
+  a.depth == b.depth and [a.step, b.step].all(step => step is :repair(_) | :inspect(_))
+}
+
+// How a chore stands on its own wall, where the first in the sequence is next.
+fn Record.status_on_wall(self, chore: Chore) -> Status {
+  first = @sequence(chore.wall)[0]
+  is_early = chore.step is :inspect(id) and not @faults[id].is_fixed
+  is_next = (chore == first or are_side_by_side(chore, first)) and not is_early
+  if @holders.has(chore) { return if is_next { :under_way } else { :recalled } }
+  if not is_next { return :after_earlier_jobs }
+  if @holders.any((held, _) => held.wall == chore.wall and not are_side_by_side(held, chore)) {
+    return :surface_in_use
+  }
+
+  var drying = @walls[chore.wall].map(coat => coat.wet_until)
+  if chore.step is :repair(_) { _ = drying.remove(chore.depth) }
+  if drying.max() is some(dry_at) and dry_at > @now { :drying(dry_at) } else { :ready }
+}
+
+pub fn Record.status(self, chore: Chore) -> Status {
+  status = @status_on_wall(chore)
+  if status is not :ready { return status }
+  match @mess_of(chore) {
+    :dusty if @has_in_hand(:wet_paint) or @paint_dry_at() > @now => :wet_paint
+    :wet_paint if @chores().any(other => @is_dust_to_come_first(other)) => :dusty_work
+    else => :ready
+  }
+}
+
+fn Record.is_dust_to_come_first(self, chore: Chore) -> Bool {
+  @mess_of(chore) is :dusty and @status_on_wall(chore) is :ready | :under_way | :recalled
+}
