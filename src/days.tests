@@ -364,6 +364,71 @@ fn Site.expect_work_list(self, person: Person) {
     == @spaces.map(space => space.work_list_for(person)).filter(list => not list.jobs.is_empty())
 }
 
+data Holdup is Json { reason: Text, surface_name: Text, until: Moment?, job: JobView? }
+
+data RoomHoldups is Json {
+  room: Text,
+  name: Text,
+  is_clear: Bool,
+  jobs_left: Int,
+  holdups: List<Holdup>,
+}
+
+fn Space.reason_for(self, chore: Chore, people: [Person]) -> Text? {
+  holder = @record.holders.get(chore)
+  if people.any(person => holder == person.id and person.role is not :subcontractor) {
+    return "subcontractor_left"
+  }
+
+  has_taker = people.any(person => @is_offered_to(person, chore))
+  match (@record.status(chore), chore.step) {
+    (:ready, :inspect(_)) => if has_taker { "awaiting_inspection" } else { "no_inspector" }
+    (:ready, _) => if has_taker { "awaiting_acceptance" } else { "no_subcontractor" }
+    (:after_earlier_jobs, _) => none
+    (:under_way, _) => "under_way"
+    (:recalled, _) => "recalled"
+    (:surface_in_use, _) => "surface_in_use"
+    (:drying(_), _) => "drying"
+    (:wet_paint, _) => "wet_paint"
+    (:dusty_work, _) => "dusty_work"
+  }
+}
+
+fn Space.expected_holdups(self, people: [Person]) -> RoomHoldups {
+  chores = @record.chores()
+  var holdups = chores.filter_map(chore => {
+    job = @expected_view(chore)
+    reason = try @reason_for(chore, people)
+    Holdup { reason, surface_name: job.surface_name, until: job.until, job }
+  })
+
+  wet_walls = @record.walls.keys().filter(wall => @record.dry_at(wall) > @record.now)
+  for wall in wet_walls.filter(wall => @record.sequence(wall).is_empty()) {
+    until = @record.dry_at(wall)
+    holdups.push(Holdup { reason: "drying", surface_name: @wall_names[wall], until, job: none })
+  }
+
+  is_clear = chores.is_empty() and wet_walls.is_empty()
+  RoomHoldups { room: @room.id, name: @name, is_clear, jobs_left: chores.size, holdups }
+}
+
+fn Site.expect_holdups(self, person: Person) {
+  reply = person.client.get("{@path}/holdups")
+  expect outcome(reply) == (person.turned_away([:manager]) else "ok")
+  if person.role is not :manager { return }
+  var rooms = json.decode<List<RoomHoldups>>(reply.json_at("items"))
+  for edit room in rooms {
+    // The manager is never left without a reason.
+    expect room.is_clear == room.holdups.is_empty()
+    for edit holdup in room.holdups {
+      holdup.until = holdup.until.map(to_half_hour)
+      holdup.job = holdup.job.map(rounded)
+    }
+  }
+
+  expect rooms == @spaces.map(space => space.expected_holdups(@people))
+}
+
 test "the routes give everyone what the plain record expects" (seed: u64) {
   set_time_limit(120s)
   with_server(() => {
@@ -376,7 +441,10 @@ test "the routes give everyone what the plain record expects" (seed: u64) {
         space.expect_defects()
       }
 
-      for person in site.people { site.expect_work_list(person) }
+      for person in site.people {
+        site.expect_work_list(person)
+        site.expect_holdups(person)
+      }
     }
   })
 }
