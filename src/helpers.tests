@@ -103,7 +103,8 @@ pub fn TestRoom.log_defect(self, surface: Str, layer: Str, description: Str) -> 
 pub fn label(job: JobView) -> Text { "{job.kind} {job.description else job.layer}" }
 
 pub fn TestRoom.jobs(self) -> List<JobView> {
-  json.decode<List<JobView>>(@crew.manager.get("{@path}/jobs").json_at("jobs"))
+  json.try_decode<List<JobView>>(@crew.manager.get("{@path}/jobs").json_at("jobs"))
+    else panic("the jobs can't be read")
 }
 
 pub fn TestRoom.labels(self) -> List<Text> { @jobs().map(job => label(job)) }

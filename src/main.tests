@@ -2,8 +2,8 @@
 // themselves. If one can't make a route work, have `set_up_customer` send it a request that does.
 import server/access_test { Customer }
 import server/request_search
-import server/scenarios
-import ./helpers { hire, log_in, new_crew, with_server }
+import server/scenarios { anonymous }
+import ./helpers { hire, log_in, new_crew, surface_json, with_server }
 
 with scenarios
 
@@ -20,9 +20,12 @@ fn set_up_customer(name: Str) -> Customer {
 
   room.work(crew.plasterer, "open board")
   for fault in ["leak", "knock", "kink"] { room.work(crew.plumber, "repair {name} {fault}") }
-  expect room.act(crew.inspector, "inspect {name} knock", "pass").status() == 204
-  expect room.act(crew.inspector, "inspect {name} kink", "fail", `{"note":"bent"}`).status() == 204
   expect room.act(crew.plumber, "repair {name} drip", "accept").status() == 204
+
+  // A verdict only works once, so these come last, when the other roles are free to try them first.
+  (good, bad) = (room.job_path("inspect {name} knock"), room.job_path("inspect {name} kink"))
+  expect crew.inspector.post("{good}/pass", "").status() == 204
+  expect crew.inspector.post("{bad}/fail", `{"note":"bent"}`).status() == 204
 
   (job, defects) = ("/sites/:site/rooms/:room/jobs/:job", "/sites/:site/rooms/:room/defects")
   writes = "POST PUT DELETE /sites/:site/* except /sites/:site/crew/:member"
@@ -42,6 +45,36 @@ test "each route keeps sites apart" {
 
   // Tradespeople work on many sites, so a manager may take on any member by name.
   access_test.run(with_server, set_up_customer, [:shared_input("POST /sites/:site/crew", "name")])
+}
+
+// The test above can't do this, and says so. It tries `fitting` and `dry_minutes` one at a time,
+// even if the set-up sends them together, and wet paint needs both.
+test "only a site's manager can describe wet paint there" {
+  with_server(() => {
+    (crew, other) = (new_crew("mill"), new_crew("dock"))
+    leaver = hire(crew.manager, crew.path, "leaver", "manager")
+    expect crew.manager.delete("{crew.path}/crew/{crew.newest_id()}").status() == 204
+    (room, other_room) = (crew.add_room("Kitchen"), other.add_room("Hall"))
+    (wall, painted) = (room.add_wall("north wall"), surface_json("east wall"))
+    before = crew.manager.get(room.path).body
+
+    for (client, path, status) in [
+      (anonymous(), room.path, 401),
+      (crew.inspector, room.path, 403),
+      (crew.painter, room.path, 403),
+      (leaver, room.path, 404),
+      (other.manager, room.path, 404),
+      (other.manager, "{other.path}/rooms/{room.id}", 404),
+    ] {
+      expect client.post("{path}/surfaces", painted).status() == status
+      expect client.put("{path}/surfaces/{wall}", painted).status() == status
+    }
+
+    expect other.manager.put("{other_room.path}/surfaces/{wall}", painted).status() == 404
+    expect crew.manager.get(room.path).body == before
+    expect crew.manager.put("{room.path}/surfaces/{wall}", painted).status() == 200
+    expect crew.manager.post("{room.path}/surfaces", surface_json("west wall")).status() == 201
+  })
 }
 
 test "no sequence of requests breaks a rule or causes a panic" (seed: request_search.Seed) {

@@ -170,7 +170,10 @@ fn Record.status_on_wall(self, chore: Chore) -> Status {
   first = @sequence(chore.wall)[0]
   is_early = chore.step is :inspect(id) and not @faults[id].is_fixed
   is_next = (chore == first or are_side_by_side(chore, first)) and not is_early
-  if @holders.has(chore) { return if is_next { :under_way } else { :recalled } }
+  if @holders.has(chore) {
+    return if is_next { :under_way } else { :recalled }
+  }
+
   if not is_next { return :after_earlier_jobs }
   if @holders.any((held, _) => held.wall == chore.wall and not are_side_by_side(held, chore)) {
     return :surface_in_use
