@@ -13,7 +13,9 @@ fn set_up_customer(name: Str) -> Customer {
   dismissal = crew.manager.new_request("DELETE", "{crew.path}/crew/{crew.newest_id()}", "")
   device = log_in("{name}-manager")
   room = crew.add_room("{name} kitchen")
-  wall = room.add_wall("{name} wall")
+  wall = room.add_wall("{name} partition")
+  expect crew.manager.put("{room.path}/surfaces/{wall}", surface_json("{name} wall")).status()
+    == 200
   for fault in ["leak", "drip", "rattle", "knock", "kink"] {
     _ = room.log_defect(wall, "pipe", "{name} {fault}")
   }
