@@ -2,7 +2,7 @@
 import server/store
 import ./layers { LayerSpecs, Mess }
 import ./names { Name, NameSet }
-import ./sequence { Surface, Task }
+import ./sequence { Defect, Surface, Task }
 
 const max_surfaces = 100
 const max_open_defects = 500
@@ -59,6 +59,12 @@ pub type Room {
   claim every method except [accept] {
     if old @paint_dry_at is some(was) { @paint_dry_at is some(dry_at) and dry_at >= was }
   }
+  // A defect stays open until it's inspected or withdrawn. Those two have their own claims.
+  claim every method except [inspect, withdraw_defect] {
+    every id, was in old @surfaces {
+      @surfaces.get(id) is some(surface) and surface.keeps_defects_of(was)
+    }
+  }
 
 pub Room is store.Row
 
@@ -99,6 +105,8 @@ pub fn Room.redescribe_surface(edit self, id: Str, name: Name, specs: LayerSpecs
 }
 
 pub fn Room.log_defect(edit self, surface_id: Str, id: Str, depth: Size) {
+  claim if succeeds { @surfaces[surface_id].defects.has(Defect { id, depth }) }
+
   open_defects = @surfaces.map((_, surface) => surface.defects.size).sum()
   if open_defects >= max_open_defects { fail Refusal.too_many_defects }
   @surfaces[surface_id].log_defect(id, depth)
@@ -155,13 +163,15 @@ spec fn Room.is_safe_on_surface(self, job: Job, now: Moment) -> Bool {
     }
 }
 
-// The surface is dry enough, and the task closes no layer over a defect.
+// The surface is dry enough, and the task closes no layer over a defect, and inspects none that
+// awaits repair.
 spec fn Room.is_safe_to_start(self, surface_id: Str, task: Task, now: Moment) -> Bool {
   @surfaces.get(surface_id) is some(surface)
     and surface.is_dry_for(task, now)
     and if task.step is :restore {
       every defect in surface.defects { defect.depth <= task.depth }
     }
+    and if task.step is :inspect(id) { surface.has_repaired(id) }
 }
 
 spec fn Room.schedules_dust(self, jobs: [Job]) -> Bool {
@@ -296,6 +306,21 @@ pub type Verdict = passed | failed(Size)
 
 // Returns the id of the defect that was inspected.
 pub fn Room.inspect(edit self, job_id: Str, verdict: Verdict, now: Moment) -> Text {
+  claim if fails { identical(self, old self) }
+  claim if succeeds { @keeps_other_defects_of(old self, result) }
+
+  // A verdict is only given on a repair that's finished, and a defect that fails stays open.
+  claim if succeeds {
+    (old self).job(job_id, now) returns job
+      and job.task.step == :inspect(result)
+      and (old @surfaces)[job.surface].has_repaired(result)
+      and if verdict is :failed(depth) {
+        any defect in @surfaces[job.surface].defects {
+          defect.id == result and defect.depth == depth and not defect.is_repaired
+        }
+      }
+  }
+
   job = @job(job_id, now)
   :inspect(defect) = job.task.step else fail Refusal.not_an_inspection
   if job.status is not :ready { fail Refusal.not_ready }
@@ -310,6 +335,12 @@ pub fn Room.inspect(edit self, job_id: Str, verdict: Verdict, now: Moment) -> Te
 // Drops a defect that was logged by mistake. Once it has been worked on, only an inspection ends
 // it.
 pub fn Room.withdraw_defect(edit self, surface_id: Str, id: Str) {
+  claim if fails { identical(self, old self) }
+  claim @keeps_other_defects_of(old self, id)
+  claim if succeeds {
+    (old @surfaces)[surface_id].defect(id)?.was_worked_on == false
+  }
+
   var surface = copy @surfaces[surface_id]
   defect = surface.defect(id) else panic("an open defect is on its surface")
   if defect.was_worked_on { fail Refusal.needs_inspection }
@@ -322,4 +353,12 @@ pub fn Room.withdraw_defect(edit self, surface_id: Str, id: Str) {
   }
 
   @surfaces[surface_id] = surface
+}
+
+// Every open defect but this one is just as it was.
+spec fn Room.keeps_other_defects_of(self, before: Room, defect_id: Str) -> Bool {
+  every id, was in before.surfaces {
+    @surfaces.get(id) is some(surface)
+      and every defect in was.defects { defect.id == defect_id or surface.defects.has(defect) }
+  }
 }

@@ -57,8 +57,23 @@ pub type Surface {
   pub readonly defects: List<Defect> = [],
 }
   claim every defect in @defects { defect.depth < @layers.size }
+  // Only `finish` counts a defect as repaired.
+  claim every method except [finish] {
+    every defect in @defects {
+      if defect.is_repaired { (old self).has_repaired(defect.id) }
+    }
+  }
+  // Only these two take a defect away or move it, and they have their own claims.
+  claim every method except [close_defect, reopen_defect] { @keeps_defects_of(old self) }
 
 pub Surface is store.Row
+
+// Each defect that was open is still open, in the same layer.
+pub spec fn Surface.keeps_defects_of(self, before: Surface) -> Bool {
+  before.defects.size <= @defects.size and every at, was in before.defects {
+    @defects[at].id == was.id and @defects[at].depth == was.depth
+  }
+}
 
 pub fn Surface.new(name: Name, specs: LayerSpecs) -> Surface {
   Surface { name, layers: specs.map(spec => Layer { spec }) }
@@ -101,6 +116,10 @@ pub fn Surface.log_defect(edit self, id: Str, depth: Size) {
 
 pub fn Surface.has_defect_beneath(self, depth: Int) -> Bool {
   @defects.any(defect => defect.depth > depth)
+}
+
+pub spec fn Surface.has_repaired(self, id: Str) -> Bool {
+  any defect in @defects { defect.id == id and defect.is_repaired }
 }
 
 pub spec fn Surface.awaits_restoration(self, depth: Int) -> Bool {
@@ -161,6 +180,8 @@ pub fn Surface.is_due(self, task: Task) -> Bool {
   claim if result and task.step is :restore {
     every defect in @defects { defect.depth <= task.depth }
   }
+
+  claim if result and task.step is :inspect(id) { @has_repaired(id) }
 
   is_exposed = not @layers[..task.depth].any(layer => layer.needs_opening())
   is_sound_beneath = not @has_defect_beneath(task.depth)
@@ -225,6 +246,10 @@ pub spec fn Surface.is_dry_for(self, task: Task, now: Moment) -> Bool {
 // Records that a trade has done this task.
 pub fn Surface.finish(edit self, task: Task, now: Moment) {
   require task.depth < @layers.size, task.step is not :inspect(_)
+  claim every at, was in old @defects {
+    @defects[at].is_repaired == (was.is_repaired or task.step == :repair(was.id))
+  }
+
   claim if task.step is not :open {
     @layers[task.depth].dry_at >= now + 1m * @layers[task.depth].spec.dry_minutes
   }
@@ -263,6 +288,15 @@ pub fn Surface.close_defect(edit self, id: Str) {
 // Sends a defect back for repair, at the depth where its cause is now thought to lie.
 pub fn Surface.reopen_defect(edit self, id: Str, depth: Size) {
   require depth < @layers.size
+  claim @defects.size == old @defects.size
+  claim every at, was in old @defects {
+    @defects[at].id == was.id
+      and if was.id == id {
+        @defects[at].depth == depth and not @defects[at].is_repaired
+      } else {
+        @defects[at] == was
+      }
+  }
 
   for edit defect in @defects {
     if defect.id == id {
