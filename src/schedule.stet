@@ -59,6 +59,18 @@ pub type Room {
   claim every method except [accept] {
     if old @paint_dry_at is some(was) { @paint_dry_at is some(dry_at) and dry_at >= was }
   }
+  // A disturbed layer stays so until its restoration is finished. `finish` has its own claim.
+  claim every method except [finish] {
+    every id, was in old @surfaces {
+      @surfaces.get(id) is some(surface) and surface.is_as_disturbed_as(was)
+    }
+  }
+  // No layer is counted as dry any sooner. `redescribe_surface` has its own claim.
+  claim every method except [redescribe_surface] {
+    every id, was in old @surfaces {
+      @surfaces.get(id) is some(surface) and surface.dries_no_sooner_than(was)
+    }
+  }
   // A defect stays open until it's inspected or withdrawn. Those two have their own claims.
   claim every method except [inspect, withdraw_defect] {
     every id, was in old @surfaces {
@@ -81,6 +93,11 @@ pub fn Room.add_surface(edit self, id: Str, name: Name, specs: LayerSpecs) {
 
 // An accepted job keeps the terms that it was offered on, so this waits until there's none.
 pub fn Room.redescribe_surface(edit self, id: Str, name: Name, specs: LayerSpecs, now: Moment) {
+  claim every surface_id, was in old @surfaces {
+    @surfaces.get(surface_id) is some(surface)
+      and (surface.dries_no_sooner_than(was) or every layer in was.layers { layer.dry_at <= now })
+  }
+
   surface = @surfaces.get(id) else fail Refusal.no_such_surface
   if @surfaces.any((other_id, other) => other_id != id and names.same(other.name, name)) {
     fail Refusal.name_taken
@@ -254,6 +271,8 @@ pub fn Room.accept(edit self, job_id: Str, by: Str, trades: NameSet, now: Moment
 pub fn Room.finish(edit self, job_id: Str, by: Str, now: Moment) {
   claim if succeeds { (old self).booking(job_id)?.by == by }
   claim if succeeds { @waits_for_paint_of(old self, job_id, now) }
+  claim if succeeds { @shows_work_of(old self, job_id, true, now) }
+  claim if fails { identical(self, old self) }
 
   booking = @booking_of_job(job_id, now)
   if booking.by != by { fail Refusal.not_yours }
@@ -265,6 +284,7 @@ pub fn Room.finish(edit self, job_id: Str, by: Str, now: Moment) {
 // and what was applied has to dry.
 pub fn Room.give_back(edit self, job_id: Str, was_started: Bool, now: Moment) {
   claim if succeeds and was_started { @waits_for_paint_of(old self, job_id, now) }
+  claim if succeeds and was_started { @shows_work_of(old self, job_id, false, now) }
 
   booking = @booking_of_job(job_id, now)
   if was_started {
@@ -273,6 +293,26 @@ pub fn Room.give_back(edit self, job_id: Str, was_started: Bool, now: Moment) {
   } else {
     @bookings.retain(other => other.job != job_id)
   }
+}
+
+// The work of that job is recorded on its own surface, and no other is touched.
+spec fn Room.shows_work_of(
+  self,
+  before: Room,
+  job_id: Str,
+  is_finished: Bool,
+  now: Moment,
+) -> Bool {
+  before.booking(job_id) is some(booking)
+    and before.surfaces.has(booking.surface)
+    and every id, was in before.surfaces {
+      @surfaces.get(id) is some(surface)
+        and if id == booking.surface {
+          surface.shows_work(was, booking.task, is_finished, now)
+        } else {
+          surface == was
+        }
+    }
 }
 
 // If that job was painting, the room now counts as wet for at least its layer's drying time.

@@ -57,6 +57,10 @@ pub type Surface {
   pub readonly defects: List<Defect> = [],
 }
   claim every defect in @defects { defect.depth < @layers.size }
+  // Only `finish` counts a layer as restored.
+  claim every method except [finish] { @is_as_disturbed_as(old self) }
+  // Drying is never cut short, though `redescribe` may replace the layers.
+  claim every method except [redescribe] { @dries_no_sooner_than(old self) }
   // Only `finish` counts a defect as repaired.
   claim every method except [finish] {
     every defect in @defects {
@@ -73,6 +77,43 @@ pub spec fn Surface.keeps_defects_of(self, before: Surface) -> Bool {
   before.defects.size <= @defects.size and every at, was in before.defects {
     @defects[at].id == was.id and @defects[at].depth == was.depth
   }
+}
+
+pub spec fn Surface.is_disturbed(self, depth: Int) -> Bool {
+  @layers.get(depth) is some(layer) and layer.condition is not :intact
+}
+
+pub spec fn Surface.is_as_disturbed_as(self, before: Surface) -> Bool {
+  every depth in 0..before.layers.size {
+    if before.is_disturbed(depth) { @is_disturbed(depth) }
+  }
+}
+
+pub spec fn Surface.dries_no_sooner_than(self, before: Surface) -> Bool {
+  @layers.size == before.layers.size
+    and every depth, was in before.layers { @layers[depth].dry_at >= was.dry_at }
+}
+
+// What this task does to the layers, whether it's finished or only begun. It disturbs all that's
+// over it, and nothing beneath it. What it applies has to dry.
+pub spec fn Surface.shows_work(
+  self,
+  before: Surface,
+  task: Task,
+  is_finished: Bool,
+  now: Moment,
+) -> Bool {
+  @layers.size == before.layers.size
+    and (every depth in 0..task.depth { @is_disturbed(depth) })
+    and (every depth in task.depth + 1..@layers.size { @layers[depth] == before.layers[depth] })
+    and @is_disturbed(task.depth) == match task.step {
+      :open => true
+      :restore => not is_finished
+      :repair(_) | :inspect(_) => before.is_disturbed(task.depth)
+    }
+    and if task.step is not :open {
+      @layers.get(task.depth) is some(layer) and layer.dry_at >= now + 1m * layer.spec.dry_minutes
+    }
 }
 
 pub fn Surface.new(name: Name, specs: LayerSpecs) -> Surface {
@@ -123,8 +164,7 @@ pub spec fn Surface.has_repaired(self, id: Str) -> Bool {
 }
 
 pub spec fn Surface.awaits_restoration(self, depth: Int) -> Bool {
-  (@layers.get(depth) is some(layer) and layer.condition is not :intact)
-    or any defect in @defects { defect.depth > depth }
+  @is_disturbed(depth) or any defect in @defects { defect.depth > depth }
 }
 
 pub spec fn restorations(tasks: [Task], depth: Int) -> Int {
@@ -250,9 +290,7 @@ pub fn Surface.finish(edit self, task: Task, now: Moment) {
     @defects[at].is_repaired == (was.is_repaired or task.step == :repair(was.id))
   }
 
-  claim if task.step is not :open {
-    @layers[task.depth].dry_at >= now + 1m * @layers[task.depth].spec.dry_minutes
-  }
+  claim @shows_work(old self, task, true, now)
 
   @disturb(task, now)
   match task.step {
@@ -274,6 +312,7 @@ pub fn Surface.finish(edit self, task: Task, now: Moment) {
 // Records that a trade began this task and left it unfinished.
 pub fn Surface.abandon(edit self, task: Task, now: Moment) {
   require task.depth < @layers.size
+  claim @shows_work(old self, task, false, now)
 
   @disturb(task, now)
   if task.step is :open | :restore { @layers[task.depth].condition = :damaged }
