@@ -1,4 +1,6 @@
 // One room: its surfaces, and which of their jobs may start.
+part dust_and_paint
+
 import server/store
 import ./layers { LayerSpecs, Mess }
 import ./names { Name, NameSet }
@@ -59,6 +61,13 @@ pub type Room {
   claim every method except [accept] {
     if old @paint_dry_at is some(was) { @paint_dry_at is some(dry_at) and dry_at >= was }
   }
+  // See dust_and_paint.stet. Those two keep track of paint from their own `now` on.
+  claim every method {
+    if (old self).knows_its_messes() { @knows_its_messes() }
+  }
+  claim every method except [accept, redescribe_surface] {
+    every at: Moment { @keeps_track_of_paint(old self, at) }
+  }
   // A disturbed layer stays so until its restoration is finished. `finish` has its own claim.
   claim every method except [finish] {
     every id, was in old @surfaces {
@@ -80,7 +89,11 @@ pub type Room {
 
 pub Room is store.Row
 
-pub fn Room.new(name: Name) -> Room { Room { name } }
+pub fn Room.new(name: Name) -> Room {
+  claim result.knows_its_messes() and every at: Moment { result.knows_its_paint(at) }
+
+  Room { name }
+}
 
 // Names are unique, since two descriptions of one wall wouldn't share their work.
 pub fn Room.add_surface(edit self, id: Str, name: Name, specs: LayerSpecs) {
@@ -93,6 +106,10 @@ pub fn Room.add_surface(edit self, id: Str, name: Name, specs: LayerSpecs) {
 
 // An accepted job keeps the terms that it was offered on, so this waits until there's none.
 pub fn Room.redescribe_surface(edit self, id: Str, name: Name, specs: LayerSpecs, now: Moment) {
+  claim every at: Moment {
+    if at >= now { @keeps_track_of_paint(old self, at) }
+  }
+
   claim every surface_id, was in old @surfaces {
     @surfaces.get(surface_id) is some(surface)
       and (surface.dries_no_sooner_than(was) or every layer in was.layers { layer.dry_at <= now })
@@ -169,11 +186,14 @@ pub fn Room.jobs(self, now: Moment) -> List<Job> {
   })
 }
 
-// A job has its layer's mess, and if it's on offer, it isn't booked and is safe to start.
+// A job has its layer's mess and trade, and if it's on offer, it isn't booked and is safe to start.
 spec fn Room.is_safe_on_surface(self, job: Job, now: Moment) -> Bool {
   @surfaces.get(job.surface) is some(surface)
     and job.task.depth < surface.layers.size
-    and job.mess == surface.mess_of(job.task)
+    and surface.makes_mess(job.task, job.mess)
+    and if job.trade is some(trade) {
+      job.task.step is not :inspect(_) and trade == surface.layers[job.task.depth].spec.trade
+    }
     and if job.status is :ready {
       (every booking in @bookings { booking.job != job.id })
         and @is_safe_to_start(job.surface, job.task, now)
@@ -243,6 +263,10 @@ pub fn Job.is_for(self, trades: NameSet) -> Bool { @trade is some(needed) and tr
 pub fn Room.accept(edit self, job_id: Str, by: Str, trades: NameSet, now: Moment) {
   // The record of drying paint is only dropped once it's dry.
   claim @paint_dry_at == old @paint_dry_at or (old @paint_dry_at is some(dry_at) and dry_at <= now)
+  claim every at: Moment {
+    if at >= now { @keeps_track_of_paint(old self, at) }
+  }
+
   claim if fails { identical(self, old self) }
   claim if succeeds {
     @bookings.last() is some(booking)
@@ -326,6 +350,8 @@ spec fn Room.waits_for_paint_of(self, before: Room, job_id: Str, now: Moment) ->
 }
 
 fn Room.booking_of_job(self, job_id: Str, now: Moment) -> Booking {
+  claim if succeeds { @booking(job_id) == result and @bookings.has(result) }
+
   _ = @job(job_id, now)
   @booking(job_id) else fail Refusal.not_accepted
 }

@@ -21,6 +21,11 @@ fn Layer.needs_opening(self) -> Bool {
   @condition is not :removed and @spec.opening is not :not_needed
 }
 
+// A `dry_at` of the epoch means that the layer has never been worked on.
+pub spec fn Layer.is_wet_paint(self, at: Moment) -> Bool {
+  @spec.fitting is :wet_paint and @dry_at != Moment.epoch() and at < @dry_at
+}
+
 // A defect that awaits repair, or inspection if it `is_repaired`. `depth` is the layer that it's
 // in.
 pub data Defect {
@@ -103,7 +108,8 @@ pub spec fn Surface.shows_work(
   is_finished: Bool,
   now: Moment,
 ) -> Bool {
-  @layers.size == before.layers.size
+  task.depth < @layers.size
+    and @layers.size == before.layers.size
     and (every depth in 0..task.depth { @is_disturbed(depth) })
     and (every depth in task.depth + 1..@layers.size { @layers[depth] == before.layers[depth] })
     and @is_disturbed(task.depth) == match task.step {
@@ -111,8 +117,14 @@ pub spec fn Surface.shows_work(
       :restore => not is_finished
       :repair(_) | :inspect(_) => before.is_disturbed(task.depth)
     }
-    and if task.step is not :open {
-      @layers.get(task.depth) is some(layer) and layer.dry_at >= now + 1m * layer.spec.dry_minutes
+    and every depth, was in before.layers {
+      @layers[depth].spec == was.spec
+        and @layers[depth].dry_at
+          == if depth == task.depth and task.step is not :open {
+            max(was.dry_at, now + 1m * was.spec.dry_minutes)
+          } else {
+            was.dry_at
+          }
     }
 }
 
@@ -235,7 +247,20 @@ pub fn Surface.is_due(self, task: Task) -> Bool {
   }
 }
 
+// Opening a layer is dusty if its `opening` is, and repairing or restoring it is as its `fitting`
+// says. Everything else is clean.
+pub spec fn Surface.makes_mess(self, task: Task, mess: Mess) -> Bool {
+  layer = @layers.get(task.depth) else return false
+  is_fitted = task.step is :repair(_) | :restore
+  is_dusty = (task.step is :open and layer.spec.opening is :dusty)
+    or (is_fitted and layer.spec.fitting is :dusty)
+  is_painting = is_fitted and layer.spec.fitting is :wet_paint
+  (mess is :dusty) == is_dusty and (mess is :wet_paint) == is_painting
+}
+
 pub fn Surface.mess_of(self, task: Task) -> Mess {
+  claim @makes_mess(task, result)
+
   spec = @layers[task.depth].spec
   match task.step {
     :open => if spec.opening is :dusty { :dusty } else { :clean }
@@ -255,6 +280,10 @@ pub fn Surface.dry_at(self) -> Moment {
 
 // Returns when its last layer of paint will be dry, or none if none is wet now.
 pub fn Surface.paint_wet_until(self, now: Moment) -> Moment? {
+  claim every layer in @layers {
+    if layer.is_wet_paint(now) { result is some(dry_at) and dry_at >= layer.dry_at }
+  }
+
   var until = now
   for layer in @layers {
     if layer.spec.fitting is :wet_paint { until = max(until, layer.dry_at) }
