@@ -169,11 +169,9 @@ pub fn Room.end_of_wait(self, status: Status) -> Moment? {
 pub fn Room.jobs(self, now: Moment) -> List<Job> {
   claim every job in result { @is_safe_on_surface(job, now) }
   claim not (@schedules_dust(result) and @schedules_paint(result, now))
+  claim every id, surface in @surfaces { lists_restorations(result, id, surface) }
 
-  var jobs = List<Job>()
-  for id, surface in @surfaces {
-    for task in surface.plan() { jobs.push(@job_on_surface(id, surface, task, now)) }
-  }
+  jobs = @jobs_by_surface(now)
 
   // Dust goes before paint, even if it has to wait for other paint to dry first. So a run of
   // painting jobs can't hold it up for good.
@@ -184,6 +182,40 @@ pub fn Room.jobs(self, now: Moment) -> List<Job> {
     (:ready, :wet_paint) if has_dust => Job { ..job, status: :dusty_work }
     else => job
   })
+}
+
+// The jobs as their own surfaces would have them, whatever is going on elsewhere in the room.
+fn Room.jobs_by_surface(self, now: Moment) -> List<Job> {
+  claim every job in result { @is_safe_on_surface(job, now) }
+  claim every id, surface in @surfaces { lists_restorations(result, id, surface) }
+
+  var jobs = List<Job>()
+  for id, surface in @surfaces {
+    invariant every job in jobs { not _rest.has(job.surface) }
+    invariant every other_id, other in @surfaces {
+      if not _rest.has(other_id) { lists_restorations(jobs, other_id, other) }
+    }
+
+    jobs.append(@jobs_on_surface(id, surface, now))
+  }
+
+  jobs
+}
+
+fn Room.jobs_on_surface(self, id: Str, surface: Surface, now: Moment) -> List<Job> {
+  proved require @surfaces.get(id) is some(stored) and identical(stored, surface)
+  claim every job in result { job.surface == id and @is_safe_on_surface(job, now) }
+  claim lists_restorations(result, id, surface)
+
+  surface.plan().map(task => @job_on_surface(id, surface, task, now))
+}
+
+// A layer has one restoration if it's disturbed or covers a defect, and otherwise none.
+spec fn lists_restorations(jobs: [Job], id: Str, surface: Surface) -> Bool {
+  every depth in 0..surface.layers.size {
+    jobs.count(job => job.surface == id and job.task.step is :restore and job.task.depth == depth)
+      == if surface.awaits_restoration(depth) { 1 } else { 0 }
+  }
 }
 
 // A job has its layer's mess and trade, and if it's on offer, it isn't booked and is safe to start.
@@ -222,7 +254,6 @@ spec fn Room.schedules_paint(self, jobs: [Job], now: Moment) -> Bool {
     or (@paint_dry_at is some(dry_at) and now < dry_at)
 }
 
-// The job as its own surface would have it, whatever is going on elsewhere in the room.
 fn Room.job_on_surface(self, surface_id: Str, surface: Surface, task: Task, now: Moment) -> Job {
   id = job_id_of(surface_id, task)
   status: Status = if @booking(id) is not none {
