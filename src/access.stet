@@ -17,6 +17,14 @@ table may(role: Role, action: Action) -> Bool {
   _              | _                                     => false
 }
 
+// Nobody passes work in the role that did it, and only a manager describes a site.
+claim every role: Role {
+  may(role, :inspect) == (role is :inspector)
+    and may(role, :do_jobs) == (role is :subcontractor)
+    and may(role, :manage) == (role is :manager)
+    and may(role, :log_defects) == (role is not :subcontractor)
+}
+
 // A member of one site's crew, who has been allowed an action there.
 pub check Viewer { reader: Reader, pub readonly id: Text, role: Role, pub readonly trades: NameSet }
 
@@ -25,9 +33,13 @@ pub fn admit(state: State, caller: SignedIn<Text>, site: Str, action: Action) ->
   claim if succeeds {
     result.reader.owner == site
       and result.id == caller.id
-      and state.seats.row((site, caller.id)) is not none
+      and state.seats.row((site, caller.id)) is some(row)
+      and row.read(result.reader)?.role == result.role
       and may(result.role, action)
   }
+
+  // So the refusal says nothing of whether the site exists, or what's on it.
+  claim if state.seats.row((site, caller.id)) is none { fails error.Error { status: 404, .. } }
 
   stored = error.found(state.seats.get((site, caller.id)))
   reader = private_rows.read_as(site)
@@ -65,6 +77,8 @@ pub fn Viewer.is_concerned_with(self, room: Room, job: Job) -> Bool {
 
 // A manager may take back anyone's job, as when its subcontractor has left the site.
 pub fn Viewer.check_may_give_back(self, room: Room, job_id: Str) {
+  claim if succeeds and room.booking(job_id) is some(held) { held.by == @id or @role is :manager }
+
   if room.booking(job_id) is some(booking) and booking.by != @id and @role is not :manager {
     fail Refusal.not_yours
   }

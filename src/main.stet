@@ -11,18 +11,58 @@ import server/config
 import server/http
 import server/members
 import server/private_rows
-import server/saved_state
+import server/saved_state { Database }
 import ./access
 import ./accounts
 import ./defects
 import ./holdups
 import ./jobs
 import ./rooms
+import ./schedule { Room }
 import ./sites
 import ./state { database }
 
 // A site's rows can only be read for a member of its crew.
 claim never uses private_rows.read_as except [access.admit]
+
+// Each change to a room is made for someone who has just been admitted to do that.
+claim before Room.add_surface(_, _, _, _) inside Database.write {
+  access.admit(action: :manage) returned _
+}
+
+claim before Room.redescribe_surface(_, _, _, _, _) inside Database.write {
+  access.admit(action: :manage) returned _
+}
+
+claim before Room.log_defect(_, _, _, _) inside Database.write {
+  access.admit(action: :log_defects) returned _
+}
+
+claim before Room.withdraw_defect(_, _, _) inside Database.write {
+  access.admit(action: :log_defects) returned _
+}
+
+claim before Room.inspect(_, _, _, _) inside Database.write {
+  access.admit(action: :inspect) returned _
+}
+
+claim before Room.accept(_, _, by, trades, _) inside Database.write {
+  any access.admit(_, _, _, action) returned viewer {
+    action is :do_jobs and by == viewer.id and identical(trades, viewer.trades)
+  }
+}
+
+claim before Room.finish(_, _, by, _) inside Database.write {
+  any access.admit(_, _, _, action) returned viewer { action is :do_jobs and by == viewer.id }
+}
+
+claim before Room.give_back(_, job, _, _) inside Database.write {
+  access.admit(action: :give_back) returned _
+    and access.Viewer.check_may_give_back(job_id: job) returned _
+}
+
+// No other route can put an empty room in place of one that has defects.
+claim never uses Room.new except [rooms.create]
 
 fn add_routes(edit router: http.Router<Text>) {
   accounts.add_routes(edit router)

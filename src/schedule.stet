@@ -305,6 +305,12 @@ pub fn Room.accept(edit self, job_id: Str, by: Str, trades: NameSet, now: Moment
       and booking.job == job_id
       and booking.by == by
       and @is_safe_to_start(booking.surface, booking.task, now)
+      and trades.has(@surfaces[booking.surface].layers[booking.task.depth].spec.trade)
+  }
+
+  // What's on offer can be accepted by anyone of its trade.
+  claim if (old self).job(job_id, now) returns offer {
+    succeeds == (offer.status is :ready and offer.is_for(trades))
   }
 
   job = @job(job_id, now)
