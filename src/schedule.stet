@@ -171,6 +171,11 @@ pub fn Room.jobs(self, now: Moment) -> List<Job> {
   claim not (@schedules_dust(result) and @schedules_paint(result, now))
   claim every id, surface in @surfaces { lists_restorations(result, id, surface) }
 
+  // If there's work left, and nobody and nothing to wait for, then something is on offer.
+  claim if not @has_wet_paint(now) and any _, surface in @surfaces { @could_go_on(surface, now) } {
+    any job in result { job.status is :ready }
+  }
+
   jobs = @jobs_by_surface(now)
 
   // Dust goes before paint, even if it has to wait for other paint to dry first. So a run of
@@ -188,9 +193,20 @@ pub fn Room.jobs(self, now: Moment) -> List<Job> {
 fn Room.jobs_by_surface(self, now: Moment) -> List<Job> {
   claim every job in result { @is_safe_on_surface(job, now) }
   claim every id, surface in @surfaces { lists_restorations(result, id, surface) }
+  claim every _, surface in @surfaces {
+    if @could_go_on(surface, now) {
+      any job in result { job.status is :ready }
+    }
+  }
 
   var jobs = List<Job>()
   for id, surface in @surfaces {
+    invariant every other_id, other in @surfaces {
+      if not _rest.has(other_id) and @could_go_on(other, now) {
+        any job in jobs { job.status is :ready }
+      }
+    }
+
     invariant every job in jobs { not _rest.has(job.surface) }
     invariant every other_id, other in @surfaces {
       if not _rest.has(other_id) { lists_restorations(jobs, other_id, other) }
@@ -206,8 +222,18 @@ fn Room.jobs_on_surface(self, id: Str, surface: Surface, now: Moment) -> List<Jo
   proved require @surfaces.get(id) is some(stored) and identical(stored, surface)
   claim every job in result { job.surface == id and @is_safe_on_surface(job, now) }
   claim lists_restorations(result, id, surface)
+  claim if @could_go_on(surface, now) {
+    any job in result { job.status is :ready }
+  }
 
   surface.plan().map(task => @job_on_surface(id, surface, task, now))
+}
+
+// The surface is dry and has work left, and nobody is at work in the room.
+spec fn Room.could_go_on(self, surface: Surface, now: Moment) -> Bool {
+  @bookings.is_empty()
+    and surface.has_work_left()
+    and every layer in surface.layers { layer.dry_at <= now }
 }
 
 // A layer has one restoration if it's disturbed or covers a defect, and otherwise none.

@@ -2,6 +2,8 @@
 //
 // No list of jobs is stored. A surface records the condition of its layers and its open defects,
 // and `plan` derives the remaining work from those, so any change to them rebuilds the sequence.
+part progress
+
 import server/store
 import ./layers { LayerSpec, LayerSpecs, Mess }
 import ./names { Name }
@@ -194,14 +196,36 @@ pub fn Surface.plan(self) -> List<Task> {
     restorations(result, depth) == if @awaits_restoration(depth) { 1 } else { 0 }
   }
 
+  // No work is left out, and some of it can be done next.
+  claim @is_covered_by(result)
+  claim if @has_work_left() {
+    any task in result { @is_next(task) }
+  }
+
   var tasks = List<Task>()
   for depth, layer in @layers {
+    invariant every other in 0..depth {
+      if @has_defect_beneath(other) and @layers[other].needs_opening() {
+        has_task(tasks, :open, other)
+      }
+    }
+
     if @has_defect_beneath(depth) and layer.needs_opening() {
       tasks.push(Task { step: :open, depth, round: layer.times_opened })
     }
   }
 
   for depth, layer in reverse @layers {
+    invariant every other in 0..@layers.size {
+      if @has_defect_beneath(other) and @layers[other].needs_opening() {
+        has_task(tasks, :open, other)
+      }
+    }
+
+    invariant every defect in @defects {
+      if defect.depth >= depth { has_tasks_for(tasks, defect) }
+    }
+
     invariant every other in 0..@layers.size {
       restorations(tasks, other)
         == if other >= depth and @awaits_restoration(other) { 1 } else { 0 }
@@ -214,11 +238,21 @@ pub fn Surface.plan(self) -> List<Task> {
     tasks.append(@defect_tasks(depth))
   }
 
+  prove @is_covered_by(tasks)
+  prove if @has_work_left() {
+    any task in tasks { @is_next(task) }
+  } by {
+    something_is_due(self, tasks)
+  }
+
   tasks
 }
 
 fn Surface.defect_tasks(self, depth: Size) -> List<Task> {
   claim every task in result { task.depth == depth and task.step is not :restore }
+  claim every defect in @defects {
+    if defect.depth == depth { has_tasks_for(result, defect) }
+  }
 
   here = @defects.filter(defect => defect.depth == depth)
   repairs = here
@@ -234,6 +268,7 @@ pub fn Surface.is_due(self, task: Task) -> Bool {
   }
 
   claim if result and task.step is :inspect(id) { @has_repaired(id) }
+  claim if @is_next(task) { result }
 
   is_exposed = not @layers[..task.depth].any(layer => layer.needs_opening())
   is_sound_beneath = not @has_defect_beneath(task.depth)
