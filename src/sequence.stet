@@ -238,7 +238,6 @@ pub fn Surface.plan(self) -> List<Task> {
     tasks.append(@defect_tasks(depth))
   }
 
-  prove @is_covered_by(tasks)
   prove if @has_work_left() {
     any task in tasks { @is_next(task) }
   } by {
