@@ -61,10 +61,13 @@ pub type Room {
   claim every method except [accept] {
     if old @paint_dry_at is some(was) { @paint_dry_at is some(dry_at) and dry_at >= was }
   }
-  // See dust_and_paint.stet. Those two keep track of paint from their own `now` on.
+  // A job stays booked until it's finished or given back. These have their own claims.
+  claim every method except [accept, finish, give_back, end_work] { @bookings == old @bookings }
+  // Each booking has the mess that its layer's description gives (see dust_and_paint.stet).
   claim every method {
     if (old self).knows_its_messes() { @knows_its_messes() }
   }
+  // No wet paint goes unnoted. These two claim it from their own `now` on.
   claim every method except [accept, redescribe_surface] {
     every at: Moment { @keeps_track_of_paint(old self, at) }
   }
@@ -281,6 +284,11 @@ spec fn Room.schedules_paint(self, jobs: [Job], now: Moment) -> Bool {
 }
 
 fn Room.job_on_surface(self, surface_id: Str, surface: Surface, task: Task, now: Moment) -> Job {
+  proved require @surfaces.get(surface_id) is some(stored) and identical(stored, surface)
+  proved require task.depth < surface.layers.size
+  claim result.surface == surface_id and result.task == task and @is_safe_on_surface(result, now)
+  claim if @could_go_on(surface, now) and surface.is_next(task) { result.status is :ready }
+
   id = job_id_of(surface_id, task)
   status: Status = if @booking(id) is not none {
     if surface.is_due(task) { :under_way } else { :recalled }
@@ -359,6 +367,10 @@ pub fn Room.finish(edit self, job_id: Str, by: Str, now: Moment) {
   claim if succeeds { (old self).booking(job_id)?.by == by }
   claim if succeeds { @waits_for_paint_of(old self, job_id, now) }
   claim if succeeds { @shows_work_of(old self, job_id, true, now) }
+  claim if succeeds {
+    @bookings == (old @bookings).filter(booking => booking.job != job_id)
+  }
+
   claim if fails { identical(self, old self) }
 
   booking = @booking_of_job(job_id, now)
@@ -372,6 +384,11 @@ pub fn Room.finish(edit self, job_id: Str, by: Str, now: Moment) {
 pub fn Room.give_back(edit self, job_id: Str, was_started: Bool, now: Moment) {
   claim if succeeds and was_started { @waits_for_paint_of(old self, job_id, now) }
   claim if succeeds and was_started { @shows_work_of(old self, job_id, false, now) }
+  claim if succeeds {
+    @bookings == (old @bookings).filter(booking => booking.job != job_id)
+  }
+
+  claim if fails { identical(self, old self) }
 
   booking = @booking_of_job(job_id, now)
   if was_started {
@@ -422,6 +439,7 @@ fn Room.booking_of_job(self, job_id: Str, now: Moment) -> Booking {
 // Ends a booking under which some work was done.
 fn Room.end_work(edit self, booking: Booking, now: Moment) {
   proved require @bookings.has(booking)
+  claim @bookings == (old @bookings).filter(other => other.job != booking.job)
 
   @bookings.retain(other => other.job != booking.job)
   if booking.mess is :wet_paint {
