@@ -56,9 +56,11 @@ claim before Room.finish(_, _, by, _) inside Database.write {
   any access.admit(_, _, _, action) returned viewer { action is :do_jobs and by == viewer.id }
 }
 
-claim before Room.give_back(_, job, _, _) inside Database.write {
+claim before Room.give_back(room, job, _, _) inside Database.write {
   access.admit(action: :give_back) returned _
-    and access.Viewer.check_may_give_back(job_id: job) returned _
+    and any access.Viewer.check_may_give_back(_, checked, id) returned _ {
+      identical(checked, room) and id == job
+    }
 }
 
 // No other route can put an empty room in place of one that has defects.

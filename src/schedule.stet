@@ -252,9 +252,8 @@ spec fn Room.is_safe_on_surface(self, job: Job, now: Moment) -> Bool {
   @surfaces.get(job.surface) is some(surface)
     and job.task.depth < surface.layers.size
     and surface.makes_mess(job.task, job.mess)
-    and if job.trade is some(trade) {
-      job.task.step is not :inspect(_) and trade == surface.layers[job.task.depth].spec.trade
-    }
+    and (job.trade is none) == (job.task.step is :inspect(_))
+    and if job.trade is some(trade) { trade == surface.layers[job.task.depth].spec.trade }
     and if job.status is :ready {
       (every booking in @bookings { booking.job != job.id })
         and @is_safe_to_start(job.surface, job.task, now)
@@ -465,6 +464,8 @@ pub fn Room.inspect(edit self, job_id: Str, verdict: Verdict, now: Moment) -> Te
         any defect in @surfaces[job.surface].defects {
           defect.id == result and defect.depth == depth and not defect.is_repaired
         }
+      } else {
+        @surfaces[job.surface].defect(result) is none
       }
   }
 
@@ -486,6 +487,7 @@ pub fn Room.withdraw_defect(edit self, surface_id: Str, id: Str) {
   claim @keeps_other_defects_of(old self, id)
   claim if succeeds {
     (old @surfaces)[surface_id].defect(id)?.was_worked_on == false
+      and @surfaces[surface_id].defect(id) is none
   }
 
   var surface = copy @surfaces[surface_id]
