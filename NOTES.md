@@ -8,6 +8,12 @@
 - **What if a defect is logged beneath a layer that someone has already agreed to close?** The job is
   marked as recalled, and stays theirs until they say what they did. If they had closed the layer, or
   begun to, it's opened again.
+- **Should a correction to `dry_minutes` apply to a layer that was applied before it?** Taken as no. So
+  paint that was described with too short a time, or none, counts as dry once that time is up, and
+  dusty work may then be offered beside it.
+- **What if a drying layer turns out to be paint while dusty work is already under way?** The
+  correction is refused until that work ends or is taken back, or the layer is dry. The other choice
+  would be to accept it and recall the dusty job.
 
 ## Rules that must always hold
 1. A layer is never offered for closing while a defect beneath it awaits repair or inspection.
@@ -36,8 +42,8 @@
 - A surface can't be corrected while one of its jobs is accepted, and its layers can only be added,
   removed or renamed once it's finished and dry. A correction doesn't change when a layer will be dry.
 - A drying layer that's corrected to `wet_paint` keeps dust out of its room until it's dry. While dusty
-  work is under way there, that correction is refused with `dust_under_way`, so the manager first takes
-  the dusty job back. Correcting paint to something else doesn't end the room's wait for it.
+  work is under way there, that correction gets a 409, `dust_under_way`. Correcting paint to something
+  else doesn't end the room's wait for it.
 - A room is clear when it has no jobs left and everything in it is dry.
 - Names of rooms on a site, surfaces in a room and layers in a surface are unique. Those and trades are
   compared without regard to case, or to spaces at either end.

@@ -84,25 +84,59 @@ with the last `next`. An error has an `error` code and a `message`. A write that
 
 ## What's proved, and what's only tested
 
-These are proved of the planner (src/sequence.stet and src/schedule.stet):
+### Proved of a room
 
-- A layer's closing is never offered or accepted while its surface has an open defect beneath it.
-  That a defect stays open until it's passed or withdrawn is only tested.
-- A surface's plan has exactly one restoration for each layer that covers a defect or is recorded as
-  disturbed, and none for any other. Keeping that record is only tested.
-- A room never has dusty work offered or accepted while painting is offered, accepted or recorded as
-  wet. Painting that's finished, or given back as started, is recorded as wet for its layer's drying
-  time, and nothing cuts that short. Which jobs count as dusty or as painting is only tested.
-- No job is offered or accepted while its surface is recorded as drying, apart from a repair to the
-  drying layer itself. Keeping that record is only tested.
-- A job has one holder at a time, and nobody else can finish it.
+These are claims in src/sequence.stet and src/schedule.stet, and their parts. They're about the work
+that people have reported, and the layers as the manager has described them.
 
-It's also proved that a site's rows are only read for someone with a seat on its crew.
+- **Closing.** A layer's closing is never offered or accepted while its surface has an open defect
+  beneath it. A logged defect stays open until it's passed or withdrawn, and only a failed inspection
+  moves it to another layer. It can only pass once it's recorded as repaired, and only be withdrawn
+  if it isn't recorded as worked on. That work on it is recorded is only tested.
+- **Restoring.** The room's list of jobs has exactly one restoration for each layer that covers a defect
+  or is disturbed, and none for any other. Work that's finished, or given back as started, disturbs
+  the layers over it, and an opening disturbs its own. A layer stays disturbed until its restoration
+  is finished.
+- **Dust and paint.** A room never has dusty work offered or accepted while painting is offered or
+  accepted, or while a layer that's described as `wet_paint` is drying. That goes by each layer's
+  `opening` and `fitting`, and holds across corrections. Nothing cuts the wait for paint short. The proof
+  starts from a new room, and takes it that the clock doesn't go back.
+- **Drying.** No job is offered or accepted while its surface is drying, apart from a repair to the
+  drying layer itself. A repair or a restoration that's finished, or given back as started, starts its
+  layer's drying time, and nothing shortens that.
+- **Accepting.** An offered job, other than an inspection, can be accepted by anyone of its layer's
+  trade, and by nobody else. It has one holder until it's finished or given back, and nobody else can
+  finish it. How the names of trades are compared is only tested.
+- **Progress.** A surface's plan has an inspection for each open defect, and a repair if it awaits one.
+  If a room has work left, nothing drying, no wait for paint and no job accepted, then some job is on
+  offer. That an accepted job can always be finished, and that the work ends, are only tested.
 
-The store checks at every change that only its crew changes a site, that only a manager changes the
-crew (though anyone may leave), and that a manager remains.
+### Proved of the routes
 
-The rest is only tested: the order of jobs, that work is offered whenever it can be and always reaches
-its end, trades and roles, holdups, and what the routes pass to the planner and send back. The tests
-include random days of work checked against a plain record of the building, simultaneous requests,
-crashes and disk faults, and the largest room on the built server.
+- A site's rows are only read for someone with a seat on its crew, and the check of that seat gives
+  anyone else a 404.
+- Only a manager adds or corrects a surface, only an inspector gives a verdict, and only those two log
+  or withdraw a defect. A job is only accepted or finished by a subcontractor, under their own id, and
+  only given back by its holder or a manager. These claims (src/main.stet) take the store's word for its
+  rows. They don't say that the role is on the room's own site, which is tested.
+
+### Checked as it runs
+
+The store checks at every change that a row is kept under its own site, that only its crew changes a
+site's rooms and defects, that only a manager changes the crew (though anyone may leave), that a manager
+remains, and the quotas of sites, people, rooms and defects.
+
+### Only tested
+
+The rest is only tested: the order of jobs, their ids, why each one waits, that a correction takes
+effect, who sees which jobs, the holdups, and what the routes pass to the planner, save and send back.
+
+- Random days of work, with corrections, run on the planner (src/building.tests) and through the routes,
+  with several people whose roles and trades change (src/days.tests). Each refusal, job, work list and
+  holdup has to be what a plain record of the building expects (src/record.tests).
+- Each route is tried by another site's crew, by the wrong roles and by someone who has left. That test
+  can't make a `wet_paint` layer, and says so, so a scene tries those on the two surface routes.
+- An outsider's replies are the same whether or not a site, or what they ask about on it, exists
+  (src/secrecy.tests). Timing isn't compared, and ids show when they were made.
+- Other tests cover simultaneous requests, crashes and disk faults, and the largest room on the built
+  server.
