@@ -130,3 +130,53 @@ test "when paint is corrected just as dusty work is accepted, only one of them s
     expect statuses == [200, 409] or statuses == [409, 204]
   })
 }
+
+test "paint whose drying time is corrected stays wet for that long, from when it was applied" {
+  with_server(() => {
+    crew = new_crew()
+    room = crew.add_room("Kitchen")
+    mistake = each(`"clean"`, `"wet_paint","dry_minutes":24`)
+    mistaken = surface_json("north wall").replace(`"wet_paint","dry_minutes":240`, mistake)
+    wall = crew.manager.post("{room.path}/surfaces", mistaken).text_at("id")
+    _ = room.log_defect(wall, "paint", "scuff")
+    room.work(crew.painter, "repair scuff")
+    move_clock(1h)
+    expect crew.manager.put("{room.path}/surfaces/{wall}", surface_json("north wall")).status()
+      == 200
+    _ = room.log_defect(room.add_wall("east wall"), "pipe", "leak")
+
+    move_clock(179m)
+    expect room.job("open board").status == "waits_for_wet_paint"
+    expect room.job("inspect scuff").status == "waits_for_drying"
+    expect room.job("open board").until == room.job("inspect scuff").until
+    move_clock(1m)
+    expect crew.work_list(crew.manager) == ["inspect scuff", "open board"]
+  })
+}
+
+test "fresh paint is still known to be wet when its correction also renames or adds a layer" {
+  with_server(() => {
+    crew = new_crew()
+    room = crew.add_room("Kitchen")
+    name = each("paint", "top coat")
+    coat = json.object()
+      .put("name", name)
+      .put("trade", "painter")
+      .put("opening", "not_needed")
+      .put("fitting", "clean")
+      .finish()
+    mistaken = `{"name":"north wall","layers":[` + coat + "]}"
+    wall = crew.manager.post("{room.path}/surfaces", mistaken).text_at("id")
+    _ = room.log_defect(wall, name, "scuff")
+    room.work(crew.painter, "repair scuff")
+    expect room.act(crew.inspector, "inspect scuff", "pass").status() == 204
+    expect crew.manager.put("{room.path}/surfaces/{wall}", surface_json("north wall")).status()
+      == 200
+    _ = room.log_defect(room.add_wall("east wall"), "pipe", "leak")
+
+    move_clock(239m)
+    expect room.job("open board").status == "waits_for_wet_paint"
+    move_clock(1m)
+    expect room.job("open board").status == "offered"
+  })
+}
