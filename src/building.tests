@@ -128,7 +128,7 @@ fn Building.expect_sensible_offer(self, job: Job) {
 
   expect coats[..at].all(coat => coat.is_gone or coat.spec.opening is :not_needed)
   for depth, coat in coats {
-    expect coat.wet_until <= @record.now or (depth == at and job.task.step is :repair(_))
+    expect coat.wet_until() <= @record.now or (depth == at and job.task.step is :repair(_))
   }
 
   match job.task.step {

@@ -6,13 +6,15 @@ import ./names { Name }
 import ./schedule { Refusal, Status }
 import ./sequence { Step }
 
-// A layer as it really is. `paint_wet_until` covers whatever was called paint while it was wet.
+// A repair or restoration, with the layer's description at the time.
+pub data Application { at: Moment, spec: LayerSpec, is_gone: Bool = false }
+
+// A layer as it really is.
 pub data Coat {
   spec: LayerSpec,
   is_whole: Bool = true,
   is_gone: Bool = false,
-  wet_until: Moment = Moment.epoch(),
-  paint_wet_until: Moment = Moment.epoch(),
+  applications: List<Application> = [],
 }
 
 pub data Fault { wall: Text, depth: Size, is_fixed: Bool = false, was_touched: Bool = false }
@@ -49,10 +51,27 @@ pub fn Record.random_correction(self, wall: Str, edit rng: Rng) -> LayerSpecs {
 }
 
 fn Coat.applied_at(self, now: Moment) -> Coat {
-  dry_at = now + 1m * @spec.dry_minutes
-  var coat = Coat { ..self, wet_until: max(@wet_until, dry_at) }
-  if @spec.fitting is :wet_paint { coat.paint_wet_until = max(@paint_wet_until, dry_at) }
-  coat
+  Coat { ..self, applications: @applications + [Application { at: now, spec: @spec }] }
+}
+
+fn Coat.taken_away(self) -> Coat {
+  applications = @applications.map(applied => Application { ..applied, is_gone: true })
+  Coat { ..self, is_whole: false, is_gone: true, applications }
+}
+
+fn Application.dry_at(self, spec: LayerSpec) -> Moment { @at + 1m * spec.dry_minutes }
+
+// Either description may be the true one, so both have to be waited for.
+pub fn Coat.wet_until(self) -> Moment {
+  as_then = @applications.map(applied => applied.dry_at(applied.spec))
+  as_now = @applications.filter(applied => not applied.is_gone).map(applied => applied.dry_at(@spec))
+  (as_then + as_now).max() else Moment.epoch()
+}
+
+fn Coat.paint_wet_until(self) -> Moment {
+  if @spec.fitting is :wet_paint { return @wet_until() }
+  paintings = @applications.filter(applied => applied.spec.fitting is :wet_paint)
+  paintings.map(applied => applied.dry_at(applied.spec)).max() else Moment.epoch()
 }
 
 // Ends an accepted job on which some work was done.
@@ -61,8 +80,8 @@ pub fn Record.work_on(edit self, chore: Chore, is_finished: Bool) {
   for depth, coat in copy @walls[chore.wall] {
     @walls[chore.wall][depth] = match chore.step {
       _ if depth > chore.depth => coat
-      _ if depth < chore.depth => Coat { ..coat, is_whole: false, is_gone: true }
-      :open => Coat { ..coat, is_whole: false, is_gone: is_finished }
+      _ if depth < chore.depth => coat.taken_away()
+      :open => if is_finished { coat.taken_away() } else { Coat { ..coat, is_whole: false } }
       :restore => Coat { ..coat.applied_at(@now), is_whole: is_finished, is_gone: false }
       else => coat.applied_at(@now)
     }
@@ -94,18 +113,16 @@ pub fn Record.withdraw(edit self, id: Str) -> Refusal? {
 // Returns why the wall's description can't be corrected, or else corrects it.
 pub fn Record.correct(edit self, wall: Str, specs: LayerSpecs) -> Refusal? {
   if @holders.any((chore, _) => chore.wall == wall) { return :work_under_way }
-  var coats = copy @walls[wall]
-  if specs.size != coats.size {
-    if not @sequence(wall).is_empty() or @dry_at(wall) > @now { return :layers_in_use }
-    coats = specs.map(spec => Coat { spec })
-  }
+  is_in_use = not @sequence(wall).is_empty() or @dry_at(wall) > @now
+  if specs.size != @walls[wall].size and is_in_use { return :layers_in_use }
 
-  for depth, spec in specs {
-    coats[depth].spec = spec
-    if spec.fitting is :wet_paint {
-      coats[depth].paint_wet_until = coats[depth].wet_until
-      if coats[depth].wet_until > @now and @has_in_hand(:dusty) { return :dust_under_way }
-    }
+  coats = specs.map(spec => match @walls[wall].first_where(coat => coat.spec.name == spec.name) {
+    some(coat) => Coat { ..coat, spec }
+    none => Coat { spec }
+  })
+
+  if @has_in_hand(:dusty) and coats.any(coat => coat.paint_wet_until() > @now) {
+    return :dust_under_way
   }
 
   @walls[wall] = coats
@@ -117,11 +134,11 @@ pub fn Record.faults_under(self, wall: Str, depth: Int) -> List<Text> {
 }
 
 pub fn Record.dry_at(self, wall: Str) -> Moment {
-  @walls[wall].map(coat => coat.wet_until).max() else panic("a wall has a layer")
+  @walls[wall].map(coat => coat.wet_until()).max() else panic("a wall has a layer")
 }
 
 pub fn Record.paint_dry_at(self) -> Moment {
-  @walls.values().flat_map(coats => coats.map(coat => coat.paint_wet_until)).max()
+  @walls.values().flat_map(coats => coats.map(coat => coat.paint_wet_until())).max()
     else panic("the room has a wall")
 }
 
@@ -179,7 +196,7 @@ fn Record.status_on_wall(self, chore: Chore) -> Status {
     return :surface_in_use
   }
 
-  var drying = @walls[chore.wall].map(coat => coat.wet_until)
+  var drying = @walls[chore.wall].map(coat => coat.wet_until())
   if chore.step is :repair(_) { _ = drying.remove(chore.depth) }
   if drying.max() is some(dry_at) and dry_at > @now { :drying(dry_at) } else { :ready }
 }

@@ -236,7 +236,7 @@ fn Room.jobs_on_surface(self, id: Str, surface: Surface, now: Moment) -> List<Jo
 spec fn Room.could_go_on(self, surface: Surface, now: Moment) -> Bool {
   @bookings.is_empty()
     and surface.has_work_left()
-    and every layer in surface.layers { layer.dry_at <= now }
+    and every layer in surface.layers { not layer.is_wet(now) }
 }
 
 // A layer has one restoration if it's disturbed or covers a defect, and otherwise none.

@@ -11,9 +11,12 @@ import ./names { Name }
 // A damaged layer is partly there, so it's in the way of work beneath it and needs restoring too.
 pub type Condition = intact | damaged | removed
 
+// `applied_at` is when it was last repaired or restored, unless it has since been removed. `dry_at`
+// goes by the drying time that it had then, which may have been corrected since.
 pub data Layer {
   spec: LayerSpec,
   condition: Condition = :intact,
+  applied_at: Moment? = none,
   dry_at: Moment = Moment.epoch(),
   times_opened: Int = 0,
   times_restored: Int = 0,
@@ -23,9 +26,19 @@ fn Layer.needs_opening(self) -> Bool {
   @condition is not :removed and @spec.opening is not :not_needed
 }
 
-// A `dry_at` of the epoch means that the layer has never been worked on.
+fn Layer.remove(edit self) {
+  @condition = :removed
+  @applied_at = none
+}
+
+// It hasn't had all of its drying time, as that was when it was applied or as it's described now.
+pub spec fn Layer.is_wet(self, at: Moment) -> Bool {
+  at < @dry_at or (@applied_at is some(applied_at) and at < applied_at + 1m * @spec.dry_minutes)
+}
+
+// A layer that has never been worked on is dry from the epoch on.
 pub spec fn Layer.is_wet_paint(self, at: Moment) -> Bool {
-  @spec.fitting is :wet_paint and @dry_at != Moment.epoch() and at < @dry_at
+  @spec.fitting is :wet_paint and at >= Moment.epoch() and @is_wet(at)
 }
 
 // A defect that awaits repair, or inspection if it `is_repaired`. `depth` is the layer that it's
@@ -96,9 +109,14 @@ pub spec fn Surface.is_as_disturbed_as(self, before: Surface) -> Bool {
   }
 }
 
+// Each layer keeps the wait that it was applied with, and its time of application until it's gone.
 pub spec fn Surface.dries_no_sooner_than(self, before: Surface) -> Bool {
-  @layers.size == before.layers.size
-    and every depth, was in before.layers { @layers[depth].dry_at >= was.dry_at }
+  @layers.size == before.layers.size and every depth, was in before.layers {
+    @layers[depth].dry_at >= was.dry_at and if was.applied_at is some(then) {
+      @layers[depth].condition is :removed
+        or (@layers[depth].applied_at is some(latest) and latest >= then)
+    }
+  }
 }
 
 // What this task does to the layers, whether it's finished or only begun. It disturbs all that's
@@ -127,6 +145,11 @@ pub spec fn Surface.shows_work(
           } else {
             was.dry_at
           }
+        and if depth == task.depth and task.step is not :open {
+          @layers[depth].applied_at == max(was.applied_at else now, now)
+        } else {
+          @layers[depth].applied_at is none or @layers[depth].applied_at == was.applied_at
+        }
     }
 }
 
@@ -342,7 +365,7 @@ pub fn Surface.drying_until(self, task: Task, now: Moment) -> Moment? {
 
 pub spec fn Surface.is_dry_for(self, task: Task, now: Moment) -> Bool {
   every depth, layer in @layers {
-    layer.dry_at <= now or (task.step is :repair(_) and depth == task.depth)
+    not layer.is_wet(now) or (task.step is :repair(_) and depth == task.depth)
   }
 }
 
@@ -358,7 +381,7 @@ pub fn Surface.finish(edit self, task: Task, now: Moment) {
   @disturb(task, now)
   match task.step {
     :open => {
-      @layers[task.depth].condition = :removed
+      @layers[task.depth].remove()
       @layers[task.depth].times_opened += 1
     }
     :repair(id) => for edit defect in @defects {
@@ -409,13 +432,14 @@ pub fn Surface.reopen_defect(edit self, id: Str, depth: Size) {
 
 // Work on a layer takes away the coats over it, and whatever it applies has to dry.
 fn Surface.disturb(edit self, task: Task, now: Moment) {
-  for depth in 0..task.depth { @layers[depth].condition = :removed }
+  for depth in 0..task.depth { @layers[depth].remove() }
   for edit defect in @defects {
     if task.defect() == defect.id { defect.was_worked_on = true }
   }
 
   if task.step is not :open {
     edit layer = @layers[task.depth]
+    layer.applied_at = max(layer.applied_at else now, now)
     layer.dry_at = max(layer.dry_at, now + 1m * layer.spec.dry_minutes)
   }
 }
