@@ -8,9 +8,9 @@
 - **What if a defect is logged beneath a layer that someone has already agreed to close?** The job is
   marked as recalled, and stays theirs until they say what they did. If they had closed the layer, or
   begun to, it's opened again.
-- **Should a correction to `dry_minutes` apply to a layer that was applied before it?** Taken as no. So
-  paint that was described with too short a time, or none, counts as dry once that time is up, and
-  dusty work may then be offered beside it.
+- **Should a manager be able to end a wait for drying early?** Taken as no, which is the safer reading.
+  So a layer that's applied with a mistyped 90 days holds up its surface for that long, and if it's
+  paint, its room's dusty work too. The other choice would be to go by the latest description alone.
 - **What if a drying layer turns out to be paint while dusty work is already under way?** The
   correction is refused until that work ends or is taken back, or the layer is dry. The other choice
   would be to accept it and recall the dusty job.
@@ -40,10 +40,13 @@
 - A defect can't be withdrawn once it has been worked on, or while an accepted job depends on it.
   Whatever was opened for it is still restored.
 - A surface can't be corrected while one of its jobs is accepted, and its layers can only be added,
-  removed or renamed once it's finished and dry. A correction doesn't change when a layer will be dry.
-- A drying layer that's corrected to `wet_paint` keeps dust out of its room until it's dry. While dusty
-  work is under way there, that correction gets a 409, `dust_under_way`. Correcting paint to something
-  else doesn't end the room's wait for it.
+  removed or renamed once it's finished and dry.
+- A layer dries for the time that it had when it was applied, or the time that it has now, whichever is
+  longer. So a correction can make it wet again, unless it has since been removed.
+- When layers are added, removed or renamed, each keeps its time of application by its name. A new name
+  takes the latest time of the names that were dropped.
+- A drying layer keeps dust out of its room if it's described as `wet_paint`, or was when it was applied.
+  A correction that would put wet paint beside accepted dusty work gets a 409, `dust_under_way`.
 - A room is clear when it has no jobs left and everything in it is dry.
 - Names of rooms on a site, surfaces in a room and layers in a surface are unique. Those and trades are
   compared without regard to case, or to spaces at either end.

@@ -99,11 +99,12 @@ that people have reported, and the layers as the manager has described them.
   is finished.
 - **Dust and paint.** A room never has dusty work offered or accepted while painting is offered or
   accepted, or while a layer that's described as `wet_paint` is drying. That goes by each layer's
-  `opening` and `fitting`, and holds across corrections. Nothing cuts the wait for paint short. The proof
-  starts from a new room, and takes it that the clock doesn't go back.
+  `opening`, `fitting` and `dry_minutes`, and holds across corrections. Nothing cuts short the wait that
+  paint was applied with. The proof starts from a new room, and takes it that the clock doesn't go back.
 - **Drying.** No job is offered or accepted while its surface is drying, apart from a repair to the
   drying layer itself. A repair or a restoration that's finished, or given back as started, starts its
-  layer's drying time, and nothing shortens that.
+  layer's drying time. A correction to a longer time counts from then too, and nothing shortens the time
+  that it started with. That this start is kept when layers are added, removed or renamed is only tested.
 - **Accepting.** An offered job, other than an inspection, can be accepted by anyone of its layer's
   trade, and by nobody else. It has one holder until it's finished or given back, and nobody else can
   finish it. How the names of trades are compared is only tested.

@@ -1,7 +1,7 @@
 // Proves that dust and wet paint are kept apart, going by how the layers are described now.
 //
-// The planner goes by two notes of its own: each booking's mess, and the room's `paint_dry_at`. A
-// new room's notes are right, and Room's claims say that each of its methods keeps them so.
+// That rests on two facts: each booking has the right mess, and no paint is wet while dusty work is
+// booked. Both hold of a new room, and Room's claims say that each of its methods keeps them.
 part of schedule
 
 spec fn Room.knows_its_messes(self) -> Bool {
@@ -12,17 +12,18 @@ spec fn Room.knows_its_messes(self) -> Bool {
   }
 }
 
-// `paint_dry_at` covers each layer of paint that's wet at this time.
-spec fn Room.knows_its_paint(self, at: Moment) -> Bool {
-  every _, surface in @surfaces {
-    every layer in surface.layers {
-      if layer.is_wet_paint(at) { @paint_dry_at is some(dry_at) and dry_at >= layer.dry_at }
-    }
+spec fn Room.has_wet_layer_of_paint(self, at: Moment) -> Bool {
+  any _, surface in @surfaces {
+    any layer in surface.layers { layer.is_wet_paint(at) }
   }
 }
 
-spec fn Room.keeps_track_of_paint(self, before: Room, at: Moment) -> Bool {
-  if before.knows_its_messes() and before.knows_its_paint(at) { @knows_its_paint(at) }
+spec fn Room.is_paint_safe(self, at: Moment) -> Bool {
+  not (@has_wet_layer_of_paint(at) and any booking in @bookings { booking.mess is :dusty })
+}
+
+spec fn Room.keeps_paint_safe(self, before: Room, at: Moment) -> Bool {
+  if before.knows_its_messes() and before.is_paint_safe(at) { @is_paint_safe(at) }
 }
 
 // Whether work with this mess is on offer or accepted, whatever the job or booking says of itself.
@@ -38,7 +39,7 @@ spec fn Room.has_scheduled(self, mess: Mess, jobs: [Job]) -> Bool {
 }
 
 pub proof fn dust_never_meets_wet_paint(room: Room, now: Moment) {
-  require room.knows_its_messes(), room.knows_its_paint(now)
+  require room.knows_its_messes(), room.is_paint_safe(now)
   claim if room.has_scheduled(:dusty, room.jobs(now)) {
     not room.has_scheduled(:wet_paint, room.jobs(now)) and every _, surface in room.surfaces {
       every layer in surface.layers { not layer.is_wet_paint(now) }

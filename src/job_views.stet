@@ -26,7 +26,14 @@ pub data JobView is Json {
   accepted_at: Moment?,
 }
 
-pub fn job_view(state: State, viewer: Viewer, room_id: Str, room: Room, job: Job) -> JobView {
+pub fn job_view(
+  state: State,
+  viewer: Viewer,
+  room_id: Str,
+  room: Room,
+  job: Job,
+  now: Moment,
+) -> JobView {
   surface = room.surfaces[job.surface]
   booking = room.booking(job.id)
   report = job.task.defect().map(id => defects.find_report(state, viewer, room_id, id))
@@ -43,7 +50,7 @@ pub fn job_view(state: State, viewer: Viewer, room_id: Str, room: Room, job: Job
     description: report?.description,
     note: report?.last_inspection?.note,
     status: status_name(job.status),
-    until: room.end_of_wait(job.status),
+    until: room.end_of_wait(job.status, now),
     accepted_by: booking?.by,
     accepted_at: booking?.since,
   }

@@ -64,7 +64,8 @@ fn Application.dry_at(self, spec: LayerSpec) -> Moment { @at + 1m * spec.dry_min
 // Either description may be the true one, so both have to be waited for.
 pub fn Coat.wet_until(self) -> Moment {
   as_then = @applications.map(applied => applied.dry_at(applied.spec))
-  as_now = @applications.filter(applied => not applied.is_gone).map(applied => applied.dry_at(@spec))
+  as_now =
+    @applications.filter(applied => not applied.is_gone).map(applied => applied.dry_at(@spec))
   (as_then + as_now).max() else Moment.epoch()
 }
 

@@ -180,3 +180,23 @@ test "fresh paint is still known to be wet when its correction also renames or a
     expect room.job("open board").status == "offered"
   })
 }
+
+test "a slip in a correction can be undone, but not to less than the time that paint was applied with" {
+  with_server(() => {
+    crew = new_crew()
+    room = crew.add_room("Kitchen")
+    wall = room.add_wall("north wall")
+    _ = room.log_defect(wall, "paint", "scuff")
+    room.work(crew.painter, "repair scuff")
+    _ = room.log_defect(room.add_wall("east wall"), "pipe", "leak")
+    for minutes in ["24000", "24"] {
+      corrected = surface_json("north wall").replace("240", minutes)
+      expect crew.manager.put("{room.path}/surfaces/{wall}", corrected).status() == 200
+    }
+
+    move_clock(239m)
+    expect crew.work_list(crew.manager) == []
+    move_clock(1m)
+    expect crew.work_list(crew.manager) == ["inspect scuff", "open board"]
+  })
+}

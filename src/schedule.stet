@@ -42,6 +42,7 @@ pub data Job { id: Text, surface: Text, task: Task, trade: Name?, mess: Mess, st
 // A job that a subcontractor has accepted.
 pub data Booking { job: Text, surface: Text, task: Task, mess: Mess, by: Text, since: Moment }
 
+// `paint_dry_at` covers what was described as paint when it was applied, whatever it's called now.
 pub type Room {
   pub readonly name: Name,
   pub readonly surfaces: Map<Text, Surface> = Map(),
@@ -57,7 +58,7 @@ pub type Room {
   claim every i in 0..@bookings.size {
     every j in 0..i { @bookings[i].job != @bookings[j].job }
   }
-  // Nothing cuts short the wait for paint. `accept` has its own claim.
+  // Nothing cuts that wait short. `accept` has its own claim.
   claim every method except [accept] {
     if old @paint_dry_at is some(was) { @paint_dry_at is some(dry_at) and dry_at >= was }
   }
@@ -67,9 +68,9 @@ pub type Room {
   claim every method {
     if (old self).knows_its_messes() { @knows_its_messes() }
   }
-  // No wet paint goes unnoted. These two claim it from their own `now` on.
+  // No paint is wet beside accepted dusty work. These two claim it from their own `now` on.
   claim every method except [accept, redescribe_surface] {
-    every at: Moment { @keeps_track_of_paint(old self, at) }
+    every at: Moment { @keeps_paint_safe(old self, at) }
   }
   // A disturbed layer stays so until its restoration is finished. `finish` has its own claim.
   claim every method except [finish] {
@@ -93,7 +94,7 @@ pub type Room {
 pub Room is store.Row
 
 pub fn Room.new(name: Name) -> Room {
-  claim result.knows_its_messes() and every at: Moment { result.knows_its_paint(at) }
+  claim result.knows_its_messes() and every at: Moment { result.is_paint_safe(at) }
 
   Room { name }
 }
@@ -110,13 +111,19 @@ pub fn Room.add_surface(edit self, id: Str, name: Name, specs: LayerSpecs) {
 // An accepted job keeps the terms that it was offered on, so this waits until there's none.
 pub fn Room.redescribe_surface(edit self, id: Str, name: Name, specs: LayerSpecs, now: Moment) {
   claim every at: Moment {
-    if at >= now { @keeps_track_of_paint(old self, at) }
+    if at >= now { @keeps_paint_safe(old self, at) }
   }
 
   claim every surface_id, was in old @surfaces {
     @surfaces.get(surface_id) is some(surface)
-      and (surface.dries_no_sooner_than(was) or every layer in was.layers { layer.dry_at <= now })
+      and if surface_id != id or was.has_layers_named_as(specs) {
+        surface.dries_no_sooner_than(was)
+      } else {
+        fails or every layer in was.layers { not layer.is_wet(now) }
+      }
   }
+
+  claim if succeeds { @surfaces[id].is_described_as(specs) } else { identical(self, old self) }
 
   surface = @surfaces.get(id) else fail Refusal.no_such_surface
   if @surfaces.any((other_id, other) => other_id != id and names.same(other.name, name)) {
@@ -132,10 +139,9 @@ pub fn Room.redescribe_surface(edit self, id: Str, name: Name, specs: LayerSpecs
   // allow(slow-guard): a surface has at most 16 layers.
   corrected.redescribe(name, specs)
 
-  // A layer that's still drying may have turned out to be paint.
-  if corrected.paint_wet_until(now) is some(dry_at) {
-    if @has_booked(:dusty) { fail Refusal.dust_under_way }
-    @paint_dry_at = max(@paint_dry_at else dry_at, dry_at)
+  // A layer may have turned out to be paint, or to be slower to dry.
+  if @has_booked(:dusty) and corrected.paint_wet_until(now) is not none {
+    fail Refusal.dust_under_way
   }
 
   @surfaces[id] = corrected
@@ -156,14 +162,27 @@ pub fn Room.booking(self, job_id: Str) -> read Booking? {
 fn Room.has_booked(self, mess: Mess) -> Bool { @bookings.any(booking => booking.mess == mess) }
 
 fn Room.has_wet_paint(self, now: Moment) -> Bool {
-  @has_booked(:wet_paint) or (@paint_dry_at is some(dry_at) and now < dry_at)
+  @has_booked(:wet_paint) or @paint_wet_until(now) is not none
+}
+
+// Returns when the last of the room's paint will be dry, or none if none is wet now.
+fn Room.paint_wet_until(self, now: Moment) -> Moment? {
+  claim if @has_drying_paint(now) {
+    result is not none
+  } else {
+    result is none or now < Moment.epoch()
+  }
+
+  var until = max(now, @paint_dry_at else now)
+  for _, surface in @surfaces { until = max(until, surface.paint_wet_until(now) else now) }
+  if until > now { until } else { none }
 }
 
 // When a job with this status will stop waiting for something to dry, if that's known.
-pub fn Room.end_of_wait(self, status: Status) -> Moment? {
+pub fn Room.end_of_wait(self, status: Status, now: Moment) -> Moment? {
   match status {
     :drying(until) => until
-    :wet_paint if not @has_booked(:wet_paint) => @paint_dry_at
+    :wet_paint if not @has_booked(:wet_paint) => @paint_wet_until(now)
     else => none
   }
 }
@@ -172,6 +191,10 @@ pub fn Room.end_of_wait(self, status: Status) -> Moment? {
 pub fn Room.jobs(self, now: Moment) -> List<Job> {
   claim every job in result { @is_safe_on_surface(job, now) }
   claim not (@schedules_dust(result) and @schedules_paint(result, now))
+  claim every job in result {
+    if job.status is :ready and job.mess is :dusty { not @has_drying_paint(now) }
+  }
+
   claim every id, surface in @surfaces { lists_restorations(result, id, surface) }
 
   // If there's work left, and nobody and nothing to wait for, then something is on offer.
@@ -271,6 +294,10 @@ spec fn Room.is_safe_to_start(self, surface_id: Str, task: Task, now: Moment) ->
     and if task.step is :inspect(id) { surface.has_repaired(id) }
 }
 
+spec fn Room.has_drying_paint(self, now: Moment) -> Bool {
+  (@paint_dry_at is some(dry_at) and now < dry_at) or @has_wet_layer_of_paint(now)
+}
+
 spec fn Room.schedules_dust(self, jobs: [Job]) -> Bool {
   (any job in jobs { job.status is :ready and job.mess is :dusty })
     or (any booking in @bookings { booking.mess is :dusty })
@@ -328,7 +355,7 @@ pub fn Room.accept(edit self, job_id: Str, by: Str, trades: NameSet, now: Moment
   // The record of drying paint is only dropped once it's dry.
   claim @paint_dry_at == old @paint_dry_at or (old @paint_dry_at is some(dry_at) and dry_at <= now)
   claim every at: Moment {
-    if at >= now { @keeps_track_of_paint(old self, at) }
+    if at >= now { @keeps_paint_safe(old self, at) }
   }
 
   claim if fails { identical(self, old self) }

@@ -6,7 +6,7 @@ part progress
 
 import server/store
 import ./layers { LayerSpec, LayerSpecs, Mess }
-import ./names { Name }
+import ./names { Name, NameSet }
 
 // A damaged layer is partly there, so it's in the way of work beneath it and needs restoring too.
 pub type Condition = intact | damaged | removed
@@ -31,14 +31,19 @@ fn Layer.remove(edit self) {
   @applied_at = none
 }
 
+fn Layer.wet_until(self) -> Moment {
+  applied_at = @applied_at else return @dry_at
+  max(@dry_at, applied_at + 1m * @spec.dry_minutes)
+}
+
 // It hasn't had all of its drying time, as that was when it was applied or as it's described now.
 pub spec fn Layer.is_wet(self, at: Moment) -> Bool {
   at < @dry_at or (@applied_at is some(applied_at) and at < applied_at + 1m * @spec.dry_minutes)
 }
 
-// A layer that has never been worked on is dry from the epoch on.
 pub spec fn Layer.is_wet_paint(self, at: Moment) -> Bool {
-  @spec.fitting is :wet_paint and at >= Moment.epoch() and @is_wet(at)
+  was_worked_on = @applied_at is not none or @dry_at != Moment.epoch()
+  @spec.fitting is :wet_paint and was_worked_on and @is_wet(at)
 }
 
 // A defect that awaits repair, or inspection if it `is_repaired`. `depth` is the layer that it's
@@ -79,7 +84,8 @@ pub type Surface {
   claim every defect in @defects { defect.depth < @layers.size }
   // Only `finish` counts a layer as restored.
   claim every method except [finish] { @is_as_disturbed_as(old self) }
-  // Drying is never cut short, though `redescribe` may replace the layers.
+  // The wait that a layer was applied with is never cut short, though `redescribe` may replace the
+  // layers.
   claim every method except [redescribe] { @dries_no_sooner_than(old self) }
   // Only `finish` counts a defect as repaired.
   claim every method except [finish] {
@@ -112,10 +118,11 @@ pub spec fn Surface.is_as_disturbed_as(self, before: Surface) -> Bool {
 // Each layer keeps the wait that it was applied with, and its time of application until it's gone.
 pub spec fn Surface.dries_no_sooner_than(self, before: Surface) -> Bool {
   @layers.size == before.layers.size and every depth, was in before.layers {
-    @layers[depth].dry_at >= was.dry_at and if was.applied_at is some(then) {
-      @layers[depth].condition is :removed
-        or (@layers[depth].applied_at is some(latest) and latest >= then)
-    }
+    @layers[depth].dry_at >= was.dry_at
+      and if was.applied_at is some(then) {
+        @layers[depth].condition is :removed
+          or (@layers[depth].applied_at is some(latest) and latest >= then)
+      }
   }
 }
 
@@ -165,6 +172,8 @@ pub fn Surface.has_layers_named_as(self, specs: LayerSpecs) -> Bool {
 // Corrects the description. While there's work left, the layers themselves have to stay the same.
 pub fn Surface.redescribe(edit self, name: Name, specs: LayerSpecs) {
   require @has_layers_named_as(specs) or not @has_work_left()
+  claim @is_described_as(specs)
+  claim if (old self).has_layers_named_as(specs) { @dries_no_sooner_than(old self) }
 
   @name = name
   if @has_layers_named_as(specs) {
@@ -173,8 +182,26 @@ pub fn Surface.redescribe(edit self, name: Name, specs: LayerSpecs) {
     // Rounds go on from the highest so far, so that no job's id is used again.
     round = @layers.map(layer => max(layer.times_opened, layer.times_restored)).max()
       else panic("a surface has a layer")
-    @layers = specs.map(spec => Layer { spec, times_opened: round, times_restored: round })
+    @layers = specs.map(spec => Layer {
+      spec,
+      applied_at: @last_applied(spec.name, specs),
+      times_opened: round,
+      times_restored: round,
+    })
   }
+}
+
+pub spec fn Surface.is_described_as(self, specs: [LayerSpec]) -> Bool {
+  @layers.size == specs.size and every depth, spec in specs { @layers[depth].spec == spec }
+}
+
+// When the layer that has this name in `specs` was applied. A new name may stand for any layer that
+// `specs` leaves out.
+fn Surface.last_applied(self, layer_name: Str, specs: [LayerSpec]) -> Moment? {
+  if @depth_of(layer_name) is some(depth) { return @layers[depth].applied_at }
+  kept = NameSet(specs.map(spec => spec.name))
+  left_out = @layers.filter(layer => not kept.has(layer.spec.name))
+  left_out.filter_map(layer => layer.applied_at).max()
 }
 
 pub fn Surface.depth_of(self, layer_name: Str) -> Size? {
@@ -332,18 +359,22 @@ pub fn Surface.has_work_left(self) -> Bool {
 
 // When its last layer dried, or will.
 pub fn Surface.dry_at(self) -> Moment {
-  @layers.map(layer => layer.dry_at).max() else panic("a surface has a layer")
+  @layers.map(layer => layer.wet_until()).max() else panic("a surface has a layer")
 }
 
 // Returns when its last layer of paint will be dry, or none if none is wet now.
 pub fn Surface.paint_wet_until(self, now: Moment) -> Moment? {
+  claim if result is some(dry_at) {
+    now < dry_at and any layer in @layers { layer.spec.fitting is :wet_paint and layer.is_wet(now) }
+  }
+
   claim every layer in @layers {
-    if layer.is_wet_paint(now) { result is some(dry_at) and dry_at >= layer.dry_at }
+    if layer.is_wet_paint(now) { result is some(dry_at) and not layer.is_wet(dry_at) }
   }
 
   var until = now
   for layer in @layers {
-    if layer.spec.fitting is :wet_paint { until = max(until, layer.dry_at) }
+    if layer.spec.fitting is :wet_paint { until = max(until, layer.wet_until()) }
   }
 
   if until > now { until } else { none }
@@ -357,7 +388,7 @@ pub fn Surface.drying_until(self, task: Task, now: Moment) -> Moment? {
   var until = now
   for depth, layer in @layers {
     if task.step is :repair(_) and depth == task.depth { continue }
-    until = max(until, layer.dry_at)
+    until = max(until, layer.wet_until())
   }
 
   if until > now { until } else { none }
