@@ -200,3 +200,20 @@ test "a slip in a correction can be undone, but not to less than the time that p
     expect crew.work_list(crew.manager) == ["inspect scuff", "open board"]
   })
 }
+
+test "an offer from before the layers were replaced can't be accepted afterward" {
+  with_server(() => {
+    crew = new_crew()
+    room = crew.add_room("Kitchen")
+    wall = room.add_wall("north wall")
+    leak = room.log_defect(wall, "pipe", "leak")
+    old_offer = room.job_path("open board")
+    expect crew.inspector.post("{room.path}/defects/{leak}/withdraw", "").status() == 204
+    relayered = surface_json("north wall").replace("board", "marble")
+    expect crew.manager.put("{room.path}/surfaces/{wall}", relayered).status() == 200
+
+    _ = room.log_defect(wall, "pipe", "rattle")
+    expect crew.plasterer.post("{old_offer}/accept", "").status() == 404
+    expect room.act(crew.plasterer, "open marble", "accept").status() == 204
+  })
+}
