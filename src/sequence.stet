@@ -175,6 +175,15 @@ pub fn Surface.redescribe(edit self, name: Name, specs: LayerSpecs) {
   claim @is_described_as(specs)
   claim if (old self).has_layers_named_as(specs) { @dries_no_sooner_than(old self) }
 
+  // New layers start after every round of the old ones, even one that was offered and never done.
+  claim if not (old self).has_layers_named_as(specs) {
+    every layer in @layers {
+      every was in old @layers {
+        layer.times_opened > was.times_opened and layer.times_restored > was.times_restored
+      }
+    }
+  }
+
   @name = name
   if @has_layers_named_as(specs) {
     for depth, spec in specs { @layers[depth].spec = spec }
