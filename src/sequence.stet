@@ -175,7 +175,7 @@ pub fn Surface.redescribe(edit self, name: Name, specs: LayerSpecs) {
   claim @is_described_as(specs)
   claim if (old self).has_layers_named_as(specs) { @dries_no_sooner_than(old self) }
 
-  // New layers start after every round of the old ones, even one that was offered and never done.
+  // So no job of the new layers gets the id of an old one, even one that was never done.
   claim if not (old self).has_layers_named_as(specs) {
     every layer in @layers {
       every was in old @layers {
@@ -188,14 +188,13 @@ pub fn Surface.redescribe(edit self, name: Name, specs: LayerSpecs) {
   if @has_layers_named_as(specs) {
     for depth, spec in specs { @layers[depth].spec = spec }
   } else {
-    // Rounds go on from the highest so far, so that no job's id is used again.
-    round = @layers.map(layer => max(layer.times_opened, layer.times_restored)).max()
+    last_round = @layers.map(layer => max(layer.times_opened, layer.times_restored)).max()
       else panic("a surface has a layer")
     @layers = specs.map(spec => Layer {
       spec,
       applied_at: @last_applied(spec.name, specs),
-      times_opened: round,
-      times_restored: round,
+      times_opened: last_round + 1,
+      times_restored: last_round + 1,
     })
   }
 }
