@@ -60,3 +60,14 @@ test "a list comes in pages" {
     expect second.json_at("next") == "null"
   })
 }
+
+test "a stranger who adds someone to their own site doesn't spoil that person's retries" {
+  with_server(() => {
+    (crew, other) = (new_crew("mill"), new_crew("dock"))
+    sender = crew.manager.with_header("idempotency-key", "k")
+    first = sender.post("{crew.path}/rooms", `{"name":"Kitchen"}`)
+    seat = other.manager.post("{other.path}/crew", `{"name":"mill-manager","role":"inspector"}`)
+    expect other.manager.delete("{other.path}/crew/{seat.text_at("id")}").status() == 204
+    expect sender.post("{crew.path}/rooms", `{"name":"Kitchen"}`).body == first.body
+  })
+}
