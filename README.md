@@ -80,7 +80,8 @@ manager, or else `awaiting_acceptance`, `awaiting_inspection`, `under_way`, `rec
 
 Lists other than a room's jobs come as `items` and `next`, and take `?limit=` (up to 200) and `?from=`
 with the last `next`. An error has an `error` code and a `message`. A write that repeats its
-`idempotency-key` header gets the first reply.
+`idempotency-key` header within a day gets the first reply, or 409 `already_done` if that was over 1 MiB.
+If the caller has since left the site, a repeat gets 404.
 
 ## What's proved, and what's only tested
 

@@ -1,11 +1,12 @@
 // Who may do what. Handlers look inside rows only through a Viewer, and don't test roles
 // themselves.
 import error
-import server/http { SignedIn }
+import server/http { Request, Response, SignedIn }
 import server/private_rows { Private, Reader }
+import server/saved_state
 import ./names { NameSet }
 import ./schedule { Job, Refusal, Room }
-import ./state { Key, Role, State }
+import ./state { database, Key, Role, State }
 
 pub type Action = look | manage | log_defects | inspect | do_jobs | give_back
 
@@ -56,6 +57,18 @@ pub fn admit_as_self_or_manager(
   member: Str,
 ) -> Viewer {
   admit(state, caller, site, if member == caller.id { :look } else { :manage })
+}
+
+// Makes a route's change to a site. A repeated idempotency key skips the change, and so its call of
+// `admit`. This keeps the stored reply from someone who has since left the crew.
+pub inline fn write(
+  request: Request,
+  caller: SignedIn<Text>,
+  site: Str,
+  change: saved_state.Edit<State, Response>,
+) -> Response {
+  _ = admit(database.state().value, caller, site, :look)
+  database.write(request, caller, change)
 }
 
 pub fn Viewer.site(self) -> Str { @reader.owner }

@@ -77,7 +77,7 @@ fn log_list(
   room: Str,
   new: DefectList,
 ) -> Response {
-  database.write(request, caller, (state, tx) => {
+  access.write(request, caller, site, (state, tx) => {
     viewer = access.admit(state, caller, site, :log_defects)
     var reports = List<(Text, Report)>()
     defects = rooms.change(edit state, viewer, room, edited => {
@@ -139,7 +139,7 @@ fn withdraw(
   room: Str,
   defect: Str,
 ) -> Response {
-  database.write(request, caller, (state, _) => {
+  access.write(request, caller, site, (state, _) => {
     viewer = access.admit(state, caller, site, :log_defects)
     var report = copy viewer.read(error.found(state.reports.get((site, room, defect))))
     rooms.change(edit state, viewer, room, edited => {
@@ -163,7 +163,7 @@ fn pass_inspection(
   room: Str,
   job: Str,
 ) -> Response {
-  database.write(request, caller, (state, tx) => {
+  access.write(request, caller, site, (state, tx) => {
     viewer = access.admit(state, caller, site, :inspect)
     id = rooms.change(edit state, viewer, room, edited => edited.inspect(job, :passed, tx.now))
     var report = find_report(state, viewer, room, id)
@@ -184,7 +184,7 @@ fn fail_inspection(
   job: Str,
   failure: Failure,
 ) -> Response {
-  database.write(request, caller, (state, tx) => {
+  access.write(request, caller, site, (state, tx) => {
     viewer = access.admit(state, caller, site, :inspect)
     (id, layer) = rooms.change(edit state, viewer, room, edited => {
       inspection = edited.job(job, tx.now)

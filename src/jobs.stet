@@ -52,7 +52,7 @@ fn list_in_room(caller: SignedIn<Text>, request: Request, site: Str, room: Str) 
 }
 
 fn accept(caller: SignedIn<Text>, request: Request, site: Str, room: Str, job: Str) -> Response {
-  database.write(request, caller, (state, tx) => {
+  access.write(request, caller, site, (state, tx) => {
     viewer = access.admit(state, caller, site, :do_jobs)
     rooms.change(
       edit state,
@@ -65,7 +65,7 @@ fn accept(caller: SignedIn<Text>, request: Request, site: Str, room: Str, job: S
 }
 
 fn finish(caller: SignedIn<Text>, request: Request, site: Str, room: Str, job: Str) -> Response {
-  database.write(request, caller, (state, tx) => {
+  access.write(request, caller, site, (state, tx) => {
     viewer = access.admit(state, caller, site, :do_jobs)
     rooms.change(edit state, viewer, room, edited => edited.finish(job, viewer.id, tx.now))
     http.empty(204)
@@ -83,7 +83,7 @@ fn give_back(
   job: Str,
   body: GiveBack,
 ) -> Response {
-  database.write(request, caller, (state, tx) => {
+  access.write(request, caller, site, (state, tx) => {
     viewer = access.admit(state, caller, site, :give_back)
     rooms.change(edit state, viewer, room, edited => {
       viewer.check_may_give_back(edited, job)

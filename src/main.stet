@@ -25,6 +25,11 @@ import ./state { database }
 // A site's rows can only be read for a member of its crew.
 claim never uses private_rows.read_as except [access.admit]
 
+// A repeat of a write is checked against the caller's seat too. Withholding their stored replies
+// instead would let one site's manager do so on every site.
+claim never uses Database.write except [access.write, sites.create]
+claim never uses saved_state.Tx.withhold_stored_responses
+
 // Each change to a room is made for someone who has just been admitted to do that.
 claim before Room.add_surface(_, _, _, _) inside Database.write {
   access.admit(action: :manage) returned _

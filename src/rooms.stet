@@ -59,7 +59,7 @@ data NewRoom is Json { name: Name }
 data RoomSummary is Json { id: Text, name: Text }
 
 fn create(caller: SignedIn<Text>, request: Request, site: Str, new: NewRoom) -> Response {
-  database.write(request, caller, (state, tx) => {
+  access.write(request, caller, site, (state, tx) => {
     viewer = access.admit(state, caller, site, :manage)
     id = tx.new_id()
     row = Private(site, Room(new.name))
@@ -113,7 +113,7 @@ fn add_surface(
   room: Str,
   new: NewSurface,
 ) -> Response {
-  database.write(request, caller, (state, tx) => {
+  access.write(request, caller, site, (state, tx) => {
     viewer = access.admit(state, caller, site, :manage)
     id = tx.new_id()
     change(edit state, viewer, room, edited => {
@@ -131,7 +131,7 @@ fn redescribe_surface(
   surface: Str,
   new: NewSurface,
 ) -> Response {
-  database.write(request, caller, (state, tx) => {
+  access.write(request, caller, site, (state, tx) => {
     viewer = access.admit(state, caller, site, :manage)
     change(edit state, viewer, room, edited => {
       edited.redescribe_surface(surface, new.name, new.layers, tx.now)

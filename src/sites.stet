@@ -45,7 +45,7 @@ data SeatView is Json { id: Text, name: Text, role: Role, trades: List<Name> }
 
 // Adds a member to the crew by their user name, or changes their role and trades.
 fn seat_member(caller: SignedIn<Text>, request: Request, site: Str, new: NewSeat) -> Response {
-  database.write(request, caller, (state, tx) => {
+  access.write(request, caller, site, (state, tx) => {
     viewer = access.admit(state, caller, site, :manage)
     error.check(
       (new.role is :subcontractor) != new.trades.is_empty(),
@@ -55,7 +55,6 @@ fn seat_member(caller: SignedIn<Text>, request: Request, site: Str, new: NewSeat
     member = error.check_field("name", tx.members.by_name(new.name), "hasn't signed up")
     seat = Seat { role: new.role, trades: new.trades }
     state.seats.put(viewer.key(member.id), Private(site, seat))
-    tx.withhold_stored_responses(member.id)
     view = SeatView { id: member.id, name: member.name, role: new.role, trades: new.trades }
     http.json_of(200, view)
   })
@@ -80,11 +79,10 @@ fn list_crew(
 
 // Jobs that they had accepted stay booked, since the work may have begun.
 fn remove_member(caller: SignedIn<Text>, request: Request, site: Str, member: Str) -> Response {
-  database.write(request, caller, (state, tx) => {
+  access.write(request, caller, site, (state, _) => {
     viewer = access.admit_as_self_or_manager(state, caller, site, member)
     if not state.seats.has(viewer.key(member)) { fail error.not_found() }
     state.seats.remove(viewer.key(member))
-    tx.withhold_stored_responses(member)
     http.empty(204)
   })
 }
