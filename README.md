@@ -92,8 +92,10 @@ that people have reported, and the layers as the manager has described them.
 
 - **Closing.** A layer's closing is never offered or accepted while its surface has an open defect
   beneath it. A logged defect stays open until it's passed or withdrawn, and only a failed inspection
-  moves it to another layer. It can only pass once it's recorded as repaired, and only be withdrawn
-  if it isn't recorded as worked on. That work on it is recorded is only tested.
+  moves it to another layer. It can only pass once it's recorded as repaired and its surface is dry, and
+  only be withdrawn if it isn't recorded as worked on. Finishing its repair records both, and giving that
+  back as started records just the work. An accepted closing with a defect beneath it is never shown as
+  under way.
 - **Restoring.** The room's list of jobs has exactly one restoration for each layer that covers a defect
   or is disturbed, and none for any other. Work that's finished, or given back as started, disturbs
   the layers over it, and an opening disturbs its own. A layer stays disturbed until its restoration
@@ -106,6 +108,7 @@ that people have reported, and the layers as the manager has described them.
   drying layer itself. A repair or a restoration that's finished, or given back as started, starts its
   layer's drying time. A correction to a longer time counts from then too, and nothing shortens the time
   that it started with. That this start is kept when layers are added, removed or renamed is only tested.
+- **Correcting.** A correction gives the surface the layers that were sent, or else changes nothing.
 - **Accepting.** An offered job, other than an inspection, can be accepted by anyone of its layer's
   trade, and by nobody else. It has one holder until it's finished or given back, and nobody else can
   finish it. How the names of trades are compared is only tested.
@@ -130,8 +133,8 @@ remains, and the quotas of sites, people, rooms and defects.
 
 ### Only tested
 
-The rest is only tested: the order of jobs, their ids, why each one waits, that a correction takes
-effect, who sees which jobs, the holdups, and what the routes pass to the planner, save and send back.
+The rest is only tested: the order of jobs, their ids, why each one waits, repeated
+writes, who sees which jobs, the holdups, and what the routes pass to the planner, save and send back.
 
 - Random days of work, with corrections, run on the planner (src/building.tests) and through the routes,
   with several people whose roles and trades change (src/days.tests). Each refusal, job, work list and

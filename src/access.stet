@@ -24,6 +24,7 @@ claim every role: Role {
     and may(role, :do_jobs) == (role is :subcontractor)
     and may(role, :manage) == (role is :manager)
     and may(role, :log_defects) == (role is not :subcontractor)
+    and may(role, :give_back) == (role is not :inspector)
 }
 
 // A member of one site's crew, who has been allowed an action there.

@@ -271,12 +271,16 @@ spec fn lists_restorations(jobs: [Job], id: Str, surface: Surface) -> Bool {
 }
 
 // A job has its layer's mess and trade, and if it's on offer, it isn't booked and is safe to start.
+// An accepted closing isn't shown as under way once there's a defect beneath it.
 spec fn Room.is_safe_on_surface(self, job: Job, now: Moment) -> Bool {
   @surfaces.get(job.surface) is some(surface)
     and job.task.depth < surface.layers.size
     and surface.makes_mess(job.task, job.mess)
     and (job.trade is none) == (job.task.step is :inspect(_))
     and if job.trade is some(trade) { trade == surface.layers[job.task.depth].spec.trade }
+    and if job.status is :under_way and job.task.step is :restore {
+      every defect in surface.defects { defect.depth <= job.task.depth }
+    }
     and if job.status is :ready {
       (every booking in @bookings { booking.job != job.id })
         and @is_safe_to_start(job.surface, job.task, now)
@@ -345,6 +349,12 @@ fn job_id_of(surface_id: Str, task: Task) -> Text {
 }
 
 pub fn Room.job(self, id: Str, now: Moment) -> Job {
+  claim if succeeds {
+    result.id == id and @jobs(now).has(result)
+  } else {
+    every job in @jobs(now) { job.id != id }
+  }
+
   @jobs(now).first_where(job => job.id == id) else fail Refusal.no_such_job
 }
 
@@ -410,6 +420,7 @@ pub fn Room.finish(edit self, job_id: Str, by: Str, now: Moment) {
 pub fn Room.give_back(edit self, job_id: Str, was_started: Bool, now: Moment) {
   claim if succeeds and was_started { @waits_for_paint_of(old self, job_id, now) }
   claim if succeeds and was_started { @shows_work_of(old self, job_id, false, now) }
+  claim if not was_started { identical(@surfaces, old @surfaces) }
   claim if succeeds {
     @bookings == (old @bookings).filter(booking => booking.job != job_id)
   }
@@ -439,6 +450,7 @@ spec fn Room.shows_work_of(
       @surfaces.get(id) is some(surface)
         and if id == booking.surface {
           surface.shows_work(was, booking.task, is_finished, now)
+            and surface.shows_repair(was, booking.task, is_finished)
         } else {
           surface == was
         }
@@ -482,10 +494,12 @@ pub fn Room.inspect(edit self, job_id: Str, verdict: Verdict, now: Moment) -> Te
   claim if fails { identical(self, old self) }
   claim if succeeds { @keeps_other_defects_of(old self, result) }
 
-  // A verdict is only given on a repair that's finished, and a defect that fails stays open.
+  // A verdict is only given on a repair that's finished and dry, and a defect that fails stays
+  // open.
   claim if succeeds {
     (old self).job(job_id, now) returns job
       and job.task.step == :inspect(result)
+      and (old @surfaces)[job.surface].is_dry_for(job.task, now)
       and (old @surfaces)[job.surface].has_repaired(result)
       and if verdict is :failed(depth) {
         any defect in @surfaces[job.surface].defects {

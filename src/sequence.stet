@@ -160,6 +160,15 @@ pub spec fn Surface.shows_work(
     }
 }
 
+// Only a finished repair counts its defect as repaired, and one that's begun counts as work on it.
+pub spec fn Surface.shows_repair(self, before: Surface, task: Task, is_finished: Bool) -> Bool {
+  @defects.size == before.defects.size and every at, was in before.defects {
+    is_its_repair = task.step == :repair(was.id)
+    @defects[at].is_repaired == (was.is_repaired or (is_its_repair and is_finished))
+      and @defects[at].was_worked_on == (was.was_worked_on or is_its_repair)
+  }
+}
+
 pub fn Surface.new(name: Name, specs: LayerSpecs) -> Surface {
   Surface { name, layers: specs.map(spec => Layer { spec }) }
 }
@@ -411,10 +420,7 @@ pub spec fn Surface.is_dry_for(self, task: Task, now: Moment) -> Bool {
 // Records that a trade has done this task.
 pub fn Surface.finish(edit self, task: Task, now: Moment) {
   require task.depth < @layers.size, task.step is not :inspect(_)
-  claim every at, was in old @defects {
-    @defects[at].is_repaired == (was.is_repaired or task.step == :repair(was.id))
-  }
-
+  claim @shows_repair(old self, task, true)
   claim @shows_work(old self, task, true, now)
 
   @disturb(task, now)
@@ -436,7 +442,8 @@ pub fn Surface.finish(edit self, task: Task, now: Moment) {
 
 // Records that a trade began this task and left it unfinished.
 pub fn Surface.abandon(edit self, task: Task, now: Moment) {
-  require task.depth < @layers.size
+  require task.depth < @layers.size, task.step is not :inspect(_)
+  claim @shows_repair(old self, task, false)
   claim @shows_work(old self, task, false, now)
 
   @disturb(task, now)
@@ -456,7 +463,9 @@ pub fn Surface.reopen_defect(edit self, id: Str, depth: Size) {
   claim every at, was in old @defects {
     @defects[at].id == was.id
       and if was.id == id {
-        @defects[at].depth == depth and not @defects[at].is_repaired
+        @defects[at].depth == depth
+          and not @defects[at].is_repaired
+          and @defects[at].was_worked_on == was.was_worked_on
       } else {
         @defects[at] == was
       }
