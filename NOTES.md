@@ -1,6 +1,9 @@
 # Notes
 
 ## Open questions about the spec
+- **Who may sign up and start a site?** Taken as anyone who can reach the service. The quotas don't fit
+  in memory, so one account can fill it. Every site's new defects then get a 507, and since sites can't
+  be deleted, that lasts until the server has more memory. The other choice is sign-up by invitation.
 - **What counts as "nearby"?** Taken as "on the same surface". The two sides of a wall are two
   surfaces, and a manager who wants smaller patches describes a wall as several.
 - **Is a job "scheduled" when it's offered, or when it's accepted?** Taken as both, which is the
@@ -12,8 +15,13 @@
   So a layer that's applied with a mistyped 90 days holds up its surface for that long, and if it's
   paint, its room's dusty work too. The other choice would be to go by the latest description alone.
 - **What if a drying layer turns out to be paint while dusty work is already under way?** The
-  correction is refused until that work ends or is taken back, or the layer is dry. The other choice
-  would be to accept it and recall the dusty job.
+  correction is refused until that work ends or is taken back, or the layer is dry. Until it's sent again,
+  more dusty work can be offered there. The other choice would be to accept it and recall the dusty job.
+- **May someone pass their own repair?** Taken as yes, if a manager has since made them an inspector.
+  The other choice would be to record who made each repair, and refuse their verdict on it.
+- **What if an opened surface has a layer that wasn't described?** It can't be added until the surface
+  is finished, so a defect in it has to be logged in another layer, or wait until the surface has been
+  closed. The other choice would be to let a manager add layers beneath the others at any time.
 
 ## Rules that must always hold
 1. A layer is never offered for closing while a defect beneath it awaits repair or inspection.

@@ -11,7 +11,8 @@ subcontractors as drying times, dust and wet paint allow. NOTES.md has the finer
     tmp/main
 
 It listens on `HOST` (127.0.0.1) and `PORT` (8080), and keeps its data in the folder `DATA` (data).
-When it's deployed, set `HOSTS` to the names that it answers to.
+When it's deployed, set `HOSTS` to the names that it answers to. Anyone who can reach it can sign up and
+fill its memory, so keep it away from strangers.
 
 This takes a leaking pipe as far as its first job. It needs curl and jq.
 
@@ -143,5 +144,6 @@ writes, who sees which jobs, the holdups, and what the routes pass to the planne
   can't make a `wet_paint` layer, and says so, so a scene tries those on the two surface routes.
 - An outsider's replies are the same whether or not a site, or what they ask about on it, exists
   (src/secrecy.tests). Timing isn't compared, and ids show when they were made.
+- Each write to a site is repeated after its caller's seats have changed (src/retries.tests).
 - Other tests cover simultaneous requests, crashes and disk faults, and the largest room on the built
   server.
