@@ -94,9 +94,9 @@ that people have reported, and the layers as the manager has described them.
 - **Closing.** A layer's closing is never offered or accepted while its surface has an open defect
   beneath it. A logged defect stays open until it's passed or withdrawn, and only a failed inspection
   moves it to another layer. It can only pass once it's recorded as repaired and its surface is dry, and
-  only be withdrawn if it isn't recorded as worked on. Finishing its repair records both, and giving that
-  back as started records just the work. An accepted closing with a defect beneath it is never shown as
-  under way.
+  only be withdrawn if it isn't recorded as worked on. A finished repair records it as repaired and
+  worked on, and one that's given back as started just as worked on. An accepted closing with a defect
+  beneath it is never shown as under way.
 - **Restoring.** The room's list of jobs has exactly one restoration for each layer that covers a defect
   or is disturbed, and none for any other. Work that's finished, or given back as started, disturbs
   the layers over it, and an opening disturbs its own. A layer stays disturbed until its restoration
@@ -134,8 +134,8 @@ remains, and the quotas of sites, people, rooms and defects.
 
 ### Only tested
 
-The rest is only tested: the order of jobs, their ids, why each one waits, repeated
-writes, who sees which jobs, the holdups, and what the routes pass to the planner, save and send back.
+The rest is only tested: the order of jobs, their ids, why each one waits, repeated writes, who sees
+which jobs, the holdups, and what the routes pass to the planner, save and send back.
 
 - Random days of work, with corrections, run on the planner (src/building.tests) and through the routes,
   with several people whose roles and trades change (src/days.tests). Each refusal, job, work list and
