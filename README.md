@@ -11,8 +11,10 @@ subcontractors as drying times, dust and wet paint allow. NOTES.md has the finer
     tmp/main
 
 It listens on `HOST` (127.0.0.1) and `PORT` (8080), and keeps its data in the folder `DATA` (data).
-When it's deployed, set `HOSTS` to the names that it answers to. Anyone who can reach it can sign up and
-fill its memory, so keep it away from strangers.
+When it's deployed, set `HOSTS` to the names that it answers to, and set `JOIN_CODE` to a code that
+people need to sign up. Without one, anyone who can reach it can sign up. It won't start with a code of
+under 16 characters. Wrong guesses aren't limited, so choose a random one. Anyone with the code can still
+fill the server's memory, so give it only to people you trust. Changing it ends no account or token.
 
 This takes a leaking pipe as far as its first job. It needs curl and jq.
 
@@ -51,8 +53,8 @@ whenever the layer is repaired or restored.
 ## Routes
 
 `POST /join` and `POST /login` take a `name` and a `password`, and return a bearer `token`, which
-`POST /logout` ends. Below, SITE is `/sites/:site`, ROOM is `SITE/rooms/:room` and JOB is
-`ROOM/jobs/:job`.
+`POST /logout` ends. If `JOIN_CODE` is set, `POST /join` also needs it as `code`, or else gets 403
+`wrong_code`. Below, SITE is `/sites/:site`, ROOM is `SITE/rooms/:room` and JOB is `ROOM/jobs/:job`.
 
 | Route | Who | Body, or what it returns |
 |-|-|-|

@@ -1,7 +1,11 @@
 // Signing up, and logging in and out.
+import error
+import settings
+import server/account
 import server/http { Anyone, NoLimit, Request, Response, SignedIn }
 import server/members
 import server/verbs { Verbs }
+import ./join_code { JoinCode }
 import ./state { database }
 
 pub fn add_routes(edit router: http.Router<Text>) {
@@ -16,7 +20,17 @@ pub fn add_routes(edit router: http.Router<Text>) {
 
 // server/members limits these two itself.
 fn join(_: Anyone<NoLimit>, request: Request) -> Response {
+  // This comes first, so that a stranger can't find out which names are taken.
+  if not settings.Given<JoinCode>.get().admits(code_in(request)) {
+    fail error.forbidden("the join code is wrong or missing", code: "wrong_code")
+  }
+
   members.sign_up_by_name(request, database)
+}
+
+// A code that can't be read as text is as good as none.
+fn code_in(request: Request) -> Text? {
+  account.text_if_sent(request, "code") catch error.Error { status: 400, .. } { none }
 }
 
 fn log_in(_: Anyone<NoLimit>, request: Request) -> Response {

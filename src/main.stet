@@ -6,6 +6,7 @@
 import cores
 import settings
 import system
+import server/account
 import server/auth
 import server/config
 import server/http
@@ -17,10 +18,16 @@ import ./accounts
 import ./defects
 import ./holdups
 import ./jobs
+import ./join_code { JoinCode }
 import ./rooms
 import ./schedule { Room }
 import ./sites
 import ./state { database }
+
+// Nobody gets an account unless the join code admits them.
+claim before members.sign_up_by_name(_, _) inside accounts.join { JoinCode.admits returned true }
+claim never uses members.sign_up_by_name except [accounts.join]
+claim never uses account.sign_up_with_rules except [members.sign_up_by_name]
 
 // A site's rows can only be read for a member of its crew.
 claim never uses private_rows.read_as except [access.admit]
@@ -85,7 +92,8 @@ fn sign_in(request: http.SignInRequest) -> auth.SignIn<Text> {
   members.identify_caller(request, database.members())
 }
 
-// HOSTS lists the names that the server answers to, and DATA is the folder for its data.
+// HOSTS lists the names that the server answers to, DATA is the folder for its data, and JOIN_CODE
+// is what people need to sign up.
 fn main() {
   system.private_file_modes()  // so that this machine's other users can't read what it saves
   host = settings.host("HOST") else "127.0.0.1"
@@ -95,7 +103,8 @@ fn main() {
 
   // Check the settings first, since opening the data may upgrade it, and that can't be undone.
   http_config.validate(host)
-  with saved_state.Store = database.open() {
+  code = join_code.from_settings()
+  with settings.Given = settings.give(code), saved_state.Store = database.open() {
     cores.each(config.core_count(port), _ => {
       http.serve(
         host,
