@@ -42,16 +42,17 @@ pub data Job { id: Text, surface: Text, task: Task, trade: Name?, mess: Mess, st
 // A job that a subcontractor has accepted.
 pub data Booking { job: Text, surface: Text, task: Task, mess: Mess, by: Text, since: Moment }
 
-// `paint_dry_at` covers what was described as paint when it was applied, whatever it's called now.
+// Earlier releases kept one wait for all of a room's paint. It doesn't say which layers it's for,
+// so `legacy_paint_dry_at` is left to run out.
 pub type Room {
   pub readonly name: Name,
   pub readonly surfaces: Map<Text, Surface> = Map(),
   pub readonly bookings: List<Booking> = [],
-  pub readonly paint_dry_at: Moment? = none,
+  pub readonly legacy_paint_dry_at: Moment? = none,
 }
   // Dusty work is never under way beside painting, or beside paint that isn't known to have dried.
   claim if @bookings.any(booking => booking.mess is :dusty) {
-    @bookings.all(booking => booking.mess is not :wet_paint) and @paint_dry_at is none
+    @bookings.all(booking => booking.mess is not :wet_paint) and @legacy_paint_dry_at is none
   }
   // No job is booked twice.
   // allow(slow-guard): a room has at most one booking for each open defect and each surface.
@@ -60,10 +61,12 @@ pub type Room {
   }
   // Nothing cuts that wait short. `accept` has its own claim.
   claim every method except [accept] {
-    if old @paint_dry_at is some(was) { @paint_dry_at is some(dry_at) and dry_at >= was }
+    if old @legacy_paint_dry_at is some(was) {
+      @legacy_paint_dry_at is some(dry_at) and dry_at >= was
+    }
   }
   // A job stays booked until it's finished or given back. These have their own claims.
-  claim every method except [accept, finish, give_back, end_work] { @bookings == old @bookings }
+  claim every method except [accept, finish, give_back] { @bookings == old @bookings }
   // Each booking has the mess that its layer's description gives (see dust_and_paint.stet).
   claim every method {
     if (old self).knows_its_messes() { @knows_its_messes() }
@@ -91,7 +94,7 @@ pub type Room {
     }
   }
 
-pub Room is store.Row
+pub Room is store.Row { legacy_paint_dry_at as "paint_dry_at" }
 
 pub fn Room.new(name: Name) -> Room {
   claim result.knows_its_messes() and every at: Moment { result.is_paint_safe(at) }
@@ -173,7 +176,7 @@ fn Room.paint_wet_until(self, now: Moment) -> Moment? {
     result is none or now < Moment.epoch()
   }
 
-  var until = max(now, @paint_dry_at else now)
+  var until = max(now, @legacy_paint_dry_at else now)
   for _, surface in @surfaces { until = max(until, surface.paint_wet_until(now) else now) }
   if until > now { until } else { none }
 }
@@ -299,7 +302,7 @@ spec fn Room.is_safe_to_start(self, surface_id: Str, task: Task, now: Moment) ->
 }
 
 spec fn Room.has_drying_paint(self, now: Moment) -> Bool {
-  (@paint_dry_at is some(dry_at) and now < dry_at) or @has_wet_layer_of_paint(now)
+  (@legacy_paint_dry_at is some(dry_at) and now < dry_at) or @has_wet_layer_of_paint(now)
 }
 
 spec fn Room.schedules_dust(self, jobs: [Job]) -> Bool {
@@ -310,7 +313,7 @@ spec fn Room.schedules_dust(self, jobs: [Job]) -> Bool {
 spec fn Room.schedules_paint(self, jobs: [Job], now: Moment) -> Bool {
   (any job in jobs { job.status is :ready and job.mess is :wet_paint })
     or (any booking in @bookings { booking.mess is :wet_paint })
-    or (@paint_dry_at is some(dry_at) and now < dry_at)
+    or (@legacy_paint_dry_at is some(dry_at) and now < dry_at)
 }
 
 fn Room.job_on_surface(self, surface_id: Str, surface: Surface, task: Task, now: Moment) -> Job {
@@ -363,7 +366,8 @@ pub fn Job.is_for(self, trades: NameSet) -> Bool { @trade is some(needed) and tr
 // Books a job that's on offer for a subcontractor who has these trades.
 pub fn Room.accept(edit self, job_id: Str, by: Str, trades: NameSet, now: Moment) {
   // The record of drying paint is only dropped once it's dry.
-  claim @paint_dry_at == old @paint_dry_at or (old @paint_dry_at is some(dry_at) and dry_at <= now)
+  claim @legacy_paint_dry_at == old @legacy_paint_dry_at
+    or (old @legacy_paint_dry_at is some(dry_at) and dry_at <= now)
   claim every at: Moment {
     if at >= now { @keeps_paint_safe(old self, at) }
   }
@@ -386,7 +390,7 @@ pub fn Room.accept(edit self, job_id: Str, by: Str, trades: NameSet, now: Moment
   job = @job(job_id, now)
   if not job.is_for(trades) { fail Refusal.wrong_trade }
   if job.status is not :ready { fail Refusal.not_ready }
-  if job.mess is :dusty { @paint_dry_at = none }
+  if job.mess is :dusty { @legacy_paint_dry_at = none }
   @bookings.push(Booking {
     job: job.id,
     surface: job.surface,
@@ -412,7 +416,7 @@ pub fn Room.finish(edit self, job_id: Str, by: Str, now: Moment) {
   booking = @booking_of_job(job_id, now)
   if booking.by != by { fail Refusal.not_yours }
   @surfaces[booking.surface].finish(booking.task, now)
-  @end_work(booking, now)
+  @bookings.retain(other => other.job != job_id)
 }
 
 // Puts an accepted job back among those to be offered. If it was started, its layer is left damaged
@@ -428,12 +432,8 @@ pub fn Room.give_back(edit self, job_id: Str, was_started: Bool, now: Moment) {
   claim if fails { identical(self, old self) }
 
   booking = @booking_of_job(job_id, now)
-  if was_started {
-    @surfaces[booking.surface].abandon(booking.task, now)
-    @end_work(booking, now)
-  } else {
-    @bookings.retain(other => other.job != job_id)
-  }
+  if was_started { @surfaces[booking.surface].abandon(booking.task, now) }
+  @bookings.retain(other => other.job != job_id)
 }
 
 // The work of that job is recorded on its own surface, and no other is touched.
@@ -457,12 +457,14 @@ spec fn Room.shows_work_of(
     }
 }
 
-// If that job was painting, the room now counts as wet for at least its layer's drying time.
+// If that job was painting, its layer now counts as wet paint for at least its drying time.
 spec fn Room.waits_for_paint_of(self, before: Room, job_id: Str, now: Moment) -> Bool {
-  if before.booking(job_id) is some(booking) and booking.mess is :wet_paint {
-    @paint_dry_at is some(dry_at)
-      and before.surfaces.get(booking.surface) is some(surface)
+  if before.knows_its_messes()
+      and before.booking(job_id) is some(booking)
+      and booking.mess is :wet_paint {
+    @surfaces.get(booking.surface) is some(surface)
       and surface.layers.get(booking.task.depth) is some(layer)
+      and layer.paint_dry_at is some(dry_at)
       and dry_at >= now + 1m * layer.spec.dry_minutes
   }
 }
@@ -472,18 +474,6 @@ fn Room.booking_of_job(self, job_id: Str, now: Moment) -> Booking {
 
   _ = @job(job_id, now)
   @booking(job_id) else fail Refusal.not_accepted
-}
-
-// Ends a booking under which some work was done.
-fn Room.end_work(edit self, booking: Booking, now: Moment) {
-  proved require @bookings.has(booking)
-  claim @bookings == (old @bookings).filter(other => other.job != booking.job)
-
-  @bookings.retain(other => other.job != booking.job)
-  if booking.mess is :wet_paint {
-    dry_at = now + 1m * @surfaces[booking.surface].layers[booking.task.depth].spec.dry_minutes
-    @paint_dry_at = max(@paint_dry_at else dry_at, dry_at)
-  }
 }
 
 // A failed defect needs repair again, in the layer at this depth.

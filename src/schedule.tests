@@ -145,6 +145,14 @@ test "painting that's given back half done still has to dry" {
   expect trial.offers() == ["repair hole"]
 }
 
+test "a wait for paint that an earlier release saved for the whole room still keeps dust out" {
+  var trial = trial_with([("east", "hole", board)])
+  trial.room.legacy_paint_dry_at = trial.now + 4h
+  expect trial.room.end_of_wait(trial.job("repair hole").status, trial.now) == trial.now + 4h
+  trial.now += 4h
+  trial.work(["repair hole"])
+}
+
 test "a room has at most 100 surfaces" {
   var room = Room("Kitchen")
   for i in 0..100 { room.add_surface("{i}", "wall {i}", wall_layers()) }

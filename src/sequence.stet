@@ -13,11 +13,13 @@ pub type Condition = intact | damaged | removed
 
 // `applied_at` is when it was last repaired or restored, unless it has since been removed. `dry_at`
 // goes by the drying time that it had then, which may have been corrected since.
+// `paint_dry_at` covers what was described as paint when it was applied, whatever it's called now.
 pub data Layer {
   spec: LayerSpec,
   condition: Condition = :intact,
   applied_at: Moment? = none,
   dry_at: Moment = Moment.epoch(),
+  paint_dry_at: Moment? = none,
   times_opened: Int = 0,
   times_restored: Int = 0,
 }
@@ -41,9 +43,11 @@ pub spec fn Layer.is_wet(self, at: Moment) -> Bool {
   at < @dry_at or (@applied_at is some(applied_at) and at < applied_at + 1m * @spec.dry_minutes)
 }
 
+// It's wet, and is described as paint, or was when it was applied.
 pub spec fn Layer.is_wet_paint(self, at: Moment) -> Bool {
   was_worked_on = @applied_at is not none or @dry_at != Moment.epoch()
-  @spec.fitting is :wet_paint and was_worked_on and @is_wet(at)
+  (@spec.fitting is :wet_paint and was_worked_on and @is_wet(at))
+    or (@paint_dry_at is some(dry_at) and at < dry_at)
 }
 
 // A defect that awaits repair, or inspection if it `is_repaired`. `depth` is the layer that it's
@@ -82,6 +86,10 @@ pub type Surface {
   pub readonly defects: List<Defect> = [],
 }
   claim every defect in @defects { defect.depth < @layers.size }
+  // A layer that's dry has no wet paint.
+  claim every layer in @layers {
+    if layer.paint_dry_at is some(dry_at) { dry_at <= layer.dry_at }
+  }
   // Only `finish` counts a layer as restored.
   claim every method except [finish] { @is_as_disturbed_as(old self) }
   // The wait that a layer was applied with is never cut short, though `redescribe` may replace the
@@ -115,10 +123,13 @@ pub spec fn Surface.is_as_disturbed_as(self, before: Surface) -> Bool {
   }
 }
 
-// Each layer keeps the wait that it was applied with, and its time of application until it's gone.
+// Each layer keeps the waits that it was applied with, and its time of application until it's gone.
 pub spec fn Surface.dries_no_sooner_than(self, before: Surface) -> Bool {
   @layers.size == before.layers.size and every depth, was in before.layers {
     @layers[depth].dry_at >= was.dry_at
+      and if was.paint_dry_at is some(then) {
+        @layers[depth].paint_dry_at is some(latest) and latest >= then
+      }
       and if was.applied_at is some(then) {
         @layers[depth].condition is :removed
           or (@layers[depth].applied_at is some(latest) and latest >= then)
@@ -152,6 +163,12 @@ pub spec fn Surface.shows_work(
           } else {
             was.dry_at
           }
+        and if depth == task.depth and task.step is not :open and was.spec.fitting is :wet_paint {
+          @layers[depth].paint_dry_at is some(dry_at)
+            and dry_at == max(was.paint_dry_at else now, now + 1m * was.spec.dry_minutes)
+        } else {
+          @layers[depth].paint_dry_at == was.paint_dry_at
+        }
         and if depth == task.depth and task.step is not :open {
           @layers[depth].applied_at == max(was.applied_at else now, now)
         } else {
@@ -382,15 +399,18 @@ pub fn Surface.dry_at(self) -> Moment {
 // Returns when its last layer of paint will be dry, or none if none is wet now.
 pub fn Surface.paint_wet_until(self, now: Moment) -> Moment? {
   claim if result is some(dry_at) {
-    now < dry_at and any layer in @layers { layer.spec.fitting is :wet_paint and layer.is_wet(now) }
+    now < dry_at and any layer in @layers {
+      layer.is_wet_paint(now) or (layer.spec.fitting is :wet_paint and layer.is_wet(now))
+    }
   }
 
   claim every layer in @layers {
-    if layer.is_wet_paint(now) { result is some(dry_at) and not layer.is_wet(dry_at) }
+    if layer.is_wet_paint(now) { result is some(dry_at) and not layer.is_wet_paint(dry_at) }
   }
 
   var until = now
   for layer in @layers {
+    until = max(until, layer.paint_dry_at else now)
     if layer.spec.fitting is :wet_paint { until = max(until, layer.wet_until()) }
   }
 
@@ -488,6 +508,10 @@ fn Surface.disturb(edit self, task: Task, now: Moment) {
   if task.step is not :open {
     edit layer = @layers[task.depth]
     layer.applied_at = max(layer.applied_at else now, now)
-    layer.dry_at = max(layer.dry_at, now + 1m * layer.spec.dry_minutes)
+    dry_at = now + 1m * layer.spec.dry_minutes
+    layer.dry_at = max(layer.dry_at, dry_at)
+    if layer.spec.fitting is :wet_paint {
+      layer.paint_dry_at = max(layer.paint_dry_at else now, dry_at)
+    }
   }
 }
