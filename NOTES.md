@@ -50,8 +50,8 @@ None.
   A correction that would put wet paint beside accepted dusty work gets a 409, `dust_under_way`.
   The manager can take that job back first.
 - After a correction with `backdate`, each of that surface's layers counts as having had its new
-  `dry_minutes` and `fitting` when it was last applied. It dries from then, and its earlier coats no longer
-  count. Other surfaces count as before.
+  `dry_minutes` and `fitting` when it was last applied. It dries from then, unless it has since been
+  removed, and its earlier coats no longer count. Other surfaces count as before.
 - A correction that's refused without `backdate` is refused with it, even if the backdated layer would
   be dry.
 - Paint that was applied before `backdate` was released keeps dust out for the whole time that it was

@@ -50,6 +50,11 @@ Layers go from the outside in. `opening` is `clean`, `dusty`, or `not_needed` fo
 away with the work beneath it. `fitting` (`clean`, `dusty` or `wet_paint`) and `dry_minutes` apply
 whenever the layer is repaired or restored.
 
+A correction doesn't shorten the wait that a layer was applied with, since it may describe the next coat.
+To undo a mistake, send it with `"backdate": true`. Each of that surface's layers then counts as having had
+the new `dry_minutes` and `fitting` when it was last applied. That lifts no refusal, and paint that was
+applied before this option was released still keeps dust out for as long as it did.
+
 ## Routes
 
 `POST /join` and `POST /login` take a `name` and a `password`, and return a bearer `token`, which
@@ -63,7 +68,8 @@ whenever the layer is repaired or restored.
 | `POST SITE/crew` | manager | `name`, `role` (`manager`, `inspector` or `subcontractor`), and a subcontractor's `trades`. It also changes a seat |
 | `DELETE SITE/crew/:member` | manager, or that member | |
 | `POST SITE/rooms` | manager | `name` |
-| `POST ROOM/surfaces`, `PUT ROOM/surfaces/:surface` | manager | `name`, `layers` |
+| `POST ROOM/surfaces` | manager | `name`, `layers` |
+| `PUT ROOM/surfaces/:surface` | manager | `name`, `layers`, and optionally `backdate`: true or false |
 | `GET SITE/crew`, `SITE/rooms`, `ROOM`, `ROOM/defects` | crew | |
 | `POST ROOM/defects` | inspector, manager | `defects`, each with a `surface` id, a `layer` name and a `description` |
 | `POST ROOM/defects/:defect/withdraw` | inspector, manager | |

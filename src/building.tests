@@ -50,9 +50,9 @@ fn Building.withdraw_fault(edit self, edit rng: Rng) {
 
 fn Building.correct_wall(edit self, edit rng: Rng) {
   wall = @record.walls.keys()[rng.below(3)]
-  specs = @record.random_correction(wall, edit rng)
-  refusal = refusal_of(() => @room.redescribe_surface(wall, wall, specs, @record.now))
-  expected = @record.correct(wall, specs)
+  (specs, backdate) = (@record.random_correction(wall, edit rng), rng.below(3) == 0)
+  refusal = refusal_of(() => @room.redescribe_surface(wall, wall, specs, backdate, @record.now))
+  expected = @record.correct(wall, specs, backdate)
   expect refusal == expected
 }
 

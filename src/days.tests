@@ -3,9 +3,8 @@
 import json { Json }
 import random { Rng }
 import server/scenarios { Reply, TestClient, checkpoint, kill, move_clock, start }
-import ./helpers { TestRoom, defect_json, new_crew, with_server }
+import ./helpers { TestRoom, correction_json, defect_json, new_crew, surface_body, with_server }
 import ./job_views { JobView }
-import ./layers { LayerSpecs }
 import ./record { Chore, Coat, Fault, Record, random_layers }
 import ./schedule { Refusal }
 import ./state { Role }
@@ -34,10 +33,6 @@ data Site { path: Text, people: List<Person>, spaces: List<Space> }
 
 // The records move in half hours. The server's clock also gains a little with each request.
 fn to_half_hour(time: Moment) -> Moment { Moment.from_seconds(time.seconds() / 1_800 * 1_800) }
-
-fn surface_body(name: Str, specs: LayerSpecs) -> Text {
-  json.object().put("name", name).put("layers", specs).finish()
-}
 
 fn new_site(edit rng: Rng) -> Site {
   crew = new_crew()
@@ -147,9 +142,9 @@ fn Space.withdraw_fault(edit self, person: Person, edit rng: Rng) {
 
 fn Space.correct_wall(edit self, person: Person, edit rng: Rng) {
   wall = @record.walls.keys()[rng.below(@record.walls.size)]
-  specs = @record.random_correction(wall, edit rng)
-  expected = person.turned_away([:manager]) else outcome_of(@record.correct(wall, specs))
-  body = surface_body(@wall_names[wall], specs)
+  (specs, backdate) = (@record.random_correction(wall, edit rng), rng.below(3) == 0)
+  expected = person.turned_away([:manager]) else outcome_of(@record.correct(wall, specs, backdate))
+  body = correction_json(@wall_names[wall], specs, backdate)
   expect outcome(person.client.put("{@room.path}/surfaces/{wall}", body)) == expected
 }
 

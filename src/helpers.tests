@@ -74,6 +74,14 @@ pub fn surface_json(name: Str) -> Text {
   `{"name":` + json.quote(name) + `,"layers":` + wall_json + "}"
 }
 
+pub fn surface_body(name: Str, specs: LayerSpecs) -> Text {
+  json.object().put("name", name).put("layers", specs).finish()
+}
+
+pub fn correction_json(name: Str, specs: LayerSpecs, backdate: Bool) -> Text {
+  json.object().put("name", name).put("layers", specs).put("backdate", backdate).finish()
+}
+
 pub data TestRoom { crew: Crew, id: Text, path: Text }
 
 pub fn Crew.add_room(self, name: Str) -> TestRoom {

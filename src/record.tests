@@ -59,6 +59,13 @@ fn Coat.taken_away(self) -> Coat {
   Coat { ..self, is_whole: false, is_gone: true, applications }
 }
 
+// The last application is taken to have had the present description, and is all that counts.
+fn Coat.backdated(self) -> Coat {
+  last = @applications.last() else return self
+  if last.is_gone { return self }
+  Coat { ..self, applications: [Application { at: last.at, spec: @spec }] }
+}
+
 fn Application.dry_at(self, spec: LayerSpec) -> Moment { @at + 1m * spec.dry_minutes }
 
 // Either description may be the true one, so both have to be waited for.
@@ -112,7 +119,7 @@ pub fn Record.withdraw(edit self, id: Str) -> Refusal? {
 }
 
 // Returns why the wall's description can't be corrected, or else corrects it.
-pub fn Record.correct(edit self, wall: Str, specs: LayerSpecs) -> Refusal? {
+pub fn Record.correct(edit self, wall: Str, specs: LayerSpecs, backdate: Bool) -> Refusal? {
   if @holders.any((chore, _) => chore.wall == wall) { return :work_under_way }
   is_in_use = not @sequence(wall).is_empty() or @dry_at(wall) > @now
   if specs.size != @walls[wall].size and is_in_use { return :layers_in_use }
@@ -126,7 +133,7 @@ pub fn Record.correct(edit self, wall: Str, specs: LayerSpecs) -> Refusal? {
     return :dust_under_way
   }
 
-  @walls[wall] = coats
+  @walls[wall] = if backdate { coats.map(coat => coat.backdated()) } else { coats }
   none
 }
 

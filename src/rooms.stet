@@ -123,18 +123,22 @@ fn add_surface(
   })
 }
 
+// With `backdate`, it also describes the layers as they were last applied, and not just their next
+// coats.
+data Correction is Json { name: Name, layers: LayerSpecs, backdate: Bool = false }
+
 fn redescribe_surface(
   caller: SignedIn<Text>,
   request: Request,
   site: Str,
   room: Str,
   surface: Str,
-  new: NewSurface,
+  new: Correction,
 ) -> Response {
   access.write(request, caller, site, (state, tx) => {
     viewer = access.admit(state, caller, site, :manage)
     change(edit state, viewer, room, edited => {
-      edited.redescribe_surface(surface, new.name, new.layers, tx.now)
+      edited.redescribe_surface(surface, new.name, new.layers, new.backdate, tx.now)
       http.json_of(200, surface_view(surface, edited.surfaces[surface]))
     })
   })

@@ -112,20 +112,31 @@ pub fn Room.add_surface(edit self, id: Str, name: Name, specs: LayerSpecs) {
 }
 
 // An accepted job keeps the terms that it was offered on, so this waits until there's none.
-pub fn Room.redescribe_surface(edit self, id: Str, name: Name, specs: LayerSpecs, now: Moment) {
+pub fn Room.redescribe_surface(
+  edit self,
+  id: Str,
+  name: Name,
+  specs: LayerSpecs,
+  backdate: Bool,
+  now: Moment,
+) {
   claim every at: Moment {
     if at >= now { @keeps_paint_safe(old self, at) }
   }
 
+  // Only backdating shortens a wait, on this surface alone, and to the time that's now described.
   claim every surface_id, was in old @surfaces {
     @surfaces.get(surface_id) is some(surface)
-      and if surface_id != id or was.has_layers_named_as(specs) {
-        surface.dries_no_sooner_than(was)
+      and if fails or surface_id != id {
+        surface == was
+      } else if was.has_layers_named_as(specs) {
+        surface.dries_from_same_times_as(was) and (backdate or surface.dries_no_sooner_than(was))
       } else {
-        fails or every layer in was.layers { not layer.is_wet(now) }
+        every layer in was.layers { not layer.is_wet(now) }
       }
   }
 
+  claim if succeeds and backdate { @surfaces[id].is_backdated() }
   claim if succeeds { @surfaces[id].is_described_as(specs) } else { identical(self, old self) }
 
   surface = @surfaces.get(id) else fail Refusal.no_such_surface
@@ -147,6 +158,8 @@ pub fn Room.redescribe_surface(edit self, id: Str, name: Name, specs: LayerSpecs
     fail Refusal.dust_under_way
   }
 
+  // This comes last, so that it lifts no refusal. It makes nothing wetter than the correction did.
+  if backdate { corrected.backdate() }
   @surfaces[id] = corrected
 }
 

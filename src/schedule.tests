@@ -148,6 +148,7 @@ test "painting that's given back half done still has to dry" {
 test "a wait for paint that an earlier release saved for the whole room still keeps dust out" {
   var trial = trial_with([("east", "hole", board)])
   trial.room.legacy_paint_dry_at = trial.now + 4h
+  trial.room.redescribe_surface("north", "north", wall_layers(), true, trial.now)
   expect trial.room.end_of_wait(trial.job("repair hole").status, trial.now) == trial.now + 4h
   trial.now += 4h
   trial.work(["repair hole"])

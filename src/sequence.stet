@@ -92,9 +92,9 @@ pub type Surface {
   }
   // Only `finish` counts a layer as restored.
   claim every method except [finish] { @is_as_disturbed_as(old self) }
-  // The wait that a layer was applied with is never cut short, though `redescribe` may replace the
-  // layers.
-  claim every method except [redescribe] { @dries_no_sooner_than(old self) }
+  // Only `backdate` cuts short the wait that a layer was applied with, though `redescribe` may
+  // replace the layers.
+  claim every method except [backdate, redescribe] { @dries_no_sooner_than(old self) }
   // Only `finish` counts a defect as repaired.
   claim every method except [finish] {
     every defect in @defects {
@@ -134,6 +134,14 @@ pub spec fn Surface.dries_no_sooner_than(self, before: Surface) -> Bool {
         @layers[depth].condition is :removed
           or (@layers[depth].applied_at is some(latest) and latest >= then)
       }
+  }
+}
+
+// Each layer keeps its time of application, or else its wait if that time isn't known.
+pub spec fn Surface.dries_from_same_times_as(self, before: Surface) -> Bool {
+  @layers.size == before.layers.size and every depth, was in before.layers {
+    @layers[depth].applied_at == was.applied_at
+      and (was.applied_at is not none or @layers[depth].dry_at == was.dry_at)
   }
 }
 
@@ -227,6 +235,38 @@ pub fn Surface.redescribe(edit self, name: Name, specs: LayerSpecs) {
 
 pub spec fn Surface.is_described_as(self, specs: [LayerSpec]) -> Bool {
   @layers.size == specs.size and every depth, spec in specs { @layers[depth].spec == spec }
+}
+
+// Counts each layer as having had its present description when it was last applied.
+pub fn Surface.backdate(edit self) {
+  claim @is_backdated()
+  claim @defects == old @defects and @layers.size == old @layers.size
+  claim every depth, was in old @layers {
+    layer = @layers[depth]
+    layer == Layer { ..was, dry_at: layer.dry_at, paint_dry_at: layer.paint_dry_at }
+      and (was.applied_at is not none or layer.dry_at == was.dry_at)
+  }
+
+  for edit layer in @layers {
+    if layer.applied_at is some(applied_at) {
+      layer.dry_at = applied_at + 1m * layer.spec.dry_minutes
+    }
+
+    layer.paint_dry_at = if layer.spec.fitting is :wet_paint { layer.dry_at } else { none }
+  }
+}
+
+// Each layer waits for just the time that's described, and only keeps dust out if it's called
+// paint.
+pub spec fn Surface.is_backdated(self) -> Bool {
+  every layer in @layers {
+    (if layer.applied_at is some(then) { layer.dry_at == then + 1m * layer.spec.dry_minutes })
+      and if layer.spec.fitting is :wet_paint {
+        layer.paint_dry_at == layer.dry_at
+      } else {
+        layer.paint_dry_at is none
+      }
+  }
 }
 
 // When the layer that has this name in `specs` was applied. A new name may stand for any layer that
