@@ -50,6 +50,11 @@ Layers go from the outside in. `opening` is `clean`, `dusty`, or `not_needed` fo
 away with the work beneath it. `fitting` (`clean`, `dusty` or `wet_paint`) and `dry_minutes` apply
 whenever the layer is repaired or restored.
 
+A surface has up to 16 layers, and can't be corrected while one of its jobs is accepted (409
+`work_under_way`). Between jobs, a layer that's found in an opened wall can be added beneath all the
+others. Adding one anywhere else, removing one or renaming one gets 409 `layers_in_use` until the surface
+is finished and dry.
+
 A correction doesn't shorten the wait that a layer was applied with, since it may describe the next coat.
 To undo a mistake, send it with `"backdate": true`. Each of that surface's layers then counts as having had
 the new `dry_minutes` and `fitting` when it was last applied. That lifts no refusal, and paint that was

@@ -122,7 +122,9 @@ pub fn Record.withdraw(edit self, id: Str) -> Refusal? {
 pub fn Record.correct(edit self, wall: Str, specs: LayerSpecs, backdate: Bool) -> Refusal? {
   if @holders.any((chore, _) => chore.wall == wall) { return :work_under_way }
   is_in_use = not @sequence(wall).is_empty() or @dry_at(wall) > @now
-  if specs.size != @walls[wall].size and is_in_use { return :layers_in_use }
+  old_names = @walls[wall].map(coat => coat.spec.name)
+  keeps_layers = specs.first_items(old_names.size).map(spec => spec.name) == old_names
+  if is_in_use and not keeps_layers { return :layers_in_use }
 
   coats = specs.map(spec => match @walls[wall].first_where(coat => coat.spec.name == spec.name) {
     some(coat) => Coat { ..coat, spec }

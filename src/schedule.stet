@@ -84,7 +84,9 @@ pub type Room {
   // No layer is counted as dry any sooner. `redescribe_surface` has its own claim.
   claim every method except [redescribe_surface] {
     every id, was in old @surfaces {
-      @surfaces.get(id) is some(surface) and surface.dries_no_sooner_than(was)
+      @surfaces.get(id) is some(surface)
+        and surface.layers.size == was.layers.size
+        and surface.dries_no_sooner_than(was)
     }
   }
   // A defect stays open until it's inspected or withdrawn. Those two have their own claims.
@@ -129,12 +131,17 @@ pub fn Room.redescribe_surface(
     @surfaces.get(surface_id) is some(surface)
       and if fails or surface_id != id {
         surface == was
-      } else if was.has_layers_named_as(specs) {
-        surface.dries_from_same_times_as(was) and (backdate or surface.dries_no_sooner_than(was))
+      } else if was.is_kept_by(specs) {
+        surface.only_adds_sound_layers_to(was)
+          and surface.dries_from_same_times_as(was)
+          and (backdate or surface.dries_no_sooner_than(was))
       } else {
-        every layer in was.layers { not layer.is_wet(now) }
+        not was.has_work_left() and every layer in was.layers { not layer.is_wet(now) }
       }
   }
+
+  // Work that's left, or drying, never stops a layer from being added beneath the others.
+  claim if fails Refusal.layers_in_use { not (old @surfaces)[id].is_kept_by(specs) }
 
   claim if succeeds and backdate { @surfaces[id].is_backdated() }
   claim if succeeds { @surfaces[id].is_described_as(specs) } else { identical(self, old self) }
@@ -146,7 +153,7 @@ pub fn Room.redescribe_surface(
 
   if @bookings.any(booking => booking.surface == id) { fail Refusal.work_under_way }
   is_in_use = surface.has_work_left() or now < surface.dry_at()
-  if is_in_use and not surface.has_layers_named_as(specs) { fail Refusal.layers_in_use }
+  if is_in_use and not surface.is_kept_by(specs) { fail Refusal.layers_in_use }
 
   var corrected = copy surface
 

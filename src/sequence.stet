@@ -94,7 +94,9 @@ pub type Surface {
   claim every method except [finish] { @is_as_disturbed_as(old self) }
   // Only `backdate` cuts short the wait that a layer was applied with, though `redescribe` may
   // replace the layers.
-  claim every method except [backdate, redescribe] { @dries_no_sooner_than(old self) }
+  claim every method except [backdate, redescribe] {
+    @layers.size == old @layers.size and @dries_no_sooner_than(old self)
+  }
   // Only `finish` counts a defect as repaired.
   claim every method except [finish] {
     every defect in @defects {
@@ -125,7 +127,7 @@ pub spec fn Surface.is_as_disturbed_as(self, before: Surface) -> Bool {
 
 // Each layer keeps the waits that it was applied with, and its time of application until it's gone.
 pub spec fn Surface.dries_no_sooner_than(self, before: Surface) -> Bool {
-  @layers.size == before.layers.size and every depth, was in before.layers {
+  @layers.size >= before.layers.size and every depth, was in before.layers {
     @layers[depth].dry_at >= was.dry_at
       and if was.paint_dry_at is some(then) {
         @layers[depth].paint_dry_at is some(latest) and latest >= then
@@ -139,7 +141,7 @@ pub spec fn Surface.dries_no_sooner_than(self, before: Surface) -> Bool {
 
 // Each layer keeps its time of application, or else its wait if that time isn't known.
 pub spec fn Surface.dries_from_same_times_as(self, before: Surface) -> Bool {
-  @layers.size == before.layers.size and every depth, was in before.layers {
+  @layers.size >= before.layers.size and every depth, was in before.layers {
     @layers[depth].applied_at == was.applied_at
       and (was.applied_at is not none or @layers[depth].dry_at == was.dry_at)
   }
@@ -198,20 +200,25 @@ pub fn Surface.new(name: Name, specs: LayerSpecs) -> Surface {
   Surface { name, layers: specs.map(spec => Layer { spec }) }
 }
 
-pub fn Surface.has_layers_named_as(self, specs: LayerSpecs) -> Bool {
-  specs.size == @layers.size
-    and every depth, spec in specs { names.same(spec.name, @layers[depth].spec.name) }
+// Whether `specs` has all of its layers, by name and in order, and any others only beneath them.
+pub fn Surface.is_kept_by(self, specs: LayerSpecs) -> Bool {
+  specs.size >= @layers.size
+    and every depth, layer in @layers { names.same(specs[depth].name, layer.spec.name) }
 }
 
-// Corrects the description. While there's work left, the layers themselves have to stay the same.
+// Corrects the description. While there's work left, the layers that it has must stay in place.
 pub fn Surface.redescribe(edit self, name: Name, specs: LayerSpecs) {
-  require @has_layers_named_as(specs) or not @has_work_left()
+  require @is_kept_by(specs) or not @has_work_left()
   claim @is_described_as(specs)
-  claim if (old self).has_layers_named_as(specs) { @dries_no_sooner_than(old self) }
+  claim if (old self).is_kept_by(specs) {
+    @dries_no_sooner_than(old self)
+      and @dries_from_same_times_as(old self)
+      and @only_adds_sound_layers_to(old self)
+  }
 
-  // So no job of the new layers gets the id of an old one, even one that was never done.
-  claim if not (old self).has_layers_named_as(specs) {
-    every layer in @layers {
+  // So no job of a new layer gets the id of an old one, even one that was never done.
+  claim every depth, layer in @layers {
+    if depth >= old @layers.size or not (old self).is_kept_by(specs) {
       every was in old @layers {
         layer.times_opened > was.times_opened and layer.times_restored > was.times_restored
       }
@@ -219,18 +226,35 @@ pub fn Surface.redescribe(edit self, name: Name, specs: LayerSpecs) {
   }
 
   @name = name
-  if @has_layers_named_as(specs) {
-    for depth, spec in specs { @layers[depth].spec = spec }
+  is_kept = @is_kept_by(specs)
+  last_round = @layers.map(layer => max(layer.times_opened, layer.times_restored)).max()
+    else panic("a surface has a layer")
+  @layers = List.filled_by(specs.size, depth => if is_kept and depth < @layers.size {
+    Layer { ..@layers[depth], spec: specs[depth] }
   } else {
-    last_round = @layers.map(layer => max(layer.times_opened, layer.times_restored)).max()
-      else panic("a surface has a layer")
-    @layers = specs.map(spec => Layer {
-      spec,
-      applied_at: @last_applied(spec.name, specs),
+    Layer {
+      spec: specs[depth],
+      applied_at: if is_kept { none } else { @last_applied(specs[depth].name, specs) },
       times_opened: last_round + 1,
       times_restored: last_round + 1,
-    })
-  }
+    }
+  })
+}
+
+// Its defects, and its old layers' conditions and rounds, are as they were. Any new layers are
+// intact, and have never been applied.
+pub spec fn Surface.only_adds_sound_layers_to(self, before: Surface) -> Bool {
+  @defects == before.defects
+    and @layers.size >= before.layers.size
+    and every depth, layer in @layers {
+      if before.layers.get(depth) is some(was) {
+        layer.condition == was.condition
+          and layer.times_opened == was.times_opened
+          and layer.times_restored == was.times_restored
+      } else {
+        layer.condition is :intact and layer.applied_at is none and layer.dry_at == Moment.epoch()
+      }
+    }
 }
 
 pub spec fn Surface.is_described_as(self, specs: [LayerSpec]) -> Bool {
