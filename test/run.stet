@@ -7,10 +7,12 @@ import settings
 import unix
 import web
 
-data Login is Json { name: Text, password: Text }
+const join_code: Literal = "mill-lane-2027-gate"
+
+data Login is Json { name: Text, password: Text, code: Text }
 data Seat is Json { name: Text, role: Text, trades: List<Text> }
 data Layer { name: Text, trade: Text, opening: Text, fitting: Text }
-data Surface is Json { name: Text, layers: List<Layer> }
+data Surface is Json { name: Text, layers: List<Layer>, backdate: Bool? }
 data Defect { surface: Text, layer: Text, description: Text }
 data Defects is Json { defects: List<Defect> }
 
@@ -22,7 +24,13 @@ data Jobs is Json { jobs: List<Job> }
 // Starts the server, and waits until it says that it's ready.
 fn start() -> exec.Child {
   program = settings.program("PROGRAM") else panic("PROGRAM isn't set")
-  options = exec.Start { output: :pipe, error: :inherit, overrides: exec.any_environment() }
+  options = exec.Start {
+    output: :pipe,
+    error: :inherit,
+    settings: [exec.EnvVar { name: "JOIN_CODE", value: "{join_code}" }],
+    overrides: exec.any_environment(),
+  }
+
   :started(server) = exec.start(program, options) else panic("the server didn't start")
   if Exec.stream(server, :output)?.next() is none { panic("the server didn't start") }
   server
@@ -31,7 +39,7 @@ fn start() -> exec.Child {
 fn sign_up(name: Str) -> web.Client {
   url = settings.url("URL") else panic("URL isn't set")
   var client = web.Client { site: web.site(url) }
-  login = Login { name, password: "a long password" }
+  login = Login { name, password: "a long password", code: join_code }
   client.auth =
     web.bearer_from_secret(client.post_json<Token>("/join", json.encode(login)).token, url)
   client
@@ -49,15 +57,15 @@ fn send(client: web.Client, method: Str, path: Url, body: Str = "") {
 // A name of the full 100 characters, nearly all of which take four bytes.
 fn long_name(number: Int) -> Text { "𐐀".repeat(97) + number.zero_pad(3) }
 
-fn largest_surface(number: Int) -> Text {
-  layers = List.filled_by(16, depth => Layer {
+fn surface_json(number: Int, layer_count: Size, backdate: Bool? = none) -> Text {
+  layers = List.filled_by(layer_count, depth => Layer {
     name: long_name(depth),
     trade: long_name(49),
     opening: "dusty",
     fitting: "clean",
   })
 
-  json.encode(Surface { name: long_name(number), layers })
+  json.encode(Surface { name: long_name(number), layers, backdate })
 }
 
 fn main() {
@@ -74,10 +82,11 @@ fn main() {
 
   room = manager.post_json<Made>("/sites/{site}/rooms", named).id
   surfaces = List.filled_by(100, i => {
-    manager.post_json<Made>("/sites/{site}/rooms/{room}/surfaces", largest_surface(i)).id
+    surface = surface_json(i, if i < 99 { 16 } else { 15 })
+    manager.post_json<Made>("/sites/{site}/rooms/{room}/surfaces", surface).id
   })
 
-  send(manager, "PUT", "/sites/{site}/rooms/{room}/surfaces/{surfaces[0]}", largest_surface(0))
+  send(manager, "PUT", "/sites/{site}/rooms/{room}/surfaces/{surfaces[0]}", surface_json(0, 16))
 
   // One defect is at the bottom of each of 99 surfaces, and the other 401 are on top of the last.
   description = "𐐀".repeat(1_000)
@@ -91,6 +100,14 @@ fn main() {
     escaped = json.encode(Defects { defects: list }).replace("𐐀", `\ud801\udc00`)
     send(inspector, "POST", "/sites/{site}/rooms/{room}/defects", escaped)
   }
+
+  // The last surface gets its 16th layer while it has all of that work left.
+  send(
+    manager,
+    "PUT",
+    "/sites/{site}/rooms/{room}/surfaces/{surfaces[99]}",
+    surface_json(99, 16, true),
+  )
 
   jobs = manager.get_json<Jobs>("/sites/{site}/rooms/{room}/jobs").jobs
   offers = jobs.filter(job => job.status == "offered")
