@@ -30,7 +30,7 @@ fn join(_: Anyone<NoLimit>, request: Request) -> Response {
 
 // A code that can't be read as text is as good as none.
 fn code_in(request: Request) -> Text? {
-  account.text_if_sent(request, "code") catch error.Error { status: 400, .. } { none }
+  account.text_if_sent(request, "code") catch error.Error { status: 400 | 415, .. } { none }
 }
 
 fn log_in(_: Anyone<NoLimit>, request: Request) -> Response {

@@ -51,7 +51,7 @@ test "nothing but the exact code will do" {
       expect is_turned_away(anonymous().post("/join", body))
     }
 
-    for body in ["", "\{", `{"name":"","password":"short"}`] {
+    for body in ["", "\{", "[1]", `{"name":"","password":"short"}`] {
       expect is_turned_away(anonymous().post("/join", body))
     }
 
