@@ -28,6 +28,10 @@ import ./state { database }
 claim before members.sign_up_by_name(_, _) inside accounts.join { JoinCode.admits returned true }
 claim never uses members.sign_up_by_name except [accounts.join]
 claim never uses account.sign_up_with_rules except [members.sign_up_by_name]
+claim never uses members.add_account except [members.sign_up_by_name]
+claim never uses members.sign_up_as_guest
+claim never uses members.sign_up_with_identity
+claim never uses members.add_admin_from_env_with
 
 // A site's rows can only be read for a member of its crew.
 claim never uses private_rows.read_as except [access.admit]
