@@ -116,13 +116,22 @@ that people have reported, and the layers as the manager has described them.
   is finished.
 - **Dust and paint.** A room never has dusty work offered or accepted while painting is offered or
   accepted, or while a layer that's described as `wet_paint` is drying. That goes by each layer's
-  `opening`, `fitting` and `dry_minutes`, and holds across corrections. Nothing cuts short the wait that
-  paint was applied with. The proof starts from a new room, and takes it that the clock doesn't go back.
+  `opening`, `fitting` and `dry_minutes`, and holds across corrections. A layer that was applied as
+  `wet_paint` counts too, for the time that it had then, unless it's backdated. The proof starts from a
+  new room, and takes it that the clock doesn't go back.
 - **Drying.** No job is offered or accepted while its surface is drying, apart from a repair to the
   drying layer itself. A repair or a restoration that's finished, or given back as started, starts its
-  layer's drying time. A correction to a longer time counts from then too, and nothing shortens the time
-  that it started with. That this start is kept when layers are added, removed or renamed is only tested.
-- **Correcting.** A correction gives the surface the layers that were sent, or else changes nothing.
+  layer's drying time. A correction to a longer time counts from then too. That this start is kept
+  when layers are removed, renamed or added among the others is only tested.
+- **Backdating.** Only a backdated correction of its own surface shortens the wait that a layer was applied
+  with. The layer then dries for just the time that's described, from when it was last applied, and only
+  keeps dust out if it's described as `wet_paint`. A wait that an earlier release saved for a whole room,
+  or with no time of application, keeps its length. That backdating lifts no refusal is only tested.
+- **Correcting.** A correction gives the surface the layers that were sent, or else changes nothing, and
+  leaves every other surface as it was. One that only adds layers beneath the others never gets
+  `layers_in_use`. The new layers are intact and have never been applied, the old ones keep their condition
+  and time of application, and the defects are unchanged. Any other change to the list of layers needs a
+  surface that's finished and dry. Telling the two kinds apart, by the layers' names, is only tested.
 - **Accepting.** An offered job, other than an inspection, can be accepted by anyone of its layer's
   trade, and by nobody else. It has one holder until it's finished or given back, and nobody else can
   finish it. How the names of trades are compared is only tested.
@@ -132,6 +141,9 @@ that people have reported, and the layers as the manager has described them.
 
 ### Proved of the routes
 
+- Nobody is signed up until the join code's check has passed. If there's a code, that passes only for one
+  with the same SHA-256 hash. Reading the setting and the request's `code`, and that no reply or log shows
+  it, are only tested (src/accounts.tests).
 - A site's rows are only read for someone with a seat on its crew, and the check of that seat gives
   anyone else a 404.
 - Only a manager adds or corrects a surface, only an inspector gives a verdict, and only those two log
@@ -150,9 +162,10 @@ remains, and the quotas of sites, people, rooms and defects.
 The rest is only tested: the order of jobs, their ids, why each one waits, repeated writes, who sees
 which jobs, the holdups, and what the routes pass to the planner, save and send back.
 
-- Random days of work, with corrections, run on the planner (src/building.tests) and through the routes,
-  with several people whose roles and trades change (src/days.tests). Each refusal, job, work list and
-  holdup has to be what a plain record of the building expects (src/record.tests).
+- Random days of work, with corrections that may backdate or add layers, run on the planner
+  (src/building.tests) and through the routes, with several people whose roles and trades change
+  (src/days.tests). Each refusal, job, work list and holdup has to be what a plain record of the building
+  expects (src/record.tests).
 - Each route is tried by another site's crew, by the wrong roles and by someone who has left. That test
   can't make a `wet_paint` layer, and says so, so a scene tries those on the two surface routes.
 - An outsider's replies are the same whether or not a site, or what they ask about on it, exists
