@@ -16,6 +16,9 @@ None.
 9. Only a manager's backdated correction of a surface ever shortens the wait that one of its layers was
    applied with, and never to less than the time now described.
 10. Adding a layer loses no defect, restoration or drying time.
+11. A forecast can be followed: if everyone keeps to it and every inspection passes, each unaccepted job is
+    on offer at its start, and the room is clear at `clear_at` and no sooner.
+12. Forecasts, hours and working times never change which jobs are offered or can be accepted.
 
 ## Other rules that a user would notice
 - Defects are "nearby" if they're on the same surface. The two sides of a wall are two surfaces, and a
@@ -57,6 +60,21 @@ None.
 - Paint that was applied before `backdate` was released keeps dust out for the whole time that it was
   applied with. A layer that has no recorded time of application keeps its wait too.
 - A room is clear when it has no jobs left and everything in it is dry.
+- A layer's working times are 1 to 2,400 minutes. One that's left out is 60, in a correction too.
+- Only a manager sets a site's hours, and has to send all four fields. Times are exactly `HH:MM`, and days
+  come back in the order that they were sent.
+- A forecast counts working time only within the hours, and drying at all times. A job may end at closing
+  time, but none starts then, not even an inspection.
+- In a forecast, an accepted job starts when it was accepted, and its working time is counted by the hours
+  as they're set now. If it should have ended before now, it's late and ends now, even outside the hours.
+  Accepted jobs that started together are listed in the order that they were accepted.
+- In a forecast, the jobs that are due end first. Then the first offered job in the room's list whose trade
+  has no job going in that room starts, and so on until none can. An inspection takes no time, and passes.
+- A forecast job has an `id` only if it's in the room's list now. Work that has none is unaccepted.
+- `missing_trades` spells a trade as the first job that needs it does, and counts accepted jobs too.
+- A site's forecast shows a manager every room that isn't clear, even one that's only drying. It shows an
+  inspector the inspections, and a subcontractor their own jobs and the unaccepted ones in their trades.
+  An empty `?before=` leaves nothing out.
 - Names of rooms on a site, surfaces in a room and layers in a surface are unique. Those and trades are
   compared without regard to case, or to spaces at either end.
 - If `JOIN_CODE` is set, signing up needs exactly that code, and otherwise anyone can sign up. A wrong,
