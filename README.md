@@ -48,7 +48,8 @@ last line prints `no_subcontractor: plumber`, since the site has none yet.
 
 Layers go from the outside in. `opening` is `clean`, `dusty`, or `not_needed` for a coat that comes
 away with the work beneath it. `fitting` (`clean`, `dusty` or `wet_paint`) and `dry_minutes` apply
-whenever the layer is repaired or restored.
+whenever the layer is repaired or restored. `opening_minutes` is how long it takes to open, and
+`fitting_minutes` to repair or restore. Each is from 1 to 2400, and 60 if it's left out.
 
 A surface has up to 16 layers, and can't be corrected while one of its jobs is accepted (409
 `work_under_way`). Between jobs, a layer that's found in an opened wall can be added beneath all the

@@ -11,13 +11,18 @@ pub type Opening = not_needed | clean | dusty
 // Up to 90 days, which allows for a thick screed.
 pub type DryMinutes = Int where 0 <= it <= 129_600
 
-// `fitting` and `dry_minutes` apply whenever the layer is repaired or restored.
+// How long a job takes. Only forecasts go by it.
+pub type WorkMinutes = Int where 1 <= it <= 2_400
+
+// `fitting`, `fitting_minutes` and `dry_minutes` apply whenever the layer is repaired or restored.
 pub data LayerSpec {
   name: Name,
   trade: Name,
   opening: Opening,
   fitting: Mess,
   dry_minutes: DryMinutes = 0,
+  opening_minutes: WorkMinutes = 60,
+  fitting_minutes: WorkMinutes = 60,
 } where fitting is not :wet_paint or dry_minutes > 0, "wet paint needs a drying time"
 
 pub LayerSpec is Json

@@ -41,6 +41,8 @@ pub fn random_layers(edit rng: Rng, count: Size) -> LayerSpecs {
       opening: Opening.all[rng.below(3)],
       fitting,
       dry_minutes: 60 * hours,
+      opening_minutes: 30 * (1 + rng.below(3)),
+      fitting_minutes: 30 * (1 + rng.below(4)),
     }
   })
 }

@@ -17,7 +17,32 @@ test "a room and its surfaces outlast a crash" {
     expect shown.text_at("surfaces.0.id") == wall
     expect shown.json_at("surfaces.0.layers.2")
       == `{"name":"board","trade":"dryliner","opening":"dusty","fitting":"dusty","dry_minutes":0,`
-        + `"condition":"intact"}`
+        + `"opening_minutes":60,"fitting_minutes":60,"condition":"intact"}`
+  })
+}
+
+test "a layer's working times are 1 to 2,400 minutes, and outlast a crash" {
+  with_server(() => {
+    crew = new_crew()
+    room = crew.add_room("Kitchen")
+    path = "{room.path}/surfaces/{room.add_wall("north")}"
+    for field in ["opening_minutes", "fitting_minutes"] {
+      for minutes in ["0", "2401", "1.5", "null"] {
+        body = surface_json("east").replace("240", "240,{json.quote(field)}:{minutes}")
+        expect crew.manager.post("{room.path}/surfaces", body).status() == 400
+        expect crew.manager.put(path, body).status() == 400
+      }
+    }
+
+    timed = surface_json("north").replace("240", `240,"opening_minutes":1,"fitting_minutes":2400`)
+    expect crew.manager.put(path, timed).status() == 200
+    kill()
+    start([])
+
+    shown = crew.painter.get(room.path)
+    expect shown.int_at("surfaces.0.layers.0.opening_minutes") == 1
+    expect shown.int_at("surfaces.0.layers.0.fitting_minutes") == 2_400
+    expect crew.manager.put(path, surface_json("north")).int_at("layers.0.fitting_minutes") == 60
   })
 }
 
