@@ -61,6 +61,17 @@ To undo a mistake, send it with `"backdate": true`. Each of that surface's layer
 the new `dry_minutes` and `fitting` when it was last applied. That lifts no refusal, and paint that was
 applied before this option was released still keeps dust out for as long as it did.
 
+## Looking ahead
+
+A manager sets the hours in which a site works:
+
+    {"days": ["mon", "tue"], "from": "08:00", "to": "16:00", "utc_offset_minutes": 0}
+
+`days` has one or more of `mon` to `sun`, without repeats. `to` is at least an hour after `from`, and
+`24:00` at the latest. Until they're set, hours are every day from `00:00` to `24:00`, with offset 0. Days and
+times are local, by the offset, which is -720 to 840. The offset doesn't follow summer time, so set it
+again when the clocks change.
+
 ## Routes
 
 `POST /join` and `POST /login` take a `name` and a `password`, and return a bearer `token`, which
@@ -73,10 +84,11 @@ applied before this option was released still keeps dust out for as long as it d
 | `GET /sites` | any member | the sites that they're on |
 | `POST SITE/crew` | manager | `name`, `role` (`manager`, `inspector` or `subcontractor`), and a subcontractor's `trades`. It also changes a seat |
 | `DELETE SITE/crew/:member` | manager, or that member | |
+| `PUT SITE/hours` | manager | `days`, `from`, `to` and `utc_offset_minutes`, which it returns |
 | `POST SITE/rooms` | manager | `name` |
 | `POST ROOM/surfaces` | manager | `name`, `layers` |
 | `PUT ROOM/surfaces/:surface` | manager | `name`, `layers`, and optionally `backdate`: true or false |
-| `GET SITE/crew`, `SITE/rooms`, `ROOM`, `ROOM/defects` | crew | |
+| `GET SITE/crew`, `SITE/hours`, `SITE/rooms`, `ROOM`, `ROOM/defects` | crew | |
 | `POST ROOM/defects` | inspector, manager | `defects`, each with a `surface` id, a `layer` name and a `description` |
 | `POST ROOM/defects/:defect/withdraw` | inspector, manager | |
 | `GET ROOM/jobs` | crew | all remaining jobs, with each surface's in order |
@@ -155,8 +167,8 @@ that people have reported, and the layers as the manager has described them.
 ### Checked as it runs
 
 The store checks at every change that a row is kept under its own site, that only its crew changes a
-site's rooms and defects, that only a manager changes the crew (though anyone may leave), that a manager
-remains, and the quotas of sites, people, rooms and defects.
+site's rooms and defects, that only a manager changes its hours or its crew (though anyone may leave), that
+a manager remains, and the quotas of sites, people, rooms and defects.
 
 ### Only tested
 

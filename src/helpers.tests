@@ -58,6 +58,9 @@ pub fn Crew.newest_id(self) -> Text {
   crew.text_at("items.{crew.int_at("items.size") - 1}.id")
 }
 
+pub const weekdays_json =
+  `{"days":["mon","tue","wed","thu","fri"],"from":"08:00","to":"16:00","utc_offset_minutes":0}`
+
 // A pipe behind a finished wall. The plaster dries for a day, and the paint for four hours.
 pub const wall_json = """
   [

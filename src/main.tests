@@ -3,7 +3,7 @@
 import server/access_test { Customer }
 import server/request_search
 import server/scenarios { anonymous }
-import ./helpers { hire, log_in, new_crew, surface_json, with_server }
+import ./helpers { hire, log_in, new_crew, surface_json, weekdays_json, with_server }
 
 with scenarios
 
@@ -12,6 +12,7 @@ fn set_up_customer(name: Str) -> Customer {
   spare = hire(crew.manager, crew.path, "{name}-spare", "manager")
   dismissal = crew.manager.new_request("DELETE", "{crew.path}/crew/{crew.newest_id()}", "")
   device = log_in("{name}-manager")
+  expect crew.manager.put("{crew.path}/hours", weekdays_json).status() == 200
   room = crew.add_room("{name} kitchen")
   wall = room.add_wall("{name} partition")
   expect crew.manager.put("{room.path}/surfaces/{wall}", surface_json("{name} wall")).status()

@@ -1,7 +1,9 @@
 // What a repeated idempotency key gets depends only on the caller's seat on that write's own site.
 import json
 import server/scenarios { Reply, TestClient }
-import ./helpers { Crew, defect_json, hire, new_crew, sign_up, surface_json, with_server }
+import ./helpers {
+  Crew, defect_json, hire, new_crew, sign_up, surface_json, weekdays_json, with_server,
+}
 import ./state { Role }
 
 with scenarios
@@ -31,6 +33,7 @@ fn Pat.use_every_write_route(edit self) {
   (site, room) = (copy @crew.path, @crew.add_room("Kitchen"))
   seat = @send(:manager, "POST", "{site}/crew", `{"name":"mill-painter","role":"inspector"}`)
   _ = @send(:manager, "DELETE", "{site}/crew/{seat.text_at("id")}")
+  _ = @send(:manager, "PUT", "{site}/hours", weekdays_json)
   _ = @send(:manager, "POST", "{site}/rooms", `{"name":"Hall"}`)
   wall = @send(:manager, "POST", "{room.path}/surfaces", surface_json("north")).text_at("id")
   _ = @send(:manager, "PUT", "{room.path}/surfaces/{wall}", surface_json("east"))

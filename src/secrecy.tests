@@ -1,7 +1,7 @@
 // Nobody outside a site's crew can learn what's on it, even from a count or a refusal.
 import server/scenarios
 import server/two_worlds
-import ./helpers { defect_json, hire, new_crew, sign_up, surface_json, with_server }
+import ./helpers { defect_json, hire, new_crew, sign_up, surface_json, weekdays_json, with_server }
 
 with scenarios
 
@@ -24,6 +24,7 @@ fn requests_about(ids: [Text]) -> List<(Text, Text, Text)> {
   in_room = "{site}/rooms/{room}"
   reads = [
     "{site}/crew",
+    "{site}/hours",
     "{site}/rooms",
     "{site}/jobs",
     "{site}/holdups",
@@ -35,6 +36,7 @@ fn requests_about(ids: [Text]) -> List<(Text, Text, Text)> {
   writes: List<(Text, Text, Text)> = [
     ("POST", "{site}/crew", `{"name":"mill-painter","role":"inspector"}`),
     ("DELETE", "{site}/crew/{member}", ""),
+    ("PUT", "{site}/hours", weekdays_json),
     ("POST", "{site}/rooms", `{"name":"Kitchen"}`),
     ("POST", "{in_room}/surfaces", surface_json("north wall")),
     ("PUT", "{in_room}/surfaces/{wall}", surface_json("north wall")),

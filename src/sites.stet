@@ -1,13 +1,14 @@
-// The routes for building sites and their crews.
+// The routes for building sites, their crews and their hours.
 import error
 import json { Json }
 import server/http { Created, Reply, Request, Response, SignedIn }
 import server/private_rows { Private }
 import server/verbs { Verbs }
-import ./access
+import ./access { Viewer }
+import ./hours { Hours }
 import ./names { Name }
 import ./paging { Listing, Wanted, listing }
-import ./state { database, Role, Seat, Site, Trades }
+import ./state { database, Role, Seat, Site, State, Trades }
 
 pub fn add_routes(edit router: http.Router<Text>) {
   router.write("POST /sites", create)
@@ -15,6 +16,12 @@ pub fn add_routes(edit router: http.Router<Text>) {
   router.write("POST /sites/:site/crew", seat_member)
   router.read("GET /sites/:site/crew", list_crew)
   router.write("DELETE /sites/:site/crew/:member", remove_member)
+  router.write("PUT /sites/:site/hours", set_hours)
+  router.read("GET /sites/:site/hours", show_hours)
+}
+
+pub fn find(state: State, viewer: Viewer) -> Site {
+  viewer.read(state.sites.get(viewer.site()) else panic("a seat's site exists"))
 }
 
 data NewSite is Json { name: Name }
@@ -34,8 +41,7 @@ fn list(caller: SignedIn<Text>, request: Request, wanted: Wanted) -> Listing<Sit
     seats = state.seats.all_with_key(it => it.member, caller.id)
     listing(seats.page(wanted.from, wanted.limit, ((id, _), _) => {
       viewer = access.admit(state, caller, id, :look)
-      site = state.sites.get(id) else panic("a seat's site exists")
-      SiteView { id, name: viewer.read(site).name, role: viewer.role_name() }
+      SiteView { id, name: find(state, viewer).name, role: viewer.role_name() }
     }))
   })
 }
@@ -85,4 +91,16 @@ fn remove_member(caller: SignedIn<Text>, request: Request, site: Str, member: St
     state.seats.remove(viewer.key(member))
     http.empty(204)
   })
+}
+
+fn set_hours(caller: SignedIn<Text>, request: Request, site: Str, hours: Hours) -> Response {
+  access.write(request, caller, site, (state, _) => {
+    viewer = access.admit(state, caller, site, :manage)
+    state.sites.put(site, Private(site, Site { ..find(state, viewer), hours }))
+    http.json_of(200, hours)
+  })
+}
+
+fn show_hours(caller: SignedIn<Text>, request: Request, site: Str) -> Hours {
+  database.read(request, state => find(state, access.admit(state, caller, site, :look)).hours)
 }

@@ -1,5 +1,5 @@
 import server/scenarios { anonymous, kill, start }
-import ./helpers { new_crew, sign_up, with_server }
+import ./helpers { new_crew, sign_up, weekdays_json, with_server }
 
 with scenarios
 
@@ -69,5 +69,61 @@ test "a stranger who adds someone to their own site doesn't spoil that person's 
     seat = other.manager.post("{other.path}/crew", `{"name":"mill-manager","role":"inspector"}`)
     expect other.manager.delete("{other.path}/crew/{seat.text_at("id")}").status() == 204
     expect sender.post("{crew.path}/rooms", `{"name":"Kitchen"}`).body == first.body
+  })
+}
+
+test "a manager sets a site's hours, which its crew can read after a crash" {
+  with_server(() => {
+    (crew, other) = (new_crew(), new_crew("dock"))
+    path = "{crew.path}/hours"
+    unset = `{"days":["mon","tue","wed","thu","fri","sat","sun"],"from":"00:00","to":"24:00",`
+      + `"utc_offset_minutes":0}`
+    expect crew.painter.get(path).body == unset
+
+    for hours in [
+      `{"days":["sun","mon"],"from":"23:00","to":"24:00","utc_offset_minutes":840}`,
+      `{"days":["sat"],"from":"00:59","to":"01:59","utc_offset_minutes":-720}`,
+      weekdays_json,
+    ] {
+      reply = crew.manager.put(path, hours)
+      expect reply.status() == 200 and reply.body == hours
+    }
+
+    for client in [crew.inspector, crew.painter] { expect client.put(path, unset).status() == 403 }
+    expect other.manager.put(path, unset).status() == 404
+      and other.manager.get(path).status() == 404
+
+    kill()
+    start([])
+    expect crew.inspector.get(path).body == weekdays_json
+    expect crew.inspector.get("/sites").text_at("items.0.name") == "mill"
+    expect other.manager.get("{other.path}/hours").body == unset
+  })
+}
+
+test "any other hours get a 400" {
+  with_server(() => {
+    crew = new_crew()
+    changes: List<(Text, Text)> = [
+      (`["mon","tue","wed","thu","fri"]`, "[]"),
+      ("fri", "mon"),
+      ("fri", "friday"),
+      ("16:00", "08:59"),
+      (`08:00","to":"16:00`, `22:00","to":"06:00`),
+      ("16:00", "24:01"),
+      ("16:00", "15:60"),
+      ("16:00", "16:00:00"),
+      ("08:00", "8:00"),
+      ("08:00", "+8:00"),
+      ("08:00", "0800"),
+      (`"08:00"`, "480"),
+      (`minutes":0`, `minutes":841`),
+      (`minutes":0`, `minutes":-721`),
+      (`,"utc_offset_minutes":0`, ""),
+    ]
+
+    for (good, bad) in changes {
+      expect crew.manager.put("{crew.path}/hours", weekdays_json.replace(good, bad)).status() == 400
+    }
   })
 }

@@ -4,10 +4,11 @@ import unicode
 import server/private_rows { Private }
 import server/saved_state { Tx }
 import server/store { InMemory, Index, Table }
+import ./hours { Hours, all_hours }
 import ./names { Name }
 import ./schedule { Room }
 
-pub data Site { name: Name, founder: Text }
+pub data Site { name: Name, founder: Text, hours: Hours = all_hours }
 
 pub type Role = manager | inspector | subcontractor
 pub type Trades = List<Name> where it.size <= 50
@@ -100,6 +101,12 @@ pub State is saved_state.Stored {
     })
 
     tx.guard_rule("only a manager changes the crew, though anyone may leave it", by_manager)
+
+    set_by_manager = sites.all_changes(before.sites, (site, _, _) => {
+      not before.sites.has(site) or before.is_managed_by(site, tx.user_id)
+    })
+
+    tx.guard_rule("only a manager changes a site's hours", set_by_manager)
 
     by_crew = rooms.all_changes(
       before.rooms,

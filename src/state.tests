@@ -64,6 +64,13 @@ test "only a manager changes the crew, though anyone may leave it" {
   expect not is_allowed("bo", state => state.seats.remove(("mill", "ivy")))
 }
 
+test "only a manager changes a site's hours" {
+  user = each("meg", "ivy", "bo")
+  site = Site { name: "Mill Lane", founder: "meg", hours: Hours { ..all_hours, days: [:mon] } }
+  expect is_allowed(user, state => state.sites.put("mill", Private("mill", site)))
+    == (user == "meg")
+}
+
 test "a site has a manager" {
   expect not is_allowed("meg", state => state.seats.remove(("mill", "meg")))
   expect not is_allowed("meg", state => seat(edit state, "mill", "meg", :inspector))
