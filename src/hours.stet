@@ -1,5 +1,6 @@
 // The hours in which a site works.
 import json { Json }
+import ./layers { WorkMinutes }
 
 pub type Day = mon | tue | wed | thu | fri | sat | sun
 
@@ -46,4 +47,34 @@ pub const all_hours = Hours {
   from: ClockTime { minutes: 0 },
   to: ClockTime { minutes: 1_440 },
   utc_offset_minutes: 0,
+}
+
+// Local days are numbered from Thursday, 1 January 1970.
+fn Hours.day_of(self, at: Moment) -> Int {
+  (at.seconds() + 60 * @utc_offset_minutes).floor_div(86_400)
+}
+
+fn Hours.works_on(self, day: Int) -> Bool { @days.has(Day.all[(day + 3).floor_mod(7)]) }
+
+fn Hours.moment_of(self, day: Int, time: ClockTime) -> Moment {
+  Moment.from_seconds(86_400 * day + 60 * (time.minutes - @utc_offset_minutes))
+}
+
+// The first moment from `at` on when work may start. Closing time isn't one.
+pub fn Hours.next_start(self, at: Moment) -> Moment {
+  var day = @day_of(at)
+  if at >= @moment_of(day, @to) { day += 1 }
+  while not @works_on(day) { day += 1 }
+  max(at, @moment_of(day, @from))
+}
+
+// When work that was taken on at `start` will be done, counting only the time within the hours.
+pub fn Hours.end_of_work(self, start: Moment, minutes: WorkMinutes) -> Moment {
+  var at = @next_start(start), left = 1m * minutes
+  loop {
+    closing = @moment_of(@day_of(at), @to)
+    if left <= closing - at { return at + left }
+    left -= closing - at
+    at = @next_start(closing)
+  }
 }
