@@ -73,6 +73,16 @@ pub const wall_json = """
 
 pub fn wall_layers() -> LayerSpecs { json.decode<LayerSpecs>(wall_json) }
 
+// The same wall with working times. Those that it leaves out are an hour.
+pub fn timed_wall() -> LayerSpecs {
+  var specs = wall_layers()
+  specs[0].fitting_minutes = 90
+  specs[1].fitting_minutes = 120
+  specs[2].opening_minutes = 30
+  specs[3].fitting_minutes = 120
+  specs
+}
+
 pub fn surface_json(name: Str) -> Text {
   `{"name":` + json.quote(name) + `,"layers":` + wall_json + "}"
 }

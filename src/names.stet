@@ -8,6 +8,9 @@ pub type Name = Text
 // Two names that differ only in case, or in spaces at either end, mean the same thing.
 pub fn same(a: Str, b: Str) -> Bool { unicode.name_key(a) == unicode.name_key(b) }
 
+// Two names have the same key just if they're the `same`.
+pub fn key(name: Str) -> Text { unicode.name_key(name) }
+
 // Names that are compared as `same` does, for when many lookups would make that slow.
 pub type NameSet { keys: Set<Text> = Set() }
 

@@ -14,6 +14,15 @@ pub fn on(text: Str) -> Moment {
   (time.parse("2027-03-08T{clock}:00Z") else panic("not a time")) + 24h * days
 }
 
+// Writes a time as `on` reads it, or in full if it can't be.
+pub fn shown(at: Moment) -> Text {
+  (days, clock) = ((at - on("Mon 00:00")) / 24h, time.time_of_day(at))
+  if not (0 <= days < 14) { return "{at}" }
+  week = if days >= 7 { "next " } else { "" }
+  text = "{week}{day_names[days % 7]} {clock.hour.zero_pad(2)}:{clock.minute.zero_pad(2)}"
+  if on(text) == at { text } else { "{at}" }
+}
+
 pub fn is_within(hours: Hours, at: Moment) -> Bool {
   local = at + 1m * hours.utc_offset_minutes
   (date, clock) = (time.date(local), time.time_of_day(local))

@@ -231,11 +231,17 @@ pub fn Room.jobs(self, now: Moment) -> List<Job> {
   // painting jobs can't hold it up for good.
   has_paint = @has_wet_paint(now)
   has_dust = @has_booked(:dusty) or jobs.any(job => job.status is :ready and job.mess is :dusty)
-  jobs.map(job => match (job.status, job.mess) {
-    (:ready, :dusty) if has_paint => Job { ..job, status: :wet_paint }
-    (:ready, :wet_paint) if has_dust => Job { ..job, status: :dusty_work }
+  jobs.map(job => match job.status {
+    :ready => Job { ..job, status: status_in_room(job.mess, has_paint, has_dust) }
     else => job
   })
+}
+
+// How a job stands if its own surface is ready for it.
+pub table status_in_room(mess: Mess, has_paint: Bool, has_dust: Bool) -> Status {
+  :dusty     | true | _    => :wet_paint
+  :wet_paint | _    | true => :dusty_work
+  _          | _    | _    => :ready
 }
 
 // The jobs as their own surfaces would have them, whatever is going on elsewhere in the room.
@@ -357,12 +363,12 @@ fn Room.job_on_surface(self, surface_id: Str, surface: Surface, task: Task, now:
     :ready
   }
 
-  trade: Name? = if task.step is :inspect(_) { none } else { surface.layers[task.depth].spec.trade }
+  trade = surface.trade_for(task)
   Job { id, surface: surface_id, task, trade, mess: surface.mess_of(task), status }
 }
 
 // A job keeps its id however often the sequence is rebuilt, and no later job gets it again.
-fn job_id_of(surface_id: Str, task: Task) -> Text {
+pub fn job_id_of(surface_id: Str, task: Task) -> Text {
   match task.step {
     :open => "{surface_id}-open-{task.depth}-{task.round}"
     :repair(defect) => "{defect}-repair-{task.round}"

@@ -429,6 +429,34 @@ pub fn Surface.is_due(self, task: Task) -> Bool {
   }
 }
 
+// The tasks of the plan that are due, found without making the plan. Of a layer's repairs it only
+// gives the first, since the others wait for the same things, and likewise of its inspections.
+pub fn Surface.first_due_tasks(self) -> List<Task> {
+  deepest = @defects.map(defect => defect.depth).max()
+  if @layers.find_where(layer => layer.needs_opening()) is some(depth)
+      and depth < (deepest else 0) {
+    return [Task { step: :open, depth, round: @layers[depth].times_opened }]
+  }
+
+  if @layers.find_last_where(layer => layer.condition is not :intact) is some(depth)
+      and depth >= (deepest else 0) {
+    return [Task { step: :restore, depth, round: @layers[depth].times_restored }]
+  }
+
+  var tasks = List<Task>()
+  depth = deepest else return tasks
+  if @defects.first_where(defect => defect.depth == depth and not defect.is_repaired)
+      is some(found) {
+    tasks.push(Task { step: :repair(found.id), depth, round: found.failures })
+  }
+
+  if @defects.first_where(defect => defect.depth == depth and defect.is_repaired) is some(found) {
+    tasks.push(Task { step: :inspect(found.id), depth, round: found.failures })
+  }
+
+  tasks
+}
+
 // Opening a layer is dusty if its `opening` is, and repairing or restoring it is as its `fitting`
 // says. Everything else is clean.
 pub spec fn Surface.makes_mess(self, task: Task, mess: Mess) -> Bool {
@@ -449,6 +477,11 @@ pub fn Surface.mess_of(self, task: Task) -> Mess {
     :repair(_) | :restore => spec.fitting
     :inspect(_) => :clean
   }
+}
+
+// An inspection needs no trade.
+pub fn Surface.trade_for(self, task: Task) -> Name? {
+  if task.step is :inspect(_) { none } else { @layers[task.depth].spec.trade }
 }
 
 pub fn Surface.has_work_left(self) -> Bool {
