@@ -1,7 +1,11 @@
 // Random days of work on the planner itself. After each step, its jobs have to be those that the
 // plain record expects. In case both have a rule wrong, they're also checked for harm.
 import random { Rng }
+import ./forecast { Forecast, Slot }
+import ./hours { Hours }
 import ./names { NameSet }
+import ./plain_forecast { Visit, rehearse }
+import ./plain_hours { is_within, random_hours }
 import ./record { Chore, Coat, Fault, Record, random_layers }
 import ./schedule { Job, Refusal, Room }
 
@@ -197,4 +201,77 @@ test "no run of events does harm, and the work can always be completed" (seed: u
 
   expect building.record.faults.is_empty()
   expect building.record.walls.all((_, coats) => coats.all(coat => coat.is_whole))
+}
+
+fn Building.expect_plain_forecast(self, forecast: Forecast, hours: Hours) {
+  accepted = @in_hand.map(job => {
+    (chore_of(job), @room.booking(job.id)?.since else panic("a job in hand is booked"))
+  })
+
+  plain = rehearse(@record, hours, accepted)
+  expect forecast.clear_at == plain.record.now
+  expect plain.visits == forecast.slots.map(slot => Visit {
+    chore: Chore { wall: slot.surface, step: slot.task.step, depth: slot.task.depth },
+    starts_at: slot.starts_at,
+    ends_at: slot.ends_at,
+    is_late: slot.is_late,
+  })
+}
+
+fn Building.is_clear(self) -> Bool {
+  @jobs().is_empty() and @record.walls.all((wall, _) => @record.dry_at(wall) <= @record.now)
+}
+
+fn Building.job_in(self, slot: Slot) -> Job {
+  job = @jobs().first_where(job => job.surface == slot.surface and job.task == slot.task)
+    else panic("a forecast job isn't in the room's list")
+  expect job.id == (slot.id else job.id) and job.trade == slot.trade
+  job
+}
+
+// Everyone keeps to the forecast, in the real room, which refuses a job that isn't on offer.
+fn Building.follow(edit self, forecast: Forecast, hours: Hours) {
+  slots = forecast.slots
+  expect slots.filter_map(slot => slot.id).sorted() == @jobs().map(job => job.id).sorted()
+  expect slots.all(slot => slot.id is not none) or @jobs().any(job => job.status is :recalled)
+  expect slots.filter(slot => slot.holder == "sam").filter_map(slot => slot.id)
+    == @in_hand.map(job => job.id)
+
+  times = slots.flat_map(slot => [slot.starts_at, slot.ends_at]) + [forecast.clear_at]
+  for time in Set.of(times.filter(time => time >= @record.now)).keys().sorted() {
+    if time > @record.now {
+      @record.now = time - 1us
+      expect not @is_clear()
+    }
+
+    @record.now = time
+    for slot in slots.filter(slot => slot.ends_at == time and slot.trade is not none) {
+      job = @job_in(slot)
+      @in_hand.retain(held => held.id != job.id)
+      @work_on(job, true)
+    }
+
+    for slot in slots.filter(slot => slot.starts_at == time and slot.holder is none) {
+      expect is_within(hours, time) and not @in_hand.any(held => held.trade == slot.trade)
+      @take_on(@job_in(slot), none)
+    }
+  }
+
+  expect @record.now == forecast.clear_at and @is_clear()
+}
+
+test "a forecast is the plain one, and can be followed" (seed: u64) {
+  set_time_limit(120s)
+  var rng = random.new(seed)
+  var building = new_building(edit rng)
+  for number in 0..120 {
+    building.take_random_step(number, edit rng)
+    if number % 20 != 19 { continue }
+
+    hours = random_hours(edit rng, 30)
+    forecast = Forecast(building.room, hours, building.record.now)
+    building.expect_plain_forecast(forecast, hours)
+    var followed = copy building
+    followed.follow(forecast, hours)
+  }
 }

@@ -138,3 +138,28 @@ test "paint that's already drying holds up dust, for less time once it's backdat
 test "a room with no work is clear now, even outside the hours" {
   expect lines(each(Room("Hall"), room_with([])), "Sat 12:00") == ["clear: Sat 12:00"]
 }
+
+test "a job that's accepted outside the hours is worked on once they begin" {
+  var room = w_alone()
+  room.accept("W-open-2-0", "sam", all_trades, on("Sat 10:00"))
+  expect lines(room, "Sun 10:00")[0] == "W-open-2-0: Sat 10:00 to next Mon 08:30"
+  expect lines(room, "next Mon 20:00")[..2] == [
+    "W-open-2-0: Sat 10:00 to next Mon 20:00, late",
+    "leak-repair-0: next Tue 08:00 to next Tue 10:00",
+  ]
+}
+
+test "a trade is the same however it's spelled, and jobs stay in order if the clock goes back" {
+  var room = Room("Kitchen")
+  for (id, trade) in [("A", "painter"), ("B", "PAINTER "), ("C", "plumber")] {
+    room.add_surface(id, id, [LayerSpec { ..timed_wall()[pipe], trade }])
+    room.log_defect(id, id, 0)
+  }
+
+  room.accept("A-repair-0", "sam", all_trades, on("Mon 09:00"))
+  expect lines(room, "Mon 08:00").filter(line => line.contains("repair")) == [
+    "C-repair-0: Mon 08:00 to Mon 10:00",
+    "A-repair-0: Mon 09:00 to Mon 11:00",
+    "B-repair-0: Mon 11:00 to Mon 13:00",
+  ]
+}

@@ -1,4 +1,6 @@
+import ./forecast { Forecast }
 import ./helpers { wall_layers }
+import ./hours { all_hours }
 
 const paint = 0
 const plaster = 1
@@ -152,6 +154,12 @@ test "a wait for paint that an earlier release saved for the whole room still ke
   expect trial.room.end_of_wait(trial.job("repair hole").status, trial.now) == trial.now + 4h
   trial.now += 4h
   trial.work(["repair hole"])
+}
+
+test "a forecast waits for that paint too" {
+  var trial = trial_with([("east", "hole", board)])
+  trial.room.legacy_paint_dry_at = trial.now + 4h
+  expect Forecast(trial.room, all_hours, trial.now).slots[0].starts_at == trial.now + 4h
 }
 
 test "a room has at most 100 surfaces" {
