@@ -72,6 +72,19 @@ A manager sets the hours in which a site works:
 times are local, by the offset, which is -720 to 840. The offset doesn't follow summer time, so set it
 again when the clocks change.
 
+A forecast plays a room forward from now, by the rules for what's offered, as if every inspection passed.
+Work only counts within the hours, and drying never pauses. Each job starts as soon as it's on offer and its
+trade has no other job going in that room. Each room is forecast as if it had its own workers, so a trade may
+be shown in several rooms at once. None of this changes what's offered or can be accepted.
+
+- `jobs` are in the order in which they start. Each has `id`, `kind`, `surface`, `surface_name`, `layer` and
+  `trade` as in the room's list, `starts_at` and `ends_at` in UTC, and `is_late`. The extra work that
+  finishing a recalled job causes has no `id`.
+- An accepted job starts when it was accepted. If it should have ended by now, it's late, and ends now.
+- `clear_at` is when no job is left and everything is dry, or now if that's already so.
+- `missing_trades` are those that nobody on the crew has, in order of first need. Their jobs are forecast
+  like any others.
+
 ## Routes
 
 `POST /join` and `POST /login` take a `name` and a `password`, and return a bearer `token`, which
@@ -97,6 +110,7 @@ again when the clocks change.
 | `POST JOB/give-back` | its subcontractor, manager | `started`: true or false |
 | `POST JOB/pass`, `JOB/fail` | inspector | to fail: a `note`, and a `layer` if the cause is in another one |
 | `GET SITE/holdups` | manager | for each room, `is_clear`, `jobs_left` and `holdups` |
+| `GET ROOM/forecast` | crew | `room`, `name`, `jobs`, `clear_at` and `missing_trades` |
 
 A job's `status` is `offered`, `under_way`, `recalled`, or `waits_for_` and one of `earlier_jobs`,
 `surface`, `drying`, `wet_paint` and `dusty_work`. A wait for drying has an `until`.

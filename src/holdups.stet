@@ -2,12 +2,12 @@
 import json { Json }
 import server/http { Request, SignedIn }
 import server/verbs { Verbs }
-import ./access { Viewer }
+import ./access
 import ./job_views { JobView, job_view }
-import ./names { NameSet }
 import ./paging { Listing, Wanted, listing }
 import ./schedule { Job, Room }
-import ./state { database, State }
+import ./sites { Workforce, workforce_of }
+import ./state { database }
 
 pub fn add_routes(edit router: http.Router<Text>) { router.read("GET /sites/:site/holdups", list) }
 
@@ -24,30 +24,6 @@ type Reason =
   | drying
   | wet_paint
   | dusty_work
-
-// Who a site has to do its work.
-data Workforce {
-  subcontractors: Set<Text> = Set(),
-  trades: NameSet = NameSet([]),
-  has_inspector: Bool = false,
-}
-
-fn workforce_of(state: State, viewer: Viewer) -> Workforce {
-  var workforce = Workforce {}
-  for row in state.seats.all().under(viewer.site()) {
-    stored = row.value()
-    seat = viewer.read(stored)
-    match seat.role {
-      :manager => {}
-      :inspector => workforce.has_inspector = true
-      :subcontractor => workforce.subcontractors.add(row.key().1)
-    }
-
-    workforce.trades.extend(seat.trades)
-  }
-
-  workforce
-}
 
 // Returns none for a job that only waits its turn, since an earlier one is the cause.
 fn reason_for(job: Job, room: Room, workforce: Workforce) -> Reason? {

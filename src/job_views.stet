@@ -61,7 +61,7 @@ fn defects_served(surface: Surface, task: Task) -> List<Text> {
   surface.defects.filter(defect => defect.depth > task.depth).map(defect => defect.id)
 }
 
-table kind_name(step: Step) -> Str {
+pub table kind_name(step: Step) -> Str {
   :open       => "open"
   :repair(_)  => "repair"
   :inspect(_) => "inspect"

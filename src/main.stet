@@ -1,6 +1,7 @@
 // Turns inspectors' defect lists into jobs for building trades, in the order that they can be done.
 //
 // sequence.stet orders the work on one surface, and schedule.stet decides what may start in a room.
+// forecast.stet plays a room forward by those rules.
 // state.stet has the stored data, and access.stet says who may do what. NOTES.md lists the rules.
 
 import cores
@@ -16,6 +17,7 @@ import server/saved_state { Database }
 import ./access
 import ./accounts
 import ./defects
+import ./forecast_routes
 import ./holdups
 import ./jobs
 import ./join_code { JoinCode }
@@ -89,6 +91,7 @@ fn add_routes(edit router: http.Router<Text>) {
   defects.add_routes(edit router)
   jobs.add_routes(edit router)
   holdups.add_routes(edit router)
+  forecast_routes.add_routes(edit router)
   router.health("/healthz", () => true)
 }
 

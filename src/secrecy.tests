@@ -31,6 +31,7 @@ fn requests_about(ids: [Text]) -> List<(Text, Text, Text)> {
     "{in_room}",
     "{in_room}/jobs",
     "{in_room}/defects",
+    "{in_room}/forecast",
   ]
 
   writes: List<(Text, Text, Text)> = [

@@ -6,7 +6,7 @@ import server/private_rows { Private }
 import server/verbs { Verbs }
 import ./access { Viewer }
 import ./hours { Hours }
-import ./names { Name }
+import ./names { Name, NameSet }
 import ./paging { Listing, Wanted, listing }
 import ./state { database, Role, Seat, Site, State, Trades }
 
@@ -22,6 +22,30 @@ pub fn add_routes(edit router: http.Router<Text>) {
 
 pub fn find(state: State, viewer: Viewer) -> Site {
   viewer.read(state.sites.get(viewer.site()) else panic("a seat's site exists"))
+}
+
+// Who a site has to do its work.
+pub data Workforce {
+  subcontractors: Set<Text> = Set(),
+  trades: NameSet = NameSet([]),
+  has_inspector: Bool = false,
+}
+
+pub fn workforce_of(state: State, viewer: Viewer) -> Workforce {
+  var workforce = Workforce {}
+  for row in state.seats.all().under(viewer.site()) {
+    stored = row.value()
+    seat = viewer.read(stored)
+    match seat.role {
+      :manager => {}
+      :inspector => workforce.has_inspector = true
+      :subcontractor => workforce.subcontractors.add(row.key().1)
+    }
+
+    workforce.trades.extend(seat.trades)
+  }
+
+  workforce
 }
 
 data NewSite is Json { name: Name }
