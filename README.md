@@ -85,6 +85,11 @@ be shown in several rooms at once. None of this changes what's offered or can be
 - `missing_trades` are those that nobody on the crew has, in order of first need. Their jobs are forecast
   like any others.
 
+A site's forecast gives a manager every room that isn't clear, with all its jobs. An inspector gets just the
+inspections, and a subcontractor the jobs that they've accepted and the unaccepted ones in their trades. Rooms
+with none for them are left out. `?before=2027-01-12T00:00:00Z` keeps just the jobs that start before then,
+though a manager still gets every room that isn't clear. Leaving jobs out changes nothing else.
+
 ## Routes
 
 `POST /join` and `POST /login` take a `name` and a `password`, and return a bearer `token`, which
@@ -111,6 +116,7 @@ be shown in several rooms at once. None of this changes what's offered or can be
 | `POST JOB/pass`, `JOB/fail` | inspector | to fail: a `note`, and a `layer` if the cause is in another one |
 | `GET SITE/holdups` | manager | for each room, `is_clear`, `jobs_left` and `holdups` |
 | `GET ROOM/forecast` | crew | `room`, `name`, `jobs`, `clear_at` and `missing_trades` |
+| `GET SITE/forecast` | crew | the same by room, with the caller's jobs. It takes `?before=` |
 
 A job's `status` is `offered`, `under_way`, `recalled`, or `waits_for_` and one of `earlier_jobs`,
 `surface`, `drying`, `wet_paint` and `dusty_work`. A wait for drying has an `until`.

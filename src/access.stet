@@ -4,6 +4,7 @@ import error
 import server/http { Request, Response, SignedIn }
 import server/private_rows { Private, Reader }
 import server/saved_state
+import ./forecast { Slot }
 import ./names { NameSet }
 import ./schedule { Job, Refusal, Room }
 import ./state { database, Key, Role, State }
@@ -88,6 +89,19 @@ pub fn Viewer.is_concerned_with(self, room: Room, job: Job) -> Bool {
     :subcontractor => (is_offered and job.is_for(@trades)) or holder == @id
   }
 }
+
+// Whether a job belongs in this viewer's forecast of the site.
+pub fn Viewer.looks_ahead_to(self, slot: Slot) -> Bool {
+  match (@role, slot.holder) {
+    (:manager, _) => true
+    (:inspector, _) => slot.task.step is :inspect(_)
+    (:subcontractor, some(holder)) => holder == @id
+    (:subcontractor, none) => slot.trade is some(trade) and @trades.has(trade)
+  }
+}
+
+// Whether that forecast has every room that isn't clear, even one with no jobs to show.
+pub fn Viewer.follows_every_room(self) -> Bool { @role is :manager }
 
 // A manager may take back anyone's job, as when its subcontractor has left the site.
 pub fn Viewer.check_may_give_back(self, room: Room, job_id: Str) {

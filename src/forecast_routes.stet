@@ -6,6 +6,7 @@ import ./access
 import ./forecast { Forecast, Slot }
 import ./job_views { kind_name }
 import ./names { NameSet }
+import ./paging { Listing, Wanted, listing }
 import ./rooms
 import ./schedule { Room }
 import ./sites { workforce_of }
@@ -13,6 +14,7 @@ import ./state { database }
 
 pub fn add_routes(edit router: http.Router<Text>) {
   router.read("GET /sites/:site/rooms/:room/forecast", show)
+  router.read("GET /sites/:site/forecast", list)
 }
 
 data SlotView is Json {
@@ -62,18 +64,51 @@ fn missing_trades(forecast: Forecast, on_crew: NameSet) -> List<Text> {
   missing
 }
 
+// `shown` has the jobs to send. The rest goes by all of the forecast's.
+fn view(id: Str, room: Room, forecast: Forecast, shown: [Slot], on_crew: NameSet) -> RoomForecast {
+  RoomForecast {
+    room: id,
+    name: room.name,
+    jobs: shown.map(slot => slot_view(room, slot)),
+    clear_at: forecast.clear_at,
+    missing_trades: missing_trades(forecast, on_crew),
+  }
+}
+
 fn show(caller: SignedIn<Text>, request: Request, site: Str, room: Str) -> RoomForecast {
   now = Clock.now()
   database.read(request, state => {
     viewer = access.admit(state, caller, site, :look)
     found = rooms.find(state, viewer, room)
     forecast = Forecast(found, sites.find(state, viewer).hours, now)
-    RoomForecast {
-      room,
-      name: found.name,
-      jobs: forecast.slots.map(slot => slot_view(found, slot)),
-      clear_at: forecast.clear_at,
-      missing_trades: missing_trades(forecast, workforce_of(state, viewer).trades),
-    }
+    view(room, found, forecast, forecast.slots, workforce_of(state, viewer).trades)
+  })
+}
+
+data Horizon is http.Query { before: Moment? = none }
+
+fn Horizon.has(self, slot: Slot) -> Bool {
+  if @before is some(end) { slot.starts_at < end } else { true }
+}
+
+fn list(
+  caller: SignedIn<Text>,
+  request: Request,
+  site: Str,
+  wanted: Wanted,
+  horizon: Horizon,
+) -> Listing<RoomForecast> {
+  now = Clock.now()
+  database.read(request, state => {
+    viewer = access.admit(state, caller, site, :look)
+    (hours, on_crew) = (sites.find(state, viewer).hours, workforce_of(state, viewer).trades)
+    listing(state.rooms.all().under(site).page(wanted.from, wanted.limit, ((_, id), stored) => {
+      room = viewer.read(stored)
+      forecast = Forecast(room, hours, now)
+      shown = forecast.slots.filter(slot => horizon.has(slot) and viewer.looks_ahead_to(slot))
+      is_clear = forecast.slots.is_empty() and forecast.clear_at <= now
+      if is_clear or (shown.is_empty() and not viewer.follows_every_room()) { return none }
+      view(id, room, forecast, shown, on_crew)
+    }))
   })
 }

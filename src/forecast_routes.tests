@@ -1,7 +1,8 @@
 // The ticket's cases through the routes. forecast.tests has the rest of their times.
 import server/scenarios { TestClient, checkpoint, move_clock }
 import ./helpers {
-  Crew, TestRoom, hire, new_crew, surface_body, timed_wall, weekdays_json, with_server,
+  Crew, TestRoom, hire, new_crew, surface_body, surface_json, timed_wall, weekdays_json,
+  with_server,
 }
 import ./layers { LayerSpec }
 import ./plain_hours { on, shown }
@@ -107,5 +108,111 @@ test "the extra work that a recalled job causes is sent with no id" {
     jobs = json.decode<List<json.RawJson>>(crew.manager.get("{room.path}/forecast").json_at("jobs"))
     expect jobs.map(job => json.encode(job).contains(`"id"`))
       == [true, false, true, true, false, true, true]
+  })
+}
+
+fn Crew.page(self, client: TestClient, query: Str = "") -> Listing<RoomForecast> {
+  json.decode_strict<Listing<RoomForecast>>(client.get("{@path}/forecast{query}").body)
+}
+
+// The jobs of each room in this client's forecast of the site.
+fn Crew.outlook(self, client: TestClient, query: Str = "") -> List<List<Text>> {
+  @page(client, query).items.map(room => room.lines())
+}
+
+test "a site's forecast has each person's own jobs, up to a time" {
+  with_server(() => {
+    crew = weekday_crew()
+    (room, hall) = (crew.add_leaky_room("Kitchen"), crew.add_room("Hall"))
+    expect crew.manager.post("{crew.path}/crew", `{"name":"mill-plumber","role":"manager"}`)
+        .status()
+      == 200
+
+    // Work then starts at exactly 08:00.
+    go_to("Mon 07:59")
+    whole = room.forecast(crew.manager)
+    expect crew.page(crew.manager).items == [whole] and whole.jobs.size == 6
+    expect whole.clear_at == on("Tue 19:00") and whole.missing_trades == ["plumber"]
+
+    cases: List<(TestClient, Text, List<SlotView>)> = [
+      (crew.inspector, "", [whole.jobs[2]]),
+      (crew.painter, "", [whole.jobs[5]]),
+      (crew.painter, "?before=2027-03-09T13:30:01Z", [whole.jobs[5]]),
+      (crew.plasterer, "?before=2027-03-08T12:30:00%2B01:00", [whole.jobs[0], whole.jobs[3]]),
+      (crew.manager, "?before=2027-03-09T13:30:00Z", copy whole.jobs[..5]),
+      (crew.manager, "?before=2027-03-08T08:00:00Z", []),
+      (crew.manager, "?before=", whole.jobs),
+    ]
+
+    for (client, query, jobs) in cases {
+      expect crew.page(client, query).items == [RoomForecast { ..whole, jobs }]
+    }
+
+    expect crew.outlook(crew.painter, "?before=2027-03-09T13:30:00Z") == []
+    for bad in ["soon", "2027-03-09", "1804000000"] {
+      expect crew.manager.get("{crew.path}/forecast?before={bad}").status() == 400
+    }
+
+    go_to("Mon 08:00")
+    empty = hall.forecast(crew.painter)
+    expect empty.jobs == [] and minute(empty.clear_at) == "Mon 08:00"
+  })
+}
+
+test "an accepted job is only in its own subcontractor's forecast" {
+  with_server(() => {
+    crew = weekday_crew()
+    second = hire(crew.manager, crew.path, "pat", "subcontractor", ["plumber"])
+    room = crew.add_leaky_room("Kitchen")
+    room.work(crew.plasterer, "open board")
+    go_to("Mon 09:00")
+    expect crew.outlook(second) == [["repair pipe: Mon 09:00 to Mon 11:00"]]
+    expect room.act(crew.plumber, "repair leak", "accept").status() == 204
+
+    // It's still theirs if their trade changes.
+    seat = `{"name":"mill-plumber","role":"subcontractor","trades":["roofer"]}`
+    if each(false, true) {
+      expect crew.manager.post("{crew.path}/crew", seat).status() == 200
+    }
+
+    go_to("Mon 12:00")
+    expect crew.outlook(crew.plumber) == [["repair pipe: Mon 09:00 to Mon 12:00, late"]]
+    expect crew.outlook(second) == []
+  })
+}
+
+test "a manager's forecast has a room until it's clear, even if what's left takes no time or no work" {
+  with_server(() => {
+    crew = new_crew()
+    room = crew.add_room("Kitchen")
+    _ = room.log_defect(room.add_wall("W"), "paint", "scuff")
+    go_to("Mon 08:00")
+    room.work(crew.painter, "repair scuff")
+    go_to("Mon 13:00")
+    expect crew.outlook(crew.manager) == [["inspect paint: Mon 13:00 to Mon 13:00"]]
+
+    expect room.act(crew.inspector, "inspect scuff", "pass").status() == 204
+    expect crew.outlook(crew.manager) == []
+    slower = surface_json("W").replace("240", "600")
+    wall = crew.manager.get(room.path).text_at("surfaces.0.id")
+    expect crew.manager.put("{room.path}/surfaces/{wall}", slower).status() == 200
+    expect crew.outlook(crew.manager) == [[]] and crew.outlook(crew.painter) == []
+    expect minute(room.forecast(crew.manager).clear_at) == "Mon 18:00"
+  })
+}
+
+test "a site's forecast is paged past the rooms that are left out" {
+  with_server(() => {
+    crew = weekday_crew()
+    for name in ["a", "b", "c"] {
+      _ = crew.add_leaky_room(name)
+      _ = crew.add_room("{name} cupboard")
+    }
+
+    query = "?before=2030-01-01T00:00:00Z&limit=2"
+    first = crew.page(crew.painter, query)
+    last = crew.page(crew.painter, "{query}&from={first.next else ""}")
+    expect first.items.map(room => room.name) == ["a", "b"]
+    expect last.items.map(room => room.name) == ["c"] and last.next is none
   })
 }

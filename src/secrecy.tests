@@ -28,6 +28,7 @@ fn requests_about(ids: [Text]) -> List<(Text, Text, Text)> {
     "{site}/rooms",
     "{site}/jobs",
     "{site}/holdups",
+    "{site}/forecast",
     "{in_room}",
     "{in_room}/jobs",
     "{in_room}/defects",
