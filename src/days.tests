@@ -5,6 +5,7 @@ import random { Rng }
 import server/scenarios { Reply, TestClient, checkpoint, kill, move_clock, start }
 import ./helpers { TestRoom, correction_json, defect_json, new_crew, surface_body, with_server }
 import ./job_views { JobView }
+import ./plain_hours { random_hours }
 import ./record { Chore, Coat, Fault, Record, random_layers }
 import ./schedule { Refusal }
 import ./state { Role }
@@ -239,7 +240,7 @@ fn Site.take_random_step(edit self, edit rng: Rng) {
   at = if rng.below(4) == 0 { 1 } else { 0 }
   anyone = copy @people[rng.below(@people.size)]
   mostly_manager = if rng.below(3) == 0 { copy anyone } else { copy @people[0] }
-  match rng.below(40) {
+  match rng.below(42) {
     0..=4 => @spaces[at].log_fault(mostly_manager, edit rng)
     5..=6 => @spaces[at].withdraw_fault(mostly_manager, edit rng)
     7..=10 => @spaces[at].correct_wall(mostly_manager, edit rng)
@@ -257,6 +258,10 @@ fn Site.take_random_step(edit self, edit rng: Rng) {
       start([])
     }
     19..=26 => @spaces[at].try_anything(anyone, edit rng)
+    27..=28 => {
+      reply = mostly_manager.client.put("{@path}/hours", json.encode(random_hours(edit rng, 1)))
+      expect outcome(reply) == (mostly_manager.turned_away([:manager]) else "ok")
+    }
     else => for person in copy @people {
       if rng.below(3) > 0 {
         @spaces[at].carry_on(person, edit rng)
@@ -424,6 +429,51 @@ fn Site.expect_holdups(self, person: Person) {
   expect rooms == @spaces.map(space => space.expected_holdups(@people))
 }
 
+data JobAhead is Json { id: Text? }
+data RoomAhead is Json { room: Text, jobs: List<JobAhead>, missing_trades: List<Text> }
+
+// A room's id, and the sorted ids of its jobs and names of its missing trades.
+type Outline = (Text, List<Text>, List<Text>)
+
+fn Space.outline_for(self, person: Person, people: [Person]) -> Outline? {
+  chores = @record.chores()
+  is_of_trade = chores.map(chore => @trade_for(chore) is some(trade) and person.trades.has(trade))
+  var ids = List<Text>(), has_extra_work = false
+  for at, chore in chores {
+    holder = @record.holders.get(chore)
+    is_theirs = match person.role {
+      :manager => true
+      :inspector => chore.step is :inspect(_)
+      else => holder == person.id or (holder is none and is_of_trade[at])
+    }
+
+    if is_theirs { ids.push(@job_ids[chore]) }
+    is_undone = chore.step is :restore and @record.status(chore) is :recalled
+    if is_undone and is_of_trade[at] { has_extra_work = true }
+  }
+
+  is_drying = @record.walls.keys().any(wall => @record.dry_at(wall) > @record.now)
+  if ids.is_empty() and not has_extra_work and not (person.role is :manager and is_drying) {
+    return none
+  }
+
+  needed = Set.of(chores.filter_map(chore => @trade_for(chore))).keys()
+  missing = needed.filter(trade => not people.any(other => other.trades.has(trade)))
+  (@room.id, ids.sorted(), missing.sorted())
+}
+
+// building.tests checks a forecast's times and order, which here depend on the clock's small gains.
+fn Site.expect_forecast(self, person: Person) {
+  reply = person.client.get("{@path}/forecast")
+  expect outcome(reply) == (person.turned_away(Role.all) else "ok")
+  if person.role is none { return }
+  outlines: List<Outline> = json.decode<List<RoomAhead>>(reply.json_at("items")).map(room => {
+    (room.room, room.jobs.filter_map(job => job.id).sorted(), room.missing_trades.sorted())
+  })
+
+  expect outlines == @spaces.filter_map(space => space.outline_for(person, @people))
+}
+
 test "the routes give everyone what the plain record expects" (seed: u64) {
   set_time_limit(120s)
   with_server(() => {
@@ -439,6 +489,7 @@ test "the routes give everyone what the plain record expects" (seed: u64) {
       for person in site.people {
         site.expect_work_list(person)
         site.expect_holdups(person)
+        site.expect_forecast(person)
       }
     }
   })

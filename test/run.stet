@@ -11,7 +11,16 @@ const join_code: Literal = "mill-lane-2027-gate"
 
 data Login is Json { name: Text, password: Text, code: Text }
 data Seat is Json { name: Text, role: Text, trades: List<Text> }
-data Layer { name: Text, trade: Text, opening: Text, fitting: Text }
+
+data Layer {
+  name: Text,
+  trade: Text,
+  opening: Text,
+  fitting: Text,
+  opening_minutes: Int,
+  fitting_minutes: Int,
+}
+
 data Surface is Json { name: Text, layers: List<Layer>, backdate: Bool? }
 data Defect { surface: Text, layer: Text, description: Text }
 data Defects is Json { defects: List<Defect> }
@@ -20,6 +29,8 @@ data Token is Json { token: Text }
 data Made is Json { id: Text }
 data Job { id: Text, kind: Text, status: Text, defects: List<Text> }
 data Jobs is Json { jobs: List<Job> }
+data Slot { id: Text }
+data Forecast is Json { jobs: List<Slot> }
 
 // Starts the server, and waits until it says that it's ready.
 fn start() -> exec.Child {
@@ -63,6 +74,8 @@ fn surface_json(number: Int, layer_count: Size, backdate: Bool? = none) -> Text 
     trade: long_name(49),
     opening: "dusty",
     fitting: "clean",
+    opening_minutes: 2_400,
+    fitting_minutes: 2_400,
   })
 
   json.encode(Surface { name: long_name(number), layers, backdate })
@@ -119,8 +132,23 @@ fn main() {
     send(builder, "POST", "/sites/{site}/rooms/{room}/jobs/{job.id}/accept")
   }
 
+  // The shortest hours make the longest forecast.
+  hours = `{"days":["sun"],"from":"08:00","to":"09:00","utc_offset_minutes":0}`
+  send(manager, "PUT", "/sites/{site}/hours", hours)
+
   _ = exec.stop(server, :kill, 0s)
   server = start()
+
+  asked_at = Clock.monotonic()
+  forecast = manager.get_json<Forecast>("/sites/{site}/rooms/{room}/forecast")
+  if Clock.monotonic() - asked_at >= 2s { panic("the forecast took too long") }
+  if forecast.jobs.map(job => job.id).sorted() != jobs.map(job => job.id).sorted() {
+    panic("the forecast doesn't have each job once")
+  }
+
+  send(manager, "GET", "/sites/{site}/forecast")
+  send(inspector, "GET", "/sites/{site}/forecast")
+  send(builder, "GET", "/sites/{site}/forecast")
 
   [first, second, third] = offers.last_items(3) else panic("there are three offers")
   for job in [first, second] {
