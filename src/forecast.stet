@@ -2,6 +2,8 @@
 //
 // Asking `Room.jobs` at every step would take the largest room far too long. So this keeps what's
 // next on each surface, and only works that out again for the surface that has changed.
+part followable
+
 import ./hours { Hours }
 import ./layers { Mess }
 import ./names { Name }
@@ -59,10 +61,22 @@ pub fn Forecast.new(room: Room, hours: Hours, now: Moment) -> Forecast {
   }
 
   for booking in room.bookings { play.carry_on(booking, now) }
-  for lane in 0..play.lanes.size { play.refresh(lane) }
+  for lane in 0..play.lanes.size {
+    invariant every done in 0..lane { play.is_fresh(done) }
+
+    play.refresh(lane)
+  }
+
   loop {
+    invariant play.is_all_fresh() and play.is_open()
+
     play.end_due_jobs()
-    while play.first_offer() is some(work) { play.start(work) }
+    while play.first_offer() is some(work) {
+      invariant play.is_all_fresh() and play.is_open()
+
+      play.start(work)
+    }
+
     play.now = hours.next_start(play.next_change() else break)
   }
 
@@ -90,6 +104,8 @@ fn Play.work_on(edit self, lane: Size, task: Task) -> Work {
 
 // Works out what's next on a surface, which has to follow every change to it or its jobs.
 fn Play.refresh(edit self, lane: Size) {
+  claim @is_fresh(lane) and @only_changes_lane(old self, lane) and @going == old @going
+
   var next = List<Next>()
   for task in @lanes[lane].surface.first_due_tasks() {
     if @going.all(job => job.work.lane != lane or job.work.task.can_overlap(task)) {
@@ -136,6 +152,9 @@ fn Play.carry_on(edit self, booking: Booking, asked_at: Moment) {
 }
 
 fn Play.start(edit self, work: Work) {
+  proved require @is_all_fresh() and @is_open() and @is_safe_to_start(work)
+  claim @is_all_fresh() and @is_open()
+
   slot = @slot_for(work, @now)
   if work.task.step is :inspect(defect) {
     @lanes[work.lane].surface.close_defect(defect)
@@ -149,7 +168,12 @@ fn Play.start(edit self, work: Work) {
 
 // A job may have ended while the site was closed, so it dries from its own end.
 fn Play.end_due_jobs(edit self) {
+  proved require @is_all_fresh() and @is_open()
+  claim @is_all_fresh() and @is_open()
+
   while @going.find_where(job => job.ends_at <= @now) is some(at) {
+    invariant @is_all_fresh() and @is_open()
+
     Going { work, ends_at } = @going.swap_remove(at)
     @lanes[work.lane].surface.finish(work.task, ends_at)
     @refresh(work.lane)
@@ -159,6 +183,9 @@ fn Play.end_due_jobs(edit self) {
 fn Play.has_going(self, mess: Mess) -> Bool { @going.any(job => job.work.mess == mess) }
 
 fn Play.paint_dry_at(self) -> Moment {
+  claim result >= (@legacy_paint_dry_at else @now)
+  claim every lane in @lanes { result >= (lane.paint_dry_at else @now) }
+
   var dry_at = @legacy_paint_dry_at else @now
   for lane in @lanes { dry_at = max(dry_at, lane.paint_dry_at else @now) }
   dry_at
@@ -166,6 +193,9 @@ fn Play.paint_dry_at(self) -> Moment {
 
 // The first job in the room's list that's on offer, and whose trade is free.
 fn Play.first_offer(self) -> Work? {
+  proved require @is_all_fresh()
+  claim if result is some(work) { @is_safe_to_start(work) }
+
   has_paint = @has_going(:wet_paint) or @paint_dry_at() > @now
   has_dust = @has_going(:dusty)
     or @lanes.any(lane => lane.next.any(next => next.work.mess is :dusty and next.dry_at <= @now))

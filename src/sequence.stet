@@ -432,6 +432,9 @@ pub fn Surface.is_due(self, task: Task) -> Bool {
 // The tasks of the plan that are due, found without making the plan. Of a layer's repairs it only
 // gives the first, since the others wait for the same things, and likewise of its inspections.
 pub fn Surface.first_due_tasks(self) -> List<Task> {
+  claim every task in result { task.depth < @layers.size and @is_next(task) }
+  claim result.is_empty() == not @has_work_left()
+
   deepest = @defects.map(defect => defect.depth).max()
   if @layers.find_where(layer => layer.needs_opening()) is some(depth)
       and depth < (deepest else 0) {
@@ -518,6 +521,7 @@ pub fn Surface.paint_wet_until(self, now: Moment) -> Moment? {
 // wait for its own layer, so that a trade can do all of its work there in one visit.
 pub fn Surface.drying_until(self, task: Task, now: Moment) -> Moment? {
   claim (result is none) == @is_dry_for(task, now)
+  claim if result is some(dry_at) { @is_dry_for(task, dry_at) }
 
   var until = now
   for depth, layer in @layers {
