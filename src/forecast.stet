@@ -68,14 +68,8 @@ pub fn Forecast.new(room: Room, hours: Hours, now: Moment) -> Forecast {
   }
 
   loop {
-    invariant play.is_all_fresh() and play.is_open()
-
     play.end_due_jobs()
-    while play.first_offer() is some(work) {
-      invariant play.is_all_fresh() and play.is_open()
-
-      play.start(work)
-    }
+    while play.first_offer() is some(work) { play.start(work) }
 
     play.now = hours.next_start(play.next_change() else break)
   }

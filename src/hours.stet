@@ -109,7 +109,6 @@ pub fn Hours.end_of_work(self, start: Moment, minutes: WorkMinutes) -> Moment {
     if left <= closing - at { return at + left }
     left -= closing - at
     at = @next_start(closing)
-    proof none_is_worked(self, start.micros(), closing.micros(), at.micros())
   }
 }
 
