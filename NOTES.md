@@ -59,7 +59,7 @@ None.
   be dry.
 - Paint that was applied before `backdate` was released keeps dust out for the whole time that it was
   applied with. A layer that has no recorded time of application keeps its wait too.
-- A room is clear when it has no jobs left and everything in it is dry.
+- A room is clear when it has no jobs left and every layer in it is dry, in its forecast as in its holdups.
 - A layer's working times are 1 to 2,400 minutes. One that's left out is 60, in a correction too.
 - Only a manager sets a site's hours, and has to send all four fields. Times are exactly `HH:MM`, and days
   come back in the order that they were sent.

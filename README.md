@@ -88,7 +88,8 @@ be shown in several rooms at once. None of this changes what's offered or can be
 A site's forecast gives a manager every room that isn't clear, with all its jobs. An inspector gets just the
 inspections, and a subcontractor the jobs that they've accepted and the unaccepted ones in their trades. Rooms
 with none for them are left out. `?before=2027-01-12T00:00:00Z` keeps just the jobs that start before then,
-though a manager still gets every room that isn't clear. Leaving jobs out changes nothing else.
+though a manager still gets every room that isn't clear. Leaving jobs out changes nothing else. Rooms that
+are left out still have to be forecast, which can take several seconds on a site with millions of jobs.
 
 ## Routes
 
@@ -172,6 +173,19 @@ that people have reported, and the layers as the manager has described them.
   If a room has work left, nothing drying, no wait for paint and no job accepted, then some job is on
   offer. That an accepted job can always be finished, and that the work ends, are only tested.
 
+### Proved of a forecast
+
+These are claims in src/hours.stet and src/followable.stet.
+
+- **Hours.** The next start that's found from any time is the first moment within the hours. The end that's
+  found for a job is the first moment by which exactly its working time has passed within them.
+- **Starting.** As it plays a room, a forecast only starts a job within the hours, once all that comes before
+  it on its surface is done, and that surface is dry and has no job going that's in its way. It starts no dusty
+  work beside painting or wet paint, and no painting beside dusty work.
+- That's about each step, and isn't a proof that a forecast can be followed. That the steps are recorded and
+  sent as they were played, that dust goes first, that a trade does one job at a time, that no job starts later
+  than it could, and `clear_at`, are only tested. That no work is left over is checked on every call.
+
 ### Proved of the routes
 
 - Nobody is signed up until the join code's check has passed. If there's a code, that passes only for one
@@ -199,10 +213,15 @@ which jobs, the holdups, and what the routes pass to the planner, save and send 
   (src/building.tests) and through the routes, with several people whose roles and trades change
   (src/days.tests). Each refusal, job, work list and holdup has to be what a plain record of the building
   expects (src/record.tests).
+- On those days, layers have random working times, and through the routes the hours change and everyone asks
+  for forecasts. The record's offers go by none of those. It also says whose forecast has which jobs.
+- Random rooms with random hours are forecast. Each forecast has to equal a plain one that's made half an hour
+  at a time (src/plain_forecast.tests). It's then followed in the real room, which has to accept each job at
+  its start, and be clear at `clear_at` and no sooner.
 - Each route is tried by another site's crew, by the wrong roles and by someone who has left. That test
-  can't make a `wet_paint` layer, and says so, so a scene tries those on the two surface routes.
+  can't make a `wet_paint` layer or tell two sites' hours apart, and says so, so scenes try those.
 - An outsider's replies are the same whether or not a site, or what they ask about on it, exists
   (src/secrecy.tests). Timing isn't compared, and ids show when they were made.
 - Each write to a site is repeated after its caller's seats have changed (src/retries.tests).
 - Other tests cover simultaneous requests, crashes and disk faults, and the largest room on the built
-  server.
+  server, whose forecast has to take under two seconds.
