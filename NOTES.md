@@ -1,7 +1,8 @@
 # Notes
 
 ## Open questions about the spec
-None.
+- Should a move be refused if it would bring accepted dusty work and wet paint into one room? The ticket for
+  moves lists no such refusal, but allowing it would break rule 3. So it's refused, as described below.
 
 ## Rules that must always hold
 1. A layer is never offered for closing while a defect beneath it awaits repair or inspection.
@@ -19,6 +20,8 @@ None.
 11. A forecast can be followed: if everyone keeps to it and every inspection passes, each unaccepted job is
     on offer at its start, and the room is clear at `clear_at` and no sooner.
 12. Forecasts, hours and working times never change which jobs are offered or can be accepted.
+13. Moving a surface loses no defect, job or drying time, and leaves none of them in two rooms.
+14. A move that's refused changes nothing.
 
 ## Other rules that a user would notice
 - Defects are "nearby" if they're on the same surface. The two sides of a wall are two surfaces, and a
@@ -59,6 +62,14 @@ None.
   be dry.
 - Paint that was applied before `backdate` was released keeps dust out for the whole time that it was
   applied with. A layer that has no recorded time of application keeps its wait too.
+- A move gets a 409, `dust_under_way`, if the new room would have accepted dusty work beside accepted painting
+  or drying paint, whichever of them the surface brings. The manager can take the dusty job back, or wait.
+  Work that's only offered never stops a move, and then waits its turn in the new room.
+- The wait for paint from before `backdate` was released doesn't say which surface it's for. So it stays in
+  its room, and also follows any surface that's moved out, unless nothing was ever applied to that one.
+- A move is checked in this order: the surface (404), the new room (400), its number of surfaces, the name,
+  its open defects, and then dust and paint.
+- A room's defects are listed in the order that they were logged, in whichever room that was.
 - A room is clear when it has no jobs left and every layer in it is dry, in its forecast as in its holdups.
 - A layer's working times are 1 to 2,400 minutes. One that's left out is 60, in a correction too.
 - Only a manager sets a site's hours, and has to send all four fields. Times are exactly `HH:MM`, and days
@@ -67,7 +78,7 @@ None.
   time, but none starts then, not even an inspection.
 - In a forecast, an accepted job starts when it was accepted, and its working time is counted by the hours
   as they're set now. If it should have ended before now, it's late and ends now, even outside the hours.
-  Accepted jobs that started together are listed in the order that they were accepted.
+  Accepted jobs that started together are listed in the order that they were accepted, or moved into the room.
 - In a forecast, the jobs that are due end first. Then the first offered job in the room's list whose trade
   has no job going in that room starts, and so on until none can. An inspection takes no time, and passes.
 - A forecast job has an `id` only if it's in the room's list now. Work that has none is unaccepted.
