@@ -6,7 +6,7 @@ import server/private_rows { Private }
 import server/verbs { Verbs }
 import ./access { Viewer }
 import ./names { Name }
-import ./paging { Listing, Wanted, listing }
+import ./paging { Listing, Wanted }
 import ./rooms
 import ./schedule { Room }
 import ./state { database, Inspection, Remark, Report, State }
@@ -60,8 +60,8 @@ fn status_of(id: Str, report: Report, room: Room) -> Status {
   }
 }
 
-pub fn find_report(state: State, viewer: Viewer, room: Str, id: Str) -> Report {
-  viewer.read(state.reports.get((viewer.site(), room, id)) else panic("a defect has a report"))
+pub fn find_report(state: State, viewer: Viewer, id: Str) -> Report {
+  viewer.read(state.reports.get(viewer.key(id)) else panic("a defect has a report"))
 }
 
 data NewDefect { surface: Text, layer: Name, description: Remark }
@@ -99,9 +99,7 @@ fn log_list(
       reports.map(((id, report)) => view(id, report, edited))
     })
 
-    for (id, report) in reports {
-      state.reports.insert((site, room, id), Private(site, report))
-    }
+    for (id, report) in reports { state.reports.insert(viewer.key(id), Private(site, report)) }
 
     Created(Logged { defects }).respond()
   })
@@ -115,6 +113,14 @@ fn locate(room: Room, surface_id: Str, layer: Str, at: Int) -> (Size, Name) {
   (depth, surface.layers[depth].spec.name)
 }
 
+// The first defect that was logged on a surface after the one with the id `after`.
+fn next_defect(state: State, viewer: Viewer, surface: Str, after: Str) -> Text? {
+  on_surface = state.reports.all_with_key(it => it.surface, viewer.key(surface))
+  on_surface.after(viewer.key(after)).limit(1).keys().first()?.1
+}
+
+// Merges the defects of a room's surfaces, in the order that they were logged. A cursor has the ids
+// of the room and of the last defect sent. As in the other lists, any other gets the first page.
 fn list(
   caller: SignedIn<Text>,
   request: Request,
@@ -125,10 +131,18 @@ fn list(
   database.read(request, state => {
     viewer = access.admit(state, caller, site, :look)
     found = rooms.find(state, viewer, room)
-    reports = state.reports.all().under((site, room))
-    listing(reports.page(wanted.from, wanted.limit, ((_, _, id), stored) => {
-      view(id, viewer.read(stored), found)
-    }))
+    sent = wanted.from.strip_prefix("{room}.") else ""
+    var last: Text = if state.reports.has(viewer.key(sent)) { sent } else { "" }
+    var heads = found.surfaces.filter_map((surface, _) => next_defect(state, viewer, surface, last))
+    var items = List<DefectView>()
+    while items.size < wanted.limit and heads.find_min_by(id => id[..]) is some(at) {
+      last = heads.swap_remove(at)
+      report = find_report(state, viewer, last)
+      items.push(view(last, report, found))
+      if next_defect(state, viewer, report.surface, last) is some(id) { heads.push(id) }
+    }
+
+    Listing { items, next: if heads.is_empty() { none } else { "{room}.{last}" } }
   })
 }
 
@@ -141,8 +155,9 @@ fn withdraw(
 ) -> Response {
   access.write(request, caller, site, (state, _) => {
     viewer = access.admit(state, caller, site, :log_defects)
-    var report = copy viewer.read(error.found(state.reports.get((site, room, defect))))
+    var report = copy viewer.read(error.found(state.reports.get(viewer.key(defect))))
     rooms.change(edit state, viewer, room, edited => {
+      if not edited.surfaces.has(report.surface) { fail error.not_found() }
       if status_of(defect, report, edited) is :passed | :withdrawn {
         fail error.conflict("that defect is already closed", code: "closed")
       }
@@ -151,7 +166,7 @@ fn withdraw(
     })
 
     report.withdrawn_by = viewer.id
-    state.reports.put((site, room, defect), Private(site, report))
+    state.reports.put(viewer.key(defect), Private(site, report))
     http.empty(204)
   })
 }
@@ -166,9 +181,9 @@ fn pass_inspection(
   access.write(request, caller, site, (state, tx) => {
     viewer = access.admit(state, caller, site, :inspect)
     id = rooms.change(edit state, viewer, room, edited => edited.inspect(job, :passed, tx.now))
-    var report = find_report(state, viewer, room, id)
+    var report = find_report(state, viewer, id)
     report.last_inspection = Inspection { passed: true, note: none, by: viewer.id, at: tx.now }
-    state.reports.put((site, room, id), Private(site, report))
+    state.reports.put(viewer.key(id), Private(site, report))
     http.empty(204)
   })
 }
@@ -199,7 +214,7 @@ fn fail_inspection(
       (edited.inspect(job, :failed(depth), tx.now), at_fault)
     })
 
-    var report = find_report(state, viewer, room, id)
+    var report = find_report(state, viewer, id)
     report.layer = layer
     report.last_inspection = Inspection {
       passed: false,
@@ -208,7 +223,7 @@ fn fail_inspection(
       at: tx.now,
     }
 
-    state.reports.put((site, room, id), Private(site, report))
+    state.reports.put(viewer.key(id), Private(site, report))
     http.empty(204)
   })
 }

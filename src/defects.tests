@@ -27,6 +27,47 @@ test "an inspector's list is logged whole, or not at all" {
   })
 }
 
+test "a room's defects are paged in the order that they were logged, whatever their surfaces" {
+  with_server(() => {
+    crew = new_crew()
+    (room, hall) = (crew.add_room("Kitchen"), crew.add_room("Hall"))
+    (walls, elsewhere) = (["a", "b", "c"].map(name => room.add_wall(name)), hall.add_wall("d"))
+    logged = [2, 0, 0, 2, 1, 0].map(at => {
+      _ = hall.log_defect(elsewhere, "pipe", "drip")
+      room.log_defect(walls[at], "pipe", "leak")
+    })
+
+    for limit in [1, 2, 4, 6, 7] {
+      var from: Text? = ""
+      for expected in logged.chunks(limit) {
+        reply =
+          crew.plumber.get("{room.path}/defects?limit={limit}&from={from else panic("short")}")
+        page = json.decode<Listing<DefectView>>(reply.body)
+        expect page.items.map(defect => defect.id) == expected
+        from = page.next
+      }
+
+      expect from is none
+    }
+
+    of_hall = crew.plumber.get("{hall.path}/defects?limit=2").text_at("next")
+    for from in [of_hall, "zzz", "{room.id}.zzz", "{room.id}.{"z".repeat(9_000)}"] {
+      expect crew.plumber.get("{room.path}/defects?from={from}").int_at("items.size") == 6
+    }
+  })
+}
+
+test "a defect is only withdrawn under its own room" {
+  with_server(() => {
+    crew = new_crew()
+    (room, hall) = (crew.add_room("Kitchen"), crew.add_room("Hall"))
+    leak = room.log_defect(room.add_wall("north wall"), "pipe", "leak")
+    for (path, status) in [(hall.path, 404), (room.path, 204), (hall.path, 404), (room.path, 409)] {
+      expect crew.inspector.post("{path}/defects/{leak}/withdraw", "").status() == status
+    }
+  })
+}
+
 test "whatever fails, an acknowledged defect is kept and a retry doesn't log it twice" {
   with_server(() => {
     room = new_crew().add_room("Kitchen")

@@ -73,7 +73,7 @@ fn list(
       jobs = room.jobs(now)
       var holdups = jobs.filter_map(job => {
         reason = try reason_for(job, room, workforce)
-        view = job_view(state, viewer, id, room, job, now)
+        view = job_view(state, viewer, room, job, now)
         Holdup { reason, surface_name: view.surface_name, until: view.until, job: view }
       })
 

@@ -26,17 +26,10 @@ pub data JobView is Json {
   accepted_at: Moment?,
 }
 
-pub fn job_view(
-  state: State,
-  viewer: Viewer,
-  room_id: Str,
-  room: Room,
-  job: Job,
-  now: Moment,
-) -> JobView {
+pub fn job_view(state: State, viewer: Viewer, room: Room, job: Job, now: Moment) -> JobView {
   surface = room.surfaces[job.surface]
   booking = room.booking(job.id)
-  report = job.task.defect().map(id => defects.find_report(state, viewer, room_id, id))
+  report = job.task.defect().map(id => defects.find_report(state, viewer, id))
 
   JobView {
     id: job.id,

@@ -35,7 +35,7 @@ fn list_for_caller(
       RoomJobs {
         room: id,
         name: room.name,
-        jobs: jobs.map(job => job_view(state, viewer, id, room, job, now)),
+        jobs: jobs.map(job => job_view(state, viewer, room, job, now)),
       }
     }))
   })
@@ -46,7 +46,7 @@ fn list_in_room(caller: SignedIn<Text>, request: Request, site: Str, room: Str) 
   database.read(request, state => {
     viewer = access.admit(state, caller, site, :look)
     found = rooms.find(state, viewer, room)
-    jobs = found.jobs(now).map(job => job_view(state, viewer, room, found, job, now))
+    jobs = found.jobs(now).map(job => job_view(state, viewer, found, job, now))
     RoomJobs { room, name: found.name, jobs }
   })
 }

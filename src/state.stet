@@ -63,15 +63,28 @@ pub RoomIndexes is store.Indexes<Key, Private<Room>> {
   }
 }
 
+// A report doesn't name its room, so that a surface can move without rewriting its reports. It may
+// have more of them than one change can save.
+pub data ReportIndexes { surface: Index<Key> }
+
+pub ReportIndexes is store.Indexes<Key, Private<Report>> {
+  fn add_keys(edit self, key: Key, report: Private<Report>) {
+    @surface.add((key.0, report.read_for_index(@surface).surface))
+  }
+}
+
 // A `Private` row is owned by its site, and can only be read through access.stet.
 pub type State {
   pub sites: Table<Text, Private<Site>, InMemory, SiteIndexes> = Table(),
   pub seats: Table<Key, Private<Seat>, InMemory, SeatIndexes> = Table(),
   pub rooms: Table<Key, Private<Room>, InMemory, RoomIndexes> = Table(),
-  pub reports: Table<(Text, Text, Text), Private<Report>> = Table(),  // by site, room and defect
+  pub reports: Table<Key, Private<Report>, InMemory, ReportIndexes> = Table(),
 }
 
-pub State is store.Tables
+pub State is store.Tables { reports as store.key_version(2, by: without_room) }
+
+// Earlier releases kept a report under its site, room and defect.
+fn without_room(key: (Text, Text, Text)) -> Key? { (key.0, key.2) }
 
 pub const database = saved_state.Database<State>.new()
 
@@ -91,7 +104,7 @@ pub State is saved_state.Stored {
     owned = sites.all_changes(before.sites, (site, _, row) => is_owned_by(row, site))
       and seats.all_changes(before.seats, ((site, _), _, row) => is_owned_by(row, site))
       and rooms.all_changes(before.rooms, ((site, _), _, row) => is_owned_by(row, site))
-      and reports.all_changes(before.reports, ((site, _, _), _, row) => is_owned_by(row, site))
+      and reports.all_changes(before.reports, ((site, _), _, row) => is_owned_by(row, site))
     tx.guard_rule("a row is owned by the site that it's kept under", owned)
 
     by_manager = seats.all_changes(before.seats, ((site, member), _, seat) => {
@@ -114,7 +127,7 @@ pub State is saved_state.Stored {
     )
       and reports.all_changes(
         before.reports,
-        ((site, _, _), _, _) => before.has_on_crew(site, tx.user_id),
+        ((site, _), _, _) => before.has_on_crew(site, tx.user_id),
       )
     tx.guard_rule("only its crew changes a site", by_crew)
 
@@ -147,7 +160,7 @@ pub State is saved_state.Stored {
       "defects are within the quota",
       reports.all_changes(
         before.reports,
-        ((site, _, _), _, _) => reports.count_under(site) <= 100_000,
+        ((site, _), _, _) => reports.count_under(site) <= 100_000,
       ),
       message: "A site can have at most 100,000 defects.",
     )

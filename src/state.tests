@@ -35,7 +35,7 @@ fn add_report(edit state: State, id: Str, owner: Str = "mill") {
     logged_at: Moment.epoch(),
   }
 
-  state.reports.put(("mill", "hall", id), Private(owner, report))
+  state.reports.put(("mill", id), Private(owner, report))
 }
 
 test "a row is owned by the site that it's kept under" {
@@ -97,4 +97,8 @@ test "defects have a quota" {
   count = each(100_000, 100_001)
   expect is_allowed("ivy", state => for i in 0..count { add_report(edit state, "{i}") })
     == (count == 100_000)
+}
+
+test "a report that an earlier release saved keeps its site and its id" {
+  expect without_room(("mill", "hall", "leak")) == ("mill", "leak")
 }
