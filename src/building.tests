@@ -3,7 +3,7 @@
 import random { Rng }
 import ./forecast { Forecast, Slot }
 import ./hours { Hours }
-import ./names { NameSet }
+import ./names { Name, NameSet }
 import ./plain_forecast { Visit, rehearse }
 import ./plain_hours { is_within, random_hours }
 import ./record { Chore, Coat, Fault, Record, random_layers }
@@ -13,10 +13,10 @@ type Building { room: Room, record: Record, in_hand: List<Job> = [], ended: Set<
 
 const all_trades: NameSet = NameSet(record.trades)
 
-fn new_building(edit rng: Rng) -> Building {
+fn new_building(edit rng: Rng, walls: List<Name> = ["north", "east", "south"]) -> Building {
   now = Moment.from_seconds(1_800_000_000)
   var building = Building { room: Room("Kitchen"), record: Record { now } }
-  for wall in ["north", "east", "south"] {
+  for wall in walls {
     specs = random_layers(edit rng, 1 + rng.below(4))
     building.room.add_surface(wall, wall, specs)
     building.record.walls[wall] = specs.map(spec => Coat { spec })
@@ -34,7 +34,7 @@ fn Building.jobs(self) -> List<Job> { @room.jobs(@record.now) }
 fn Building.offers(self) -> List<Job> { @jobs().filter(job => job.status is :ready) }
 
 fn Building.log_fault(edit self, id: Str, edit rng: Rng) {
-  wall = @record.walls.keys()[rng.below(3)]
+  wall = copy (rng.choice(@record.walls.keys()) else return)
   depth = rng.below(@record.walls[wall].size)
   @room.log_defect(wall, id, depth)
   @record.faults[id] = Fault { wall, depth }
@@ -53,7 +53,7 @@ fn Building.withdraw_fault(edit self, edit rng: Rng) {
 }
 
 fn Building.correct_wall(edit self, edit rng: Rng) {
-  wall = @record.walls.keys()[rng.below(3)]
+  wall = copy (rng.choice(@record.walls.keys()) else return)
   (specs, backdate) = (@record.random_correction(wall, edit rng), rng.below(3) == 0)
   refusal = refusal_of(() => @room.redescribe_surface(wall, wall, specs, backdate, @record.now))
   expected = @record.correct(wall, specs, backdate)
@@ -204,10 +204,7 @@ test "no run of events does harm, and the work can always be completed" (seed: u
 }
 
 fn Building.expect_plain_forecast(self, forecast: Forecast, hours: Hours) {
-  accepted = @in_hand.map(job => {
-    (chore_of(job), @room.booking(job.id)?.since else panic("a job in hand is booked"))
-  })
-
+  accepted = @in_hand.map(job => (chore_of(job), @accepted_at(job)))
   plain = rehearse(@record, hours, accepted)
   expect forecast.clear_at == plain.record.now
   expect plain.visits == forecast.slots.map(slot => Visit {
@@ -260,18 +257,71 @@ fn Building.follow(edit self, forecast: Forecast, hours: Hours) {
   expect @record.now == forecast.clear_at and @is_clear()
 }
 
+fn Building.expect_sound_forecast(self, hours: Hours) {
+  forecast = Forecast(@room, hours, @record.now)
+  @expect_plain_forecast(forecast, hours)
+  var followed = copy self
+  followed.follow(forecast, hours)
+}
+
 test "a forecast is the plain one, and can be followed" (seed: u64) {
   set_time_limit(120s)
   var rng = random.new(seed)
   var building = new_building(edit rng)
   for number in 0..120 {
     building.take_random_step(number, edit rng)
-    if number % 20 != 19 { continue }
+    if number % 20 == 19 { building.expect_sound_forecast(random_hours(edit rng, 30)) }
+  }
+}
 
-    hours = random_hours(edit rng, 30)
-    forecast = Forecast(building.room, hours, building.record.now)
-    building.expect_plain_forecast(forecast, hours)
-    var followed = copy building
-    followed.follow(forecast, hours)
+fn Building.accepted_at(self, job: Job) -> Moment {
+  @room.booking(job.id)?.since else panic("a job in hand is booked")
+}
+
+// What a move mustn't lose or double: each job, with its holder, its time and its wall's drying
+// time.
+fn Building.belongings(self) -> List<(Text, Text, Moment, Moment)> {
+  @jobs().map(job => {
+    booking = @room.booking(job.id)
+    dry_at = @room.surfaces[job.surface].dry_at()
+    (job.id, booking?.by else "", booking?.since else Moment.epoch(), dry_at)
+  })
+}
+
+fn Building.move_wall(edit self, edit to: Building, edit rng: Rng) {
+  wall = copy (rng.choice(@record.walls.keys()) else return)
+  (left, entered, belongings) = (copy @room, copy to.room, @belongings() + to.belongings())
+  refusal = refusal_of(() => @room.move_surface(wall, edit to.room, @record.now))
+  expected = @record.move_wall(wall, edit to.record)
+  expect refusal == expected
+  expect (@belongings() + to.belongings()).sorted() == belongings.sorted()
+  if refusal is not none {
+    expect @room == left and to.room == entered
+    return
+  }
+
+  in_hand = to.in_hand + @in_hand.filter(job => job.surface == wall)
+  to.in_hand = in_hand.sorted_by(job => to.accepted_at(job))
+  to.ended.add_all(@ended)
+  @in_hand.retain(job => job.surface != wall)
+}
+
+test "moving walls between two busy rooms does no harm, and their forecasts can be followed" (
+  seed: u64,
+) {
+  set_time_limit(120s)
+  var rng = random.new(seed)
+  var here = new_building(edit rng), there = new_building(edit rng, ["floor", "ceiling"])
+  for number in 0..240 {
+    if rng.below(2) == 0 { swap(edit here, edit there) }
+    here.take_random_step(number, edit rng)
+    there.record.now = here.record.now
+    if rng.below(5) == 0 { here.move_wall(edit there, edit rng) }
+    for building in [here, there] {
+      building.expect_no_harm()
+      building.expect_jobs_of_record()
+    }
+
+    if number % 80 == 79 { there.expect_sound_forecast(random_hours(edit rng, 30)) }
   }
 }

@@ -141,6 +141,26 @@ pub fn Record.correct(edit self, wall: Str, specs: LayerSpecs, backdate: Bool) -
   none
 }
 
+// Returns why the wall can't go to another room, or else moves it. Tests keep within the quotas,
+// and give each wall its own name.
+pub fn Record.move_wall(edit self, wall: Str, edit to: Record) -> Refusal? {
+  var joined = copy to
+  joined.walls[wall] = @walls[wall]
+  for id in @faults_under(wall, -1) { joined.faults[id] = @faults[id] }
+  for chore, holder in @holders.filter((chore, _) => chore.wall == wall) {
+    joined.holders[chore] = holder
+  }
+
+  has_paint = joined.has_in_hand(:wet_paint) or joined.paint_dry_at() > @now
+  if has_paint and joined.has_in_hand(:dusty) { return :dust_under_way }
+
+  to = joined
+  @walls.retain((other, _) => other != wall)
+  @faults.retain((_, fault) => fault.wall != wall)
+  @holders.retain((chore, _) => chore.wall != wall)
+  none
+}
+
 pub fn Record.faults_under(self, wall: Str, depth: Int) -> List<Text> {
   @faults.keys().filter(id => @faults[id].wall == wall and @faults[id].depth > depth)
 }
@@ -151,7 +171,7 @@ pub fn Record.dry_at(self, wall: Str) -> Moment {
 
 pub fn Record.paint_dry_at(self) -> Moment {
   @walls.values().flat_map(coats => coats.map(coat => coat.paint_wet_until())).max()
-    else panic("the room has a wall")
+    else Moment.epoch()
 }
 
 pub fn Record.mess_of(self, chore: Chore) -> Mess {

@@ -66,7 +66,7 @@ pub type Room {
     }
   }
   // A job stays booked until it's finished or given back. These have their own claims.
-  claim every method except [accept, finish, give_back] { @bookings == old @bookings }
+  claim every method except [accept, finish, give_back, move_surface] { @bookings == old @bookings }
   // Each booking has the mess that its layer's description gives (see dust_and_paint.stet).
   claim every method {
     if (old self).knows_its_messes() { @knows_its_messes() }
@@ -75,22 +75,22 @@ pub type Room {
   claim every method except [accept, redescribe_surface] {
     every at: Moment { @keeps_paint_safe(old self, at) }
   }
-  // A disturbed layer stays so until its restoration is finished. `finish` has its own claim.
-  claim every method except [finish] {
+  // A disturbed layer stays so until its restoration is finished. These have their own claims.
+  claim every method except [finish, move_surface] {
     every id, was in old @surfaces {
       @surfaces.get(id) is some(surface) and surface.is_as_disturbed_as(was)
     }
   }
-  // No layer is counted as dry any sooner. `redescribe_surface` has its own claim.
-  claim every method except [redescribe_surface] {
+  // No layer is counted as dry any sooner. These have their own claims.
+  claim every method except [redescribe_surface, move_surface] {
     every id, was in old @surfaces {
       @surfaces.get(id) is some(surface)
         and surface.layers.size == was.layers.size
         and surface.dries_no_sooner_than(was)
     }
   }
-  // A defect stays open until it's inspected or withdrawn. Those two have their own claims.
-  claim every method except [inspect, withdraw_defect] {
+  // A defect stays open until it's inspected or withdrawn. These have their own claims.
+  claim every method except [inspect, withdraw_defect, move_surface] {
     every id, was in old @surfaces {
       @surfaces.get(id) is some(surface) and surface.keeps_defects_of(was)
     }
@@ -109,7 +109,7 @@ pub fn Room.add_surface(edit self, id: Str, name: Name, specs: LayerSpecs) {
   require not @surfaces.has(id)
 
   if @surfaces.size >= max_surfaces { fail Refusal.too_many_surfaces }
-  if @surfaces.any((_, other) => names.same(other.name, name)) { fail Refusal.name_taken }
+  if @has_surface_named(name) { fail Refusal.name_taken }
   @surfaces[id] = Surface(name, specs)
 }
 
@@ -170,11 +170,70 @@ pub fn Room.redescribe_surface(
   @surfaces[id] = corrected
 }
 
+// Moves a surface to the end of another room, with its defects and the jobs that are accepted on
+// it.
+pub fn Room.move_surface(edit self, id: Str, edit to: Room, now: Moment) {
+  require not to.surfaces.has(id)
+  claim if fails { identical(self, old self) and identical(to, old to) }
+
+  // The surface is just as it was, in the new room alone, and no other is touched.
+  claim if succeeds {
+    (old @surfaces).has(id)
+      and to.surfaces.get(id) == (old @surfaces).get(id)
+      and not @surfaces.has(id)
+  }
+
+  claim every other: Text {
+    other == id
+      or (@surfaces.get(other) == (old @surfaces).get(other)
+        and to.surfaces.get(other) == (old to.surfaces).get(other))
+  }
+
+  claim if succeeds {
+    @bookings == (old @bookings).filter(booking => booking.surface != id)
+      and to.bookings == old to.bookings + (old @bookings).filter(booking => booking.surface == id)
+  }
+
+  surface = copy (@surfaces.get(id) else fail Refusal.no_such_surface)
+  bookings = to.bookings + @bookings.filter(booking => booking.surface == id)
+  if to.surfaces.size >= max_surfaces { fail Refusal.too_many_surfaces }
+  if to.has_surface_named(surface.name) { fail Refusal.name_taken }
+  if to.open_defects() + surface.defects.size > max_open_defects { fail Refusal.too_many_defects }
+
+  // The room's own wait for paint may be for this surface.
+  var legacy_dry_at = max(now, to.legacy_paint_dry_at else now)
+  if surface.may_have_been_applied() {
+    legacy_dry_at = max(legacy_dry_at, @legacy_paint_dry_at else now)
+  }
+
+  var joined = copy to.surfaces
+  joined[id] = surface
+  has_paint = legacy_dry_at > now
+    or bookings.any(booking => booking.mess is :wet_paint)
+    or joined.any((_, other) => other.paint_wet_until(now) is not none)
+  if has_paint and bookings.any(booking => booking.mess is :dusty) { fail Refusal.dust_under_way }
+
+  to = Room {
+    name: to.name,
+    surfaces: joined,
+    bookings,
+    legacy_paint_dry_at: if legacy_dry_at > now { legacy_dry_at } else { none },
+  }
+
+  @surfaces.retain((other, _) => other != id)
+  @bookings.retain(booking => booking.surface != id)
+}
+
+fn Room.has_surface_named(self, name: Str) -> Bool {
+  @surfaces.any((_, surface) => names.same(surface.name, name))
+}
+
+fn Room.open_defects(self) -> Int { @surfaces.map((_, surface) => surface.defects.size).sum() }
+
 pub fn Room.log_defect(edit self, surface_id: Str, id: Str, depth: Size) {
   claim if succeeds { @surfaces[surface_id].defects.has(Defect { id, depth }) }
 
-  open_defects = @surfaces.map((_, surface) => surface.defects.size).sum()
-  if open_defects >= max_open_defects { fail Refusal.too_many_defects }
+  if @open_defects() >= max_open_defects { fail Refusal.too_many_defects }
   @surfaces[surface_id].log_defect(id, depth)
 }
 

@@ -162,6 +162,38 @@ test "a forecast waits for that paint too" {
   expect Forecast(trial.room, all_hours, trial.now).slots[0].starts_at == trial.now + 4h
 }
 
+// A room whose floor has dusty work accepted.
+fn dusty_hall(now: Moment) -> Room {
+  var hall = Trial { room: Room("Hall"), now }
+  hall.room.add_surface("floor", "floor", wall_layers())
+  hall.room.log_defect("floor", "rot", board)
+  hall.accept("repair rot")
+  hall.room
+}
+
+test "that wait follows a moved surface that may have been painted, and stays behind too" {
+  var trial = trial_with([("north", "hole", board)])
+  trial.work(["repair hole"])
+  dry_at = trial.now + 4h
+  trial.room.legacy_paint_dry_at = dry_at
+  var hall = Room("Hall"), dusty = dusty_hall(trial.now)
+  expect trial.room.move_surface("north", edit dusty, trial.now) fails :dust_under_way
+
+  trial.room.move_surface("east", edit dusty, trial.now)
+  trial.room.move_surface("north", edit hall, trial.now)
+  expect hall.legacy_paint_dry_at == dry_at and trial.room.legacy_paint_dry_at == dry_at
+  hall.move_surface("north", edit dusty, dry_at)
+}
+
+test "accepted dusty work can't move in until that wait is over" {
+  var trial = trial_with([]), hall = dusty_hall(trial.now)
+  dry_at = trial.now + 4h
+  trial.room.legacy_paint_dry_at = dry_at
+  expect hall.move_surface("floor", edit trial.room, dry_at - 1us) fails :dust_under_way
+  hall.move_surface("floor", edit trial.room, dry_at)
+  expect trial.job("repair rot").status == :under_way
+}
+
 test "a room has at most 100 surfaces" {
   var room = Room("Kitchen")
   for i in 0..100 { room.add_surface("{i}", "wall {i}", wall_layers()) }

@@ -491,6 +491,11 @@ pub fn Surface.has_work_left(self) -> Bool {
   not @defects.is_empty() or @layers.any(layer => layer.condition is not :intact)
 }
 
+// Layers that were replaced leave no trace but the rounds of the new ones.
+pub fn Surface.may_have_been_applied(self) -> Bool {
+  @layers.any(layer => layer.dry_at != Moment.epoch() or layer.times_restored > 0)
+}
+
 // When its last layer dried, or will.
 pub fn Surface.dry_at(self) -> Moment {
   @layers.map(layer => layer.wet_until()).max() else panic("a surface has a layer")
