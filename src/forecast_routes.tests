@@ -1,18 +1,13 @@
 // The ticket's cases through the routes. forecast.tests has the rest of their times.
-import server/scenarios { TestClient, checkpoint, move_clock }
+import server/scenarios { TestClient }
 import ./helpers {
-  Crew, TestRoom, hire, new_crew, surface_body, surface_json, timed_wall, weekdays_json,
-  with_server,
+  Crew, TestRoom, go_to, hire, minute, new_crew, surface_body, surface_json, timed_wall,
+  weekdays_json, with_server,
 }
 import ./layers { LayerSpec }
-import ./plain_hours { on, shown }
+import ./plain_hours { on }
 
 with scenarios
-
-fn go_to(time: Str) { move_clock(on(time) - Moment.from_ms(checkpoint().at)) }
-
-// The server's clock gains a little with each request.
-fn minute(time: Moment) -> Text { shown(time.round_down(1m)) }
 
 fn weekday_crew() -> Crew {
   crew = new_crew()

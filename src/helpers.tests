@@ -1,11 +1,17 @@
 // Steps that the scenes share.
 import json
-import server/scenarios { Reply, TestClient, anonymous, as_user }
+import server/scenarios { Reply, TestClient, anonymous, as_user, checkpoint, move_clock }
 import ./job_views { JobView }
 import ./layers { LayerSpecs }
 import ./main
+import ./plain_hours { on, shown }
 
 pub fn with_server(scene: fn()) { scenarios.run(main.main, scene) }
+
+pub fn go_to(time: Str) { move_clock(on(time) - Moment.from_ms(checkpoint().at)) }
+
+// The server's clock gains a little with each request.
+pub fn minute(time: Moment) -> Text { shown(time.round_down(1m)) }
 
 pub fn sign_up(name: Str) -> TestClient {
   as_user(name).with_login(anonymous().post("/join", "name={name}&password={name}+password", :form))
@@ -106,6 +112,8 @@ pub fn Crew.add_room(self, name: Str) -> TestRoom {
 pub fn TestRoom.add_wall(self, name: Str) -> Text {
   @crew.manager.post("{@path}/surfaces", surface_json(name)).text_at("id")
 }
+
+pub fn move_json(room: Str) -> Text { json.object().put("room", room).finish() }
 
 pub fn defect_json(surface: Str, layer: Str, description: Str) -> Text {
   json.object().put("surface", surface).put("layer", layer).put("description", description).finish()

@@ -52,6 +52,10 @@ claim before Room.redescribe_surface(_, _, _, _, _, _) inside Database.write {
   access.admit(action: :manage) returned _
 }
 
+claim before Room.move_surface(_, _, _, _) inside Database.write {
+  access.admit(action: :manage) returned _
+}
+
 claim before Room.log_defect(_, _, _, _) inside Database.write {
   access.admit(action: :log_defects) returned _
 }

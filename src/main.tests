@@ -3,7 +3,7 @@
 import server/access_test { Customer }
 import server/request_search
 import server/scenarios { anonymous }
-import ./helpers { hire, log_in, new_crew, surface_json, weekdays_json, with_server }
+import ./helpers { hire, log_in, move_json, new_crew, surface_json, weekdays_json, with_server }
 
 with scenarios
 
@@ -17,6 +17,9 @@ fn set_up_customer(name: Str) -> Customer {
   wall = room.add_wall("{name} partition")
   expect crew.manager.put("{room.path}/surfaces/{wall}", surface_json("{name} wall")).status()
     == 200
+  hall = crew.add_room("{name} hall")
+  stray = "{hall.path}/surfaces/{hall.add_wall("{name} stray")}"
+  expect crew.manager.post("{stray}/move", move_json(room.id)).status() == 200
   for fault in ["leak", "drip", "rattle", "knock", "kink"] {
     _ = room.log_defect(wall, "pipe", "{name} {fault}")
   }

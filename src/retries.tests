@@ -2,7 +2,7 @@
 import json
 import server/scenarios { Reply, TestClient }
 import ./helpers {
-  Crew, defect_json, hire, new_crew, sign_up, surface_json, weekdays_json, with_server,
+  Crew, defect_json, hire, move_json, new_crew, sign_up, surface_json, weekdays_json, with_server,
 }
 import ./state { Role }
 
@@ -34,7 +34,7 @@ fn Pat.use_every_write_route(edit self) {
   seat = @send(:manager, "POST", "{site}/crew", `{"name":"mill-painter","role":"inspector"}`)
   _ = @send(:manager, "DELETE", "{site}/crew/{seat.text_at("id")}")
   _ = @send(:manager, "PUT", "{site}/hours", weekdays_json)
-  _ = @send(:manager, "POST", "{site}/rooms", `{"name":"Hall"}`)
+  hall = @send(:manager, "POST", "{site}/rooms", `{"name":"Hall"}`).text_at("id")
   wall = @send(:manager, "POST", "{room.path}/surfaces", surface_json("north")).text_at("id")
   _ = @send(:manager, "PUT", "{room.path}/surfaces/{wall}", surface_json("east"))
 
@@ -50,6 +50,8 @@ fn Pat.use_every_write_route(edit self) {
     for verb in ["accept", "finish"] { _ = @send(:subcontractor, "POST", "{repair}/{verb}") }
     _ = @send(:inspector, "POST", "{room.job_path("inspect hole")}/{verdict}", body)
   }
+
+  _ = @send(:manager, "POST", "{room.path}/surfaces/{wall}/move", move_json(hall))
 }
 
 fn Write.repeat(self) -> Reply { @client.call(@method, @path, @body) }

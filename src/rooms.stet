@@ -19,6 +19,7 @@ pub fn add_routes(edit router: http.Router<Text>) {
   router.read("GET /sites/:site/rooms/:room", show)
   router.write("POST /sites/:site/rooms/:room/surfaces", add_surface)
   router.write("PUT /sites/:site/rooms/:room/surfaces/:surface", redescribe_surface)
+  router.write("POST /sites/:site/rooms/:room/surfaces/:surface/move", move_surface)
 }
 
 pub fn find(state: State, viewer: Viewer, id: Str) -> Room {
@@ -141,5 +142,30 @@ fn redescribe_surface(
       edited.redescribe_surface(surface, new.name, new.layers, new.backdate, tx.now)
       http.json_of(200, surface_view(surface, edited.surfaces[surface]))
     })
+  })
+}
+
+data Move is Json { room: Text }
+
+fn move_surface(
+  caller: SignedIn<Text>,
+  request: Request,
+  site: Str,
+  room: Str,
+  surface: Str,
+  move: Move,
+) -> Response {
+  access.write(request, caller, site, (state, tx) => {
+    viewer = access.admit(state, caller, site, :manage)
+    view = surface_view(surface, error.found(find(state, viewer, room).surfaces.get(surface)))
+    if move.room != room {
+      key = viewer.key(move.room)
+      var to =
+        copy viewer.read(error.check_field("room", state.rooms.get(key), "isn't on this site"))
+      change(edit state, viewer, room, edited => edited.move_surface(surface, edit to, tx.now))
+      state.rooms.put(key, Private(site, to))
+    }
+
+    http.json_of(200, view)
   })
 }

@@ -1,7 +1,9 @@
 // Nobody outside a site's crew can learn what's on it, even from a count or a refusal.
 import server/scenarios
 import server/two_worlds
-import ./helpers { defect_json, hire, new_crew, sign_up, surface_json, weekdays_json, with_server }
+import ./helpers {
+  defect_json, hire, move_json, new_crew, sign_up, surface_json, weekdays_json, with_server,
+}
 
 with scenarios
 
@@ -42,6 +44,7 @@ fn requests_about(ids: [Text]) -> List<(Text, Text, Text)> {
     ("POST", "{site}/rooms", `{"name":"Kitchen"}`),
     ("POST", "{in_room}/surfaces", surface_json("north wall")),
     ("PUT", "{in_room}/surfaces/{wall}", surface_json("north wall")),
+    ("POST", "{in_room}/surfaces/{wall}/move", move_json(room)),
     ("POST", "{in_room}/defects", `{"defects":[` + defect_json(wall, "tiles", "chip") + "]}"),
     ("POST", "{in_room}/defects/{defect}/withdraw", ""),
     ("POST", "{in_room}/jobs/{job}/accept", ""),
