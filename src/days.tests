@@ -3,7 +3,9 @@
 import json { Json }
 import random { Rng }
 import server/scenarios { Reply, TestClient, checkpoint, kill, move_clock, start }
-import ./helpers { TestRoom, correction_json, defect_json, new_crew, surface_body, with_server }
+import ./helpers {
+  TestRoom, correction_json, defect_json, move_json, new_crew, surface_body, with_server,
+}
 import ./job_views { JobView }
 import ./plain_hours { random_hours }
 import ./record { Chore, Coat, Fault, Record, random_layers }
@@ -22,6 +24,7 @@ data Space {
   record: Record,
   wall_names: Map<Text, Text> = Map(),
   descriptions: Map<Text, Text> = Map(),
+  fault_walls: Map<Text, Text> = Map(),
   notes: Map<Text, Text> = Map(),
   withdrawn: Set<Text> = Set(),
   accepted_at: Map<Chore, Moment> = Map(),
@@ -121,7 +124,7 @@ fn Space.retire_id(edit self, chore: Chore) {
 }
 
 fn Space.log_fault(edit self, person: Person, edit rng: Rng) {
-  wall = @record.walls.keys()[rng.below(@record.walls.size)]
+  wall = copy (rng.choice(@record.walls.keys()) else return)
   (depth, description) = (rng.below(@record.walls[wall].size), "fault {@descriptions.size}")
   body = `{"defects":[` + defect_json(wall, "Layer {depth}", description) + "]}"
   reply = person.client.post("{@room.path}/defects", body)
@@ -130,6 +133,7 @@ fn Space.log_fault(edit self, person: Person, edit rng: Rng) {
     id = reply.text_at("defects.0.id")
     @record.faults[id] = Fault { wall, depth }
     @descriptions[id] = description
+    @fault_walls[id] = wall
   }
 }
 
@@ -142,11 +146,44 @@ fn Space.withdraw_fault(edit self, person: Person, edit rng: Rng) {
 }
 
 fn Space.correct_wall(edit self, person: Person, edit rng: Rng) {
-  wall = @record.walls.keys()[rng.below(@record.walls.size)]
+  wall = copy (rng.choice(@record.walls.keys()) else return)
   (specs, backdate) = (@record.random_correction(wall, edit rng), rng.below(3) == 0)
   expected = person.turned_away([:manager]) else outcome_of(@record.correct(wall, specs, backdate))
   body = correction_json(@wall_names[wall], specs, backdate)
   expect outcome(person.client.put("{@room.path}/surfaces/{wall}", body)) == expected
+}
+
+fn hand_over<K: Key + Copy, V: Copy>(
+  edit from: Map<K, V>,
+  edit to: Map<K, V>,
+  goes: fn(K) -> Bool,
+) {
+  for key, value in from.filter((key, _) => goes(key)) { to[key] = value }
+  from.retain((key, _) => not goes(key))
+}
+
+fn Space.move_wall(edit self, edit to: Space, person: Person, edit rng: Rng) {
+  wall = copy (rng.choice(@record.walls.keys()) else return)
+  expected = person.turned_away([:manager])
+    else if to.wall_names.values().has(@wall_names[wall]) {
+      "name_taken"
+    } else {
+      outcome_of(@record.move_wall(wall, edit to.record))
+    }
+
+  reply = person.client.post("{@room.path}/surfaces/{wall}/move", move_json(to.room.id))
+  expect outcome(reply) == expected
+  if expected != "ok" { return }
+
+  faults = Set.of(@fault_walls.keys().filter(id => @fault_walls[id] == wall))
+  hand_over(edit @wall_names, edit to.wall_names, id => id == wall)
+  hand_over(edit @descriptions, edit to.descriptions, id => faults.has(id))
+  hand_over(edit @fault_walls, edit to.fault_walls, id => faults.has(id))
+  hand_over(edit @notes, edit to.notes, id => faults.has(id))
+  hand_over(edit @accepted_at, edit to.accepted_at, chore => chore.wall == wall)
+  hand_over(edit @job_ids, edit to.job_ids, chore => chore.wall == wall)
+  to.withdrawn.add_all(@withdrawn)
+  to.ended_ids.add_all(@ended_ids)
 }
 
 fn Space.accept(edit self, person: Person, chore: Chore) {
@@ -240,7 +277,7 @@ fn Site.take_random_step(edit self, edit rng: Rng) {
   at = if rng.below(4) == 0 { 1 } else { 0 }
   anyone = copy @people[rng.below(@people.size)]
   mostly_manager = if rng.below(3) == 0 { copy anyone } else { copy @people[0] }
-  match rng.below(42) {
+  match rng.below(45) {
     0..=4 => @spaces[at].log_fault(mostly_manager, edit rng)
     5..=6 => @spaces[at].withdraw_fault(mostly_manager, edit rng)
     7..=10 => @spaces[at].correct_wall(mostly_manager, edit rng)
@@ -261,6 +298,12 @@ fn Site.take_random_step(edit self, edit rng: Rng) {
     27..=28 => {
       reply = mostly_manager.client.put("{@path}/hours", json.encode(random_hours(edit rng, 1)))
       expect outcome(reply) == (mostly_manager.turned_away([:manager]) else "ok")
+    }
+    29..=31 => {
+      from = rng.below(2)
+      @spaces.edit_two(from, 1 - from, (left, entered) => {
+        left.move_wall(edit entered, mostly_manager, edit rng)
+      })
     }
     else => for person in copy @people {
       if rng.below(3) > 0 {
@@ -331,7 +374,8 @@ fn Space.expect_jobs(edit self) {
 data DefectShown is Json { id: Text, status: Text }
 
 fn Space.expect_defects(self) {
-  expected = @descriptions.keys().map(id => DefectShown {
+  // Ids are in the order that they were made.
+  expected = @descriptions.keys().sorted().map(id => DefectShown {
     id,
     status: match @record.faults.get(id) {
       some(fault) => if fault.is_fixed { "awaiting_inspection" } else { "awaiting_repair" }

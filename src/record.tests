@@ -141,8 +141,8 @@ pub fn Record.correct(edit self, wall: Str, specs: LayerSpecs, backdate: Bool) -
   none
 }
 
-// Returns why the wall can't go to another room, or else moves it. Tests keep within the quotas,
-// and give each wall its own name.
+// Returns why the wall can't go to another room, or else moves it. It knows nothing of names or
+// quotas.
 pub fn Record.move_wall(edit self, wall: Str, edit to: Record) -> Refusal? {
   var joined = copy to
   joined.walls[wall] = @walls[wall]

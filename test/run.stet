@@ -136,6 +136,13 @@ fn main() {
   hours = `{"days":["sun"],"from":"08:00","to":"09:00","utc_offset_minutes":0}`
   send(manager, "PUT", "/sites/{site}/hours", hours)
 
+  // The surface with most of the work, and all of the accepted jobs, goes to another room and back.
+  spare = manager.post_json<Made>("/sites/{site}/rooms", `{"name":"spare"}`).id
+  for (from, to) in [(room, spare), (spare, room)] {
+    move = json.object().put("room", to).finish()
+    send(manager, "POST", "/sites/{site}/rooms/{from}/surfaces/{surfaces[99]}/move", move)
+  }
+
   _ = exec.stop(server, :kill, 0s)
   server = start()
 
