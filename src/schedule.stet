@@ -174,6 +174,12 @@ pub fn Room.redescribe_surface(
 // it.
 pub fn Room.move_surface(edit self, id: Str, edit to: Room, now: Moment) {
   require not to.surfaces.has(id)
+
+  // allow(slow-guard): a room has at most one booking for each open defect and each surface.
+  require every ours in @bookings {
+    every theirs in to.bookings { ours.job != theirs.job }
+  }
+
   claim if fails { identical(self, old self) and identical(to, old to) }
 
   // The surface is just as it was, in the new room alone, and no other is touched.
@@ -192,6 +198,22 @@ pub fn Room.move_surface(edit self, id: Str, edit to: Room, now: Moment) {
   claim if succeeds {
     @bookings == (old @bookings).filter(booking => booking.surface != id)
       and to.bookings == old to.bookings + (old @bookings).filter(booking => booking.surface == id)
+  }
+
+  // The new room keeps dust and paint apart, as the old one does by Room's claims.
+  claim if (old self).knows_its_messes() and (old to).knows_its_messes() { to.knows_its_messes() }
+  claim every at: Moment {
+    if succeeds and at >= now { to.is_paint_safe(at) }
+  }
+
+  // A whole room's wait for paint still keeps dust from all that it may have been for.
+  claim every at: Moment {
+    if succeeds
+        and at >= now
+        and ((old to).has_legacy_wait(at)
+          or (@has_legacy_wait(at) and to.surfaces[id].may_have_been_applied())) {
+      to.has_legacy_wait(at)
+    }
   }
 
   surface = copy (@surfaces.get(id) else fail Refusal.no_such_surface)
@@ -384,6 +406,10 @@ spec fn Room.is_safe_to_start(self, surface_id: Str, task: Task, now: Moment) ->
       every defect in surface.defects { defect.depth <= task.depth }
     }
     and if task.step is :inspect(id) { surface.has_repaired(id) }
+}
+
+spec fn Room.has_legacy_wait(self, at: Moment) -> Bool {
+  @legacy_paint_dry_at is some(dry_at) and at < dry_at
 }
 
 spec fn Room.has_drying_paint(self, now: Moment) -> Bool {
