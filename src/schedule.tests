@@ -185,6 +185,17 @@ test "that wait follows a moved surface that may have been painted, and stays be
   hall.move_surface("north", edit dusty, dry_at)
 }
 
+test "that wait follows a surface even once its layers have been replaced" {
+  var trial = trial_with([("north", "scuff", paint)]), hall = Room("Hall")
+  trial.work(["repair scuff"])
+  trial.now += 4h
+  trial.pass("inspect scuff")
+  trial.room.legacy_paint_dry_at = trial.now + 4h
+  trial.room.redescribe_surface("north", "north", copy wall_layers()[board..], false, trial.now)
+  trial.room.move_surface("north", edit hall, trial.now)
+  expect hall.legacy_paint_dry_at == trial.now + 4h
+}
+
 test "accepted dusty work can't move in until that wait is over" {
   var trial = trial_with([]), hall = dusty_hall(trial.now)
   dry_at = trial.now + 4h
