@@ -61,6 +61,12 @@ To undo a mistake, send it with `"backdate": true`. Each of that surface's layer
 the new `dry_minutes` and `fitting` when it was last applied. That lifts no refusal, and paint that was
 applied before this option was released still keeps dust out for as long as it did.
 
+A surface that was described in the wrong room can be moved to another on the same site. It goes after the
+surfaces that are there, and takes its drying times, its defects, open or closed, and its jobs, accepted or
+not. All of them keep their ids. A move gets 409 `name_taken` or `over_quota` if the surface doesn't fit the
+new room, and 409 `dust_under_way` if that room would have accepted dusty work beside accepted painting or
+drying paint. Take the dusty job back first, or wait. Moving a surface to its own room changes nothing.
+
 ## Looking ahead
 
 A manager sets the hours in which a site works:
@@ -107,6 +113,7 @@ are left out still have to be forecast, which can take several seconds on a site
 | `POST SITE/rooms` | manager | `name` |
 | `POST ROOM/surfaces` | manager | `name`, `layers` |
 | `PUT ROOM/surfaces/:surface` | manager | `name`, `layers`, and optionally `backdate`: true or false |
+| `POST ROOM/surfaces/:surface/move` | manager | `room`, the id of its new room. It returns the surface |
 | `GET SITE/crew`, `SITE/hours`, `SITE/rooms`, `ROOM`, `ROOM/defects` | crew | |
 | `POST ROOM/defects` | inspector, manager | `defects`, each with a `surface` id, a `layer` name and a `description` |
 | `POST ROOM/defects/:defect/withdraw` | inspector, manager | |
@@ -150,9 +157,9 @@ that people have reported, and the layers as the manager has described them.
   is finished.
 - **Dust and paint.** A room never has dusty work offered or accepted while painting is offered or
   accepted, or while a layer that's described as `wet_paint` is drying. That goes by each layer's
-  `opening`, `fitting` and `dry_minutes`, and holds across corrections. A layer that was applied as
-  `wet_paint` counts too, for the time that it had then, unless it's backdated. The proof starts from a
-  new room, and takes it that the clock doesn't go back.
+  `opening`, `fitting` and `dry_minutes`, and holds across corrections and moves. A layer that was
+  applied as `wet_paint` counts too, for the time that it had then, unless it's backdated. The proof starts
+  from a new room, and takes it that the clock doesn't go back.
 - **Drying.** No job is offered or accepted while its surface is drying, apart from a repair to the
   drying layer itself. A repair or a restoration that's finished, or given back as started, starts its
   layer's drying time. A correction to a longer time counts from then too. That this start is kept
@@ -166,6 +173,12 @@ that people have reported, and the layers as the manager has described them.
   `layers_in_use`. The new layers are intact and have never been applied, the old ones keep their condition
   and time of application, and the defects are unchanged. Any other change to the list of layers needs a
   surface that's finished and dry. Telling the two kinds apart, by the layers' names, is only tested.
+- **Moving.** A move puts a surface in the new room just as it was, with its layers, drying times, open
+  defects and accepted jobs, and leaves none of those in the old one. Every other surface and accepted job
+  stays as it was, and a refused move changes neither room. That the two rooms share no accepted job's id
+  is checked on every call. Which moves are refused, the order of surfaces, that the route saves both rooms,
+  and that what was written about defects follows, are only tested. So is telling which surfaces take an
+  earlier release's wait for a whole room with them.
 - **Accepting.** An offered job, other than an inspection, can be accepted by anyone of its layer's
   trade, and by nobody else. It has one holder until it's finished or given back, and nobody else can
   finish it. How the names of trades are compared is only tested.
@@ -193,8 +206,8 @@ These are claims in src/hours.stet and src/followable.stet.
   it, are only tested (src/accounts.tests).
 - A site's rows are only read for someone with a seat on its crew, and the check of that seat gives
   anyone else a 404.
-- Only a manager adds or corrects a surface, only an inspector gives a verdict, and only those two log
-  or withdraw a defect. A job is only accepted or finished by a subcontractor, under their own id, and
+- Only a manager adds, corrects or moves a surface, only an inspector gives a verdict, and only those two
+  log or withdraw a defect. A job is only accepted or finished by a subcontractor, under their own id, and
   only given back by its holder or a manager. These claims (src/main.stet) take the store's word for its
   rows. They don't say that the role is on the room's own site, which is tested.
 
@@ -213,6 +226,8 @@ which jobs, the holdups, and what the routes pass to the planner, save and send 
   (src/building.tests) and through the routes, with several people whose roles and trades change
   (src/days.tests). Each refusal, job, work list and holdup has to be what a plain record of the building
   expects (src/record.tests).
+- Walls are also moved between two busy rooms, on the planner and through the routes, and both rooms have
+  to match their records. src/moving.tests has moves at the quotas, in races and through crashes.
 - On those days, layers have random working times, and through the routes the hours change and everyone asks
   for forecasts. The record's offers go by none of those. It also says whose forecast has which jobs.
 - Random rooms with random hours are forecast. Each forecast has to equal a plain one that's made half an hour
