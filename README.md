@@ -166,8 +166,8 @@ that people have reported, and the layers as the manager has described them.
   when layers are removed, renamed or added among the others is only tested.
 - **Backdating.** Only a backdated correction of its own surface shortens the wait that a layer was applied
   with. The layer then dries for just the time that's described, from when it was last applied, and only
-  keeps dust out if it's described as `wet_paint`. A wait that an earlier release saved for a whole room,
-  or with no time of application, keeps its length. That backdating lifts no refusal is only tested.
+  keeps dust out if it's described as `wet_paint`. A layer with no recorded time of application keeps its
+  wait. That backdating lifts no refusal is only tested.
 - **Correcting.** A correction gives the surface the layers that were sent, or else changes nothing, and
   leaves every other surface as it was. One that only adds layers beneath the others never gets
   `layers_in_use`. The new layers are intact and have never been applied, the old ones keep their condition
@@ -176,40 +176,47 @@ that people have reported, and the layers as the manager has described them.
 - **Moving.** A move puts a surface in the new room just as it was, with its layers, drying times, open
   defects and accepted jobs, and leaves none of those in the old one. Every other surface and accepted job
   stays as it was, and a refused move changes neither room. That the two rooms share no accepted job's id
-  is checked on every call. Which moves are refused, the order of surfaces, that the route saves both rooms,
-  and that what was written about defects follows, are only tested. So is telling which surfaces take an
-  earlier release's wait for a whole room with them.
+  is checked on every call. These are only tested: which moves are refused, the order of surfaces, that both
+  rooms are saved, and that closed defects and every defect's description and notes follow the surface.
+- **Paint from earlier releases.** Before `backdate` was released, a room had one wait for all of its paint.
+  Nothing shortens that wait, so it stays in its room even when the painted surface is moved out. A moved
+  surface may also bring it into the new room. Which surfaces do is only tested.
 - **Accepting.** An offered job, other than an inspection, can be accepted by anyone of its layer's
   trade, and by nobody else. It has one holder until it's finished or given back, and nobody else can
-  finish it. How the names of trades are compared is only tested.
-- **Progress.** A surface's plan has an inspection for each open defect, and a repair if it awaits one.
-  If a room has work left, nothing drying, no wait for paint and no job accepted, then some job is on
-  offer. That an accepted job can always be finished, and that the work ends, are only tested.
+  finish it. Matching the job's trade with a person's trades is only tested.
+- **Progress.** The work that's planned for a surface has an inspection for each open defect, and a repair
+  if it awaits one. If a room has work left, nothing drying, no wait for paint and no job accepted, then some
+  job is on offer. These are only tested: that the room's list shows all of those repairs and inspections,
+  that dusty work stops waiting once the paint is dry, that an accepted job can always be finished, and that
+  the work ends.
 
 ### Proved of a forecast
 
 These are claims in src/hours.stet and src/followable.stet.
 
-- **Hours.** The next start that's found from any time is the first moment within the hours. The end that's
-  found for a job is the first moment by which exactly its working time has passed within them.
-- **Starting.** As it plays a room, a forecast only starts a job within the hours, once all that comes before
-  it on its surface is done, and that surface is dry and has no job going that's in its way. It starts no dusty
-  work beside painting or wet paint, and no painting beside dusty work.
-- That's about each step, and isn't a proof that a forecast can be followed. That the steps are recorded and
-  sent as they were played, that dust goes first, that a trade does one job at a time, that no job starts later
-  than it could, and `clear_at`, are only tested. That no work is left over is checked on every call.
+- **Hours.** From any time, a forecast correctly finds the first moment that's within the hours, and the
+  first moment by which a given working time has passed within them. That each job is given its layer's
+  `opening_minutes` or `fitting_minutes` is only tested.
+- **Starting.** A forecast only starts an unaccepted job within the hours, once all that comes before it on
+  its surface is done, and that surface is dry enough and has no job going that's in its way. It starts no dusty
+  work beside painting or wet paint, and no painting beside dusty work. Which layers have to be opened first,
+  and which jobs are in each other's way, are only tested.
+
+Those proofs are about single steps, so it isn't proved that a whole forecast can be followed. That no work is
+left over is checked on every call. The rest is only tested: that a forecast begins from the room as it is and
+allows for the jobs already accepted, that the reply shows the times that were worked out, that dust goes first,
+that a trade does one job at a time, that no job starts later than it could, and `clear_at`.
 
 ### Proved of the routes
 
 - Nobody is signed up until the join code's check has passed. If there's a code, that passes only for one
   with the same SHA-256 hash. Reading the setting and the request's `code`, and that no reply or log shows
   it, are only tested (src/accounts.tests).
-- A site's rows are only read for someone with a seat on its crew, and the check of that seat gives
-  anyone else a 404.
+- A site's data is only read for someone on its crew, and the check for that gives anyone else a 404.
 - Only a manager adds, corrects or moves a surface, only an inspector gives a verdict, and only those two
   log or withdraw a defect. A job is only accepted or finished by a subcontractor, under their own id, and
-  only given back by its holder or a manager. These claims (src/main.stet) take the store's word for its
-  rows. They don't say that the role is on the room's own site, which is tested.
+  only given back by its holder or a manager. These claims (src/main.stet) trust the store to return what
+  was saved. That the role is held on the room's own site is only tested.
 
 ### Checked as it runs
 
