@@ -1,5 +1,60 @@
 # Reviews
 
+## 2027-01-08, second review, of 01f025c
+
+One new bug was found. It keeps some people off every crew, and loses no data. The code hasn't changed since
+the review below, so that one's bug and questions still stand.
+
+### Bug: someone who signs up with an email address can never be added to a crew
+
+1. On empty data, sign up as `meg`, and start a site.
+2. Send `POST /join` with the name `dan@example.com` and a password. It gets 200 and a token, and
+   `POST /login` then works too.
+3. As meg, send `POST SITE/crew` with
+   `{"name": "dan@example.com", "role": "subcontractor", "trades": ["plumber"]}`.
+
+**Right answer:** 200, with Dan on the crew. NOTES.md says that "a manager can add any member to a crew", and
+no page rules out such a name. If it isn't allowed, then step 2 should have refused it.
+
+**What it did:** 400, `name: hasn't signed up`, while signing up again gets 409 `taken`. It's the same for the
+other roles, with a join code, after a restart, and for the names `dan@mill` and `Dan @ Acme Plumbing`.
+`dan.smith` and `@dan` work. His member id isn't taken in place of the name, so he needs a second account. He can
+still start a site of his own, but another manager of it can't change his role, and gets the same 400.
+
+### For the owner to decide
+
+No page rules these out, so they aren't counted as bugs. Each was seen on the built server.
+
+- **Should a manager be able to undo a wait that a wrong clock caused?** A repair to a tile with no drying time
+  was finished while the server's clock was a year ahead. Once the clock was put right, its inspection had
+  `waits_for_drying` for a year, and `backdate` didn't shorten that. Paint that was finished then also held up
+  the room's dusty work for a year. README.md only says that a proof takes it that the clock doesn't go back.
+- **Should someone have to agree to be a site's only manager?** A member can start a site, make anyone its
+  manager, and leave. That person then gets 409 when they try to leave, unless they do the same to someone else.
+  Sixty such sites all stayed in one person's `GET /sites`, and each member may start 1,000.
+- **What if a site's only manager forgets their password?** A token had stopped working after 31 days, and no
+  route resets or changes a password. Nobody could then change that site's crew, rooms or surfaces.
+
+### Tried, with nothing found
+
+- Upgrades and time: 90 random runs, which each went through one to three of five earlier releases (4ebe4bd,
+  a245082, 0f2bd76, 7b0c6e4 and e4236c6) and then today's, with work on each. No upgrade changed a job, a defect
+  or a layer's condition. The server's clock was moved on through drying times of up to 90 days, often to the
+  very second, and in a third of the runs it also went back. Rules 1 and 2 held, no dusty job was scheduled
+  beside a painting one, and nothing panicked. Where the clock only went forward, no wait ended early.
+- Each run's last forecasts were followed through the routes, about 1,450 job starts in all. Every job could be
+  taken at its start, and each room was clear at `clear_at`, and not a second before.
+- Each data file was removed or emptied, and the journals were cut short or had a bit changed, after a kill and
+  after a clean stop. The server either kept everything or refused to start. The exception was a killed server's
+  journal that was cut short, where it kept the changes before the cut, and logged that it dropped a torn end.
+  Two older releases refused today's data, and left it whole.
+- Holdups, work lists and forecasts with `?limit=200`, on 200 rooms of 500 defects with the longest descriptions
+  or the most layers. Pages stop at about 1 MB. The slowest took 2.5 s, with one working hour a week.
+- An idempotency key across restarts, up to and just past its day. Misspelt, repeated, null and fractional
+  fields, other odd account names, and README.md's example.
+
+Not tried: a full disk or full memory.
+
 ## 2027-01-08, of a5ab8ef
 
 One bug was found. It needs data from before `backdate` was released, and delays work but loses none.
