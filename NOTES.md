@@ -1,8 +1,7 @@
 # Notes
 
 ## Open questions about the spec
-- Should a move be refused if it would bring accepted dusty work and wet paint into one room? The ticket for
-  moves lists no such refusal, but allowing it would break rule 3. So it's refused, as described below.
+None.
 
 ## Rules that must always hold
 1. A layer is never offered for closing while a defect beneath it awaits repair or inspection.
@@ -22,6 +21,7 @@
 12. Forecasts, hours and working times never change which jobs are offered or can be accepted.
 13. Moving a surface loses no defect, job or drying time, and leaves none of them in two rooms.
 14. A move that's refused changes nothing.
+15. Anyone who has an account can be added to a crew by the name that they log in with.
 
 ## Other rules that a user would notice
 - Defects are "nearby" if they're on the same surface. The two sides of a wall are two surfaces, and a
@@ -93,7 +93,7 @@
   or log shows the code, logging in never needs it, and changing it ends no account or token.
 - The server doesn't start with a `JOIN_CODE` that's empty or has under 16 characters.
 - A manager can add any member to a crew without asking them. A member has one role on each site.
-  Accounts, sites, rooms and surfaces can't be deleted.
+  A site's only manager can't leave it. Accounts, sites, rooms and surfaces can't be deleted.
 - A member may start 1,000 sites. A site may have 1,000 people, 5,000 rooms and 100,000 defects, a room
   100 surfaces and 500 open defects, a surface 16 layers, a subcontractor 50 trades and a list 200
   defects. A name has up to 100 characters, a description or note 1,000, and drying takes up to 90 days.

@@ -16,6 +16,10 @@ people need to sign up. Without one, anyone who can reach it can sign up. It won
 under 16 characters. Wrong guesses aren't limited, so choose a random one. Anyone with the code can still
 fill the server's memory, so give it only to people you trust. Changing it ends no account or token.
 
+A manager adds people to a crew by the names that they log in with. An email address is just a name here,
+and nobody checks whose it is, so ask each person which name they signed up with. Passwords can't be reset,
+so give each site two managers.
+
 This takes a leaking pipe as far as its first job. It needs curl and jq.
 
 ```sh
@@ -244,6 +248,7 @@ which jobs, the holdups, and what the routes pass to the planner, save and send 
   can't make a `wet_paint` layer or tell two sites' hours apart, and says so, so scenes try those.
 - An outsider's replies are the same whether or not a site, or what they ask about on it, exists
   (src/secrecy.tests). Timing isn't compared, and ids show when they were made.
+- People are added to crews by email addresses and other odd names (src/crew_names.tests).
 - Each write to a site is repeated after its caller's seats have changed (src/retries.tests).
 - Other tests cover simultaneous requests, crashes and disk faults, and the largest room on the built
   server, whose forecast has to take under two seconds.

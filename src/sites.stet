@@ -82,7 +82,8 @@ fn seat_member(caller: SignedIn<Text>, request: Request, site: Str, new: NewSeat
       "a subcontractor needs a trade, and other roles have none",
     )
 
-    member = error.check_field("name", tx.members.by_name(new.name), "hasn't signed up")
+    // An email address is just a name here. Nobody confirms one, so `by_name` would never find it.
+    member = error.check_field("name", tx.members.any_by_name(new.name), "hasn't signed up")
     seat = Seat { role: new.role, trades: new.trades }
     state.seats.put(viewer.key(member.id), Private(site, seat))
     view = SeatView { id: member.id, name: member.name, role: new.role, trades: new.trades }
