@@ -11,10 +11,6 @@ fn paint(dry_minutes: DryMinutes, fitting: Mess = :wet_paint) -> LayerSpecs {
   [LayerSpec { name: "paint", trade: "painter", opening: :not_needed, fitting, dry_minutes }]
 }
 
-fn TestRoom.add_surface(self, name: Str, specs: LayerSpecs) -> Text {
-  @crew.manager.post("{@path}/surfaces", surface_body(name, specs)).text_at("id")
-}
-
 fn TestRoom.touch_up(self, surface: Str, defect: Str) {
   _ = @log_defect(surface, "paint", defect)
   @work(@crew.painter, "repair {defect}")

@@ -2,7 +2,7 @@
 import json
 import server/scenarios { Reply, TestClient, anonymous, as_user, checkpoint, move_clock }
 import ./job_views { JobView }
-import ./layers { LayerSpecs }
+import ./layers { LayerSpec, LayerSpecs }
 import ./main
 import ./plain_hours { on, shown }
 
@@ -89,6 +89,12 @@ pub fn timed_wall() -> LayerSpecs {
   specs
 }
 
+// Tile that needs no drying, over a screed that takes 28 days.
+pub fn floor_layers() -> LayerSpecs {
+  tile = LayerSpec { name: "tile", trade: "tiler", opening: :clean, fitting: :clean }
+  [tile, LayerSpec { ..tile, name: "screed", dry_minutes: 40_320 }]
+}
+
 pub fn surface_json(name: Str) -> Text {
   `{"name":` + json.quote(name) + `,"layers":` + wall_json + "}"
 }
@@ -111,6 +117,10 @@ pub fn Crew.add_room(self, name: Str) -> TestRoom {
 // Returns the surface's id.
 pub fn TestRoom.add_wall(self, name: Str) -> Text {
   @crew.manager.post("{@path}/surfaces", surface_json(name)).text_at("id")
+}
+
+pub fn TestRoom.add_surface(self, name: Str, specs: LayerSpecs) -> Text {
+  @crew.manager.post("{@path}/surfaces", surface_body(name, specs)).text_at("id")
 }
 
 pub fn move_json(room: Str) -> Text { json.object().put("room", room).finish() }
