@@ -103,6 +103,8 @@ fn Person.turned_away(self, allowed: [Role]) -> Text? {
   if allowed.has(role) { none } else { "forbidden" }
 }
 
+fn Space.layer_name(self, wall: Str, depth: Size) -> Text { @record.walls[wall][depth].spec.name }
+
 fn Space.trade_for(self, chore: Chore) -> Text? {
   if chore.step is :inspect(_) { return none }
   @record.walls[chore.wall][chore.depth].spec.trade
@@ -126,7 +128,8 @@ fn Space.retire_id(edit self, chore: Chore) {
 fn Space.log_fault(edit self, person: Person, edit rng: Rng) {
   wall = copy (rng.choice(@record.walls.keys()) else return)
   (depth, description) = (rng.below(@record.walls[wall].size), "fault {@descriptions.size}")
-  body = `{"defects":[` + defect_json(wall, "Layer {depth}", description) + "]}"
+  layer = @layer_name(wall, depth).upper_ascii()
+  body = `{"defects":[` + defect_json(wall, layer, description) + "]}"
   reply = person.client.post("{@room.path}/defects", body)
   expect outcome(reply) == (person.turned_away([:manager, :inspector]) else "ok")
   if reply.status() == 201 {
@@ -226,7 +229,7 @@ fn Space.inspect(edit self, person: Person, chore: Chore, edit rng: Rng) {
   note = "note {rng.below(1_000)}"
   var failure = json.object().put("note", note)
   if blamed is some(depth) and depth != chore.depth {
-    failure = failure.put("layer", "layer {depth}")
+    failure = failure.put("layer", @layer_name(chore.wall, depth))
   }
 
   expected = person.turned_away([:inspector]) else match (chore.step, @record.status(chore)) {
@@ -339,7 +342,7 @@ fn Space.expected_view(self, chore: Chore) -> JobView {
     kind,
     surface: chore.wall,
     surface_name: @wall_names[chore.wall],
-    layer: "layer {chore.depth}",
+    layer: @layer_name(chore.wall, chore.depth),
     trade: @trade_for(chore),
     mess: @record.mess_of(chore),
     defects: if fault is some(id) { [id] } else { @record.faults_under(chore.wall, chore.depth) },

@@ -47,9 +47,18 @@ pub fn random_layers(edit rng: Rng, count: Size) -> LayerSpecs {
   })
 }
 
-// Describes a wall afresh, and now and then with another number of layers.
+// Describes a wall afresh, and now and then with another number of layers, or with names that are
+// new or have changed places.
 pub fn Record.random_correction(self, wall: Str, edit rng: Rng) -> LayerSpecs {
-  random_layers(edit rng, if rng.below(4) == 0 { 1 + rng.below(4) } else { @walls[wall].size })
+  var names = @walls[wall].map(coat => coat.spec.name)
+  count: Size = if rng.below(4) == 0 { 1 + rng.below(4) } else { names.size }
+  for number in 0..6 { names.push_unique("layer {number}") }
+  if rng.below(3) == 0 {
+    for _ in 0..2 { names.swap(rng.below(count), rng.below(names.size)) }
+  }
+
+  specs = random_layers(edit rng, count)
+  List.filled_by(count, depth => LayerSpec { ..specs[depth], name: names[depth] })
 }
 
 fn Coat.applied_at(self, now: Moment) -> Coat {
@@ -120,17 +129,28 @@ pub fn Record.withdraw(edit self, id: Str) -> Refusal? {
   none
 }
 
+fn places_not_in(names: [Name], others: [Name]) -> List<Size> {
+  names.filter(name => not others.has(name)).filter_map(name => names.find(name))
+}
+
 // Returns why the wall's description can't be corrected, or else corrects it.
 pub fn Record.correct(edit self, wall: Str, specs: LayerSpecs, backdate: Bool) -> Refusal? {
   if @holders.any((chore, _) => chore.wall == wall) { return :work_under_way }
   is_in_use = not @sequence(wall).is_empty() or @dry_at(wall) > @now
   old_names = @walls[wall].map(coat => coat.spec.name)
-  keeps_layers = specs.first_items(old_names.size).map(spec => spec.name) == old_names
-  if is_in_use and not keeps_layers { return :layers_in_use }
+  new_names = specs.map(spec => spec.name)
+  if is_in_use and new_names.first_items(old_names.size) != old_names { return :layers_in_use }
 
-  coats = specs.map(spec => match @walls[wall].first_where(coat => coat.spec.name == spec.name) {
-    some(coat) => Coat { ..coat, spec }
-    none => Coat { spec }
+  dropped = places_not_in(old_names, new_names)
+  brought_in = places_not_in(new_names, old_names)
+  is_renaming = dropped == brought_in
+  drops_applied = dropped.any(depth => not @walls[wall][depth].applications.is_empty())
+  if drops_applied and not brought_in.is_empty() and not is_renaming { return :layers_unclear }
+
+  coats = List.filled_by(specs.size, depth => match old_names.find(new_names[depth]) {
+    some(was_at) => Coat { ..@walls[wall][was_at], spec: specs[depth] }
+    none if is_renaming => Coat { ..@walls[wall][depth], spec: specs[depth] }
+    none => Coat { spec: specs[depth] }
   })
 
   if @has_in_hand(:dusty) and coats.any(coat => coat.paint_wet_until() > @now) {

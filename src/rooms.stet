@@ -53,6 +53,7 @@ table error_for(refusal: Refusal) -> error.Error {
   :work_under_way    => error.conflict("an accepted job depends on it", code: "work_under_way")
   :no_such_surface   => error.not_found()
   :layers_in_use     => error.conflict("its layers are being worked on", code: "layers_in_use")
+  :layers_unclear    => error.conflict("unclear renaming: send it in two steps", code: "layers_unclear")
   :dust_under_way    => error.conflict("dusty work is under way here", code: "dust_under_way")
 }
 

@@ -23,6 +23,7 @@ pub type Refusal =
   | work_under_way
   | no_such_surface
   | layers_in_use
+  | layers_unclear
   | dust_under_way
 
 // A job that's `ready` is on offer. The cases after `recalled` say what a job is waiting for.
@@ -136,7 +137,9 @@ pub fn Room.redescribe_surface(
           and surface.dries_from_same_times_as(was)
           and (backdate or surface.dries_no_sooner_than(was))
       } else {
-        not was.has_work_left() and every layer in was.layers { not layer.is_wet(now) }
+        not was.has_work_left()
+          and (every layer in was.layers { not layer.is_wet(now) })
+          and surface.keeps_own_times_of(was)
       }
   }
 

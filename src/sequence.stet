@@ -214,6 +214,8 @@ pub fn Surface.redescribe(edit self, name: Name, specs: LayerSpecs) {
     @dries_no_sooner_than(old self)
       and @dries_from_same_times_as(old self)
       and @only_adds_sound_layers_to(old self)
+  } else {
+    @keeps_own_times_of(old self)
   }
 
   // So no job of a new layer gets the id of an old one, even one that was never done.
@@ -255,6 +257,26 @@ pub spec fn Surface.only_adds_sound_layers_to(self, before: Surface) -> Bool {
         layer.condition is :intact and layer.applied_at is none and layer.dry_at == Moment.epoch()
       }
     }
+}
+
+// No layer has another's time of application, and none has lost its own. One with a new name has the
+// time of the dropped layer whose place it took, or else has none, and then no time was dropped.
+pub spec fn Surface.keeps_own_times_of(self, before: Surface) -> Bool {
+  every depth, layer in @layers {
+    if before.depth_of(layer.spec.name) is some(was_at) {
+      layer.applied_at == before.layers[was_at].applied_at
+    } else {
+      (@layers.size == before.layers.size
+        and @has_dropped(before.layers[depth])
+        and layer.applied_at == before.layers[depth].applied_at)
+        or (layer.applied_at is none
+          and every was in before.layers { was.applied_at is none or not @has_dropped(was) })
+    }
+  }
+}
+
+spec fn Surface.has_dropped(self, was: Layer) -> Bool {
+  every layer in @layers { not names.same(layer.spec.name, was.spec.name) }
 }
 
 pub spec fn Surface.is_described_as(self, specs: [LayerSpec]) -> Bool {
