@@ -22,6 +22,7 @@ None.
 13. Moving a surface loses no defect, job or drying time, and leaves none of them in two rooms.
 14. A move that's refused changes nothing.
 15. Anyone who has an account can be added to a crew by the name that they log in with.
+16. Renaming layers never gives one of them another's time of application.
 
 ## Other rules that a user would notice
 - Defects are "nearby" if they're on the same surface. The two sides of a wall are two surfaces, and a
@@ -50,8 +51,8 @@ None.
   condition and time of application, and their jobs keep their ids.
 - A layer dries for the time that it had when it was applied, or the time that it has now, whichever is
   longer. So a correction can make it wet again, unless it has since been removed.
-- When layers are added, removed or renamed, each keeps its time of application by its name. A new name
-  takes the latest time of the names that were dropped.
+- A layer whose name is kept keeps its time of application, wherever it's put. So swapping two names counts
+  as reordering those layers, and not as renaming them.
 - A drying layer keeps dust out of its room if it's described as `wet_paint`, or was when it was applied.
   A correction that would put wet paint beside accepted dusty work gets a 409, `dust_under_way`.
   The manager can take that job back first.

@@ -60,6 +60,12 @@ A surface has up to 16 layers, and can't be corrected while one of its jobs is a
 others. Adding one anywhere else, removing one or renaming one gets 409 `layers_in_use` until the surface
 is finished and dry.
 
+If the number of layers is unchanged, and every new name stands where a dropped name stood, those layers are
+renamed, and each keeps its own time of application. Any other correction that both brings in a name and drops
+a layer with a time of application gets 409 `layers_unclear`. Send it in two steps, with the renaming or
+removing in one and the rest in the other. That refusal comes after `work_under_way` and `layers_in_use`, and
+before `dust_under_way`. In all other corrections, a new name has never been applied.
+
 A correction doesn't shorten the wait that a layer was applied with, since it may describe the next coat.
 To undo a mistake, send it with `"backdate": true`. Each of that surface's layers then counts as having had
 the new `dry_minutes` and `fitting` when it was last applied. That lifts no refusal, and paint that was
@@ -166,8 +172,11 @@ that people have reported, and the layers as the manager has described them.
   from a new room, and takes it that the clock doesn't go back.
 - **Drying.** No job is offered or accepted while its surface is drying, apart from a repair to the
   drying layer itself. A repair or a restoration that's finished, or given back as started, starts its
-  layer's drying time. A correction to a longer time counts from then too. That this start is kept
-  when layers are removed, renamed or added among the others is only tested.
+  layer's drying time. A correction to a longer time counts from then too.
+- **Renaming.** When layers are renamed, removed, reordered or added among the others, one that keeps its name
+  keeps its time of application. A new name can only have the time of the dropped layer whose place it takes,
+  with the number of layers unchanged. It has that time whenever the correction drops a layer that has one.
+  That only unclear corrections get `layers_unclear` is only tested.
 - **Backdating.** Only a backdated correction of its own surface shortens the wait that a layer was applied
   with. The layer then dries for just the time that's described, from when it was last applied, and only
   keeps dust out if it's described as `wet_paint`. A layer with no recorded time of application keeps its
@@ -233,7 +242,7 @@ a manager remains, and the quotas of sites, people, rooms and defects.
 The rest is only tested: the order of jobs, their ids, why each one waits, repeated writes, who sees
 which jobs, the holdups, and what the routes pass to the planner, save and send back.
 
-- Random days of work, with corrections that may backdate or add layers, run on the planner
+- Random days of work, with corrections that may backdate, add, drop or rename layers, run on the planner
   (src/building.tests) and through the routes, with several people whose roles and trades change
   (src/days.tests). Each refusal, job, work list and holdup has to be what a plain record of the building
   expects (src/record.tests).

@@ -39,6 +39,9 @@ pub fn change<R: Owned>(
   outcome
 }
 
+const unclear_advice: error.Sentence =
+  "it's unclear which layers are renamed, so send it in two steps: rename or remove layers first"
+
 table error_for(refusal: Refusal) -> error.Error {
   :name_taken        => error.conflict("that name is already in use", code: "name_taken")
   :too_many_surfaces => error.conflict("the room has too many surfaces", code: "over_quota")
@@ -53,7 +56,7 @@ table error_for(refusal: Refusal) -> error.Error {
   :work_under_way    => error.conflict("an accepted job depends on it", code: "work_under_way")
   :no_such_surface   => error.not_found()
   :layers_in_use     => error.conflict("its layers are being worked on", code: "layers_in_use")
-  :layers_unclear    => error.conflict("unclear renaming: send it in two steps", code: "layers_unclear")
+  :layers_unclear    => error.conflict(unclear_advice, code: "layers_unclear")
   :dust_under_way    => error.conflict("dusty work is under way here", code: "dust_under_way")
 }
 

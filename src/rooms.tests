@@ -179,7 +179,7 @@ test "paint whose drying time is corrected stays wet for that long, from when it
   })
 }
 
-test "fresh paint is still known to be wet when its correction also renames or adds a layer" {
+test "fresh paint is still known to be wet when its corrections also rename or add a layer" {
   with_server(() => {
     crew = new_crew()
     room = crew.add_room("Kitchen")
@@ -195,8 +195,13 @@ test "fresh paint is still known to be wet when its correction also renames or a
     _ = room.log_defect(wall, name, "scuff")
     room.work(crew.painter, "repair scuff")
     expect room.act(crew.inspector, "inspect scuff", "pass").status() == 204
-    expect crew.manager.put("{room.path}/surfaces/{wall}", surface_json("north wall")).status()
-      == 200
+    path = "{room.path}/surfaces/{wall}"
+    if name != "paint" {
+      expect crew.manager.put(path, surface_json("north wall")).text_at("error") == "layers_unclear"
+      expect crew.manager.put(path, mistaken.replace(name, "paint")).status() == 200
+    }
+
+    expect crew.manager.put(path, surface_json("north wall")).status() == 200
     _ = room.log_defect(room.add_wall("east wall"), "pipe", "leak")
 
     move_clock(239m)

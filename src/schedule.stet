@@ -157,6 +157,7 @@ pub fn Room.redescribe_surface(
   if @bookings.any(booking => booking.surface == id) { fail Refusal.work_under_way }
   is_in_use = surface.has_work_left() or now < surface.dry_at()
   if is_in_use and not surface.is_kept_by(specs) { fail Refusal.layers_in_use }
+  if surface.is_unclear_in(specs) { fail Refusal.layers_unclear }
 
   var corrected = copy surface
 

@@ -6,7 +6,7 @@ part progress
 
 import server/store
 import ./layers { LayerSpec, LayerSpecs, Mess }
-import ./names { Name, NameSet }
+import ./names { Name }
 
 // A damaged layer is partly there, so it's in the way of work beneath it and needs restoring too.
 pub type Condition = intact | damaged | removed
@@ -26,6 +26,10 @@ pub data Layer {
 
 fn Layer.needs_opening(self) -> Bool {
   @condition is not :removed and @spec.opening is not :not_needed
+}
+
+fn Layer.is_dropped_by(self, specs: LayerSpecs) -> Bool {
+  not specs.any(spec => names.same(spec.name, @spec.name))
 }
 
 fn Layer.remove(edit self) {
@@ -206,9 +210,23 @@ pub fn Surface.is_kept_by(self, specs: LayerSpecs) -> Bool {
     and every depth, layer in @layers { names.same(specs[depth].name, layer.spec.name) }
 }
 
+// Whether `specs` has as many layers, and each new name stands where a dropped one stood.
+fn Surface.is_renamed_by(self, specs: LayerSpecs) -> Bool {
+  specs.size == @layers.size and every depth, spec in specs {
+    @depth_of(spec.name) is not none or @layers[depth].is_dropped_by(specs)
+  }
+}
+
+// Whether a new name in `specs` may or may not stand for a dropped layer that has been applied.
+pub fn Surface.is_unclear_in(self, specs: LayerSpecs) -> Bool {
+  specs.any(spec => @depth_of(spec.name) is none)
+    and @layers.any(layer => layer.applied_at is not none and layer.is_dropped_by(specs))
+    and not @is_renamed_by(specs)
+}
+
 // Corrects the description. While there's work left, the layers that it has must stay in place.
 pub fn Surface.redescribe(edit self, name: Name, specs: LayerSpecs) {
-  require @is_kept_by(specs) or not @has_work_left()
+  require @is_kept_by(specs) or not @has_work_left(), not @is_unclear_in(specs)
   claim @is_described_as(specs)
   claim if (old self).is_kept_by(specs) {
     @dries_no_sooner_than(old self)
@@ -236,7 +254,7 @@ pub fn Surface.redescribe(edit self, name: Name, specs: LayerSpecs) {
   } else {
     Layer {
       spec: specs[depth],
-      applied_at: if is_kept { none } else { @last_applied(specs[depth].name, specs) },
+      applied_at: if is_kept { none } else { @last_applied(specs, depth) },
       times_opened: last_round + 1,
       times_restored: last_round + 1,
     }
@@ -259,16 +277,17 @@ pub spec fn Surface.only_adds_sound_layers_to(self, before: Surface) -> Bool {
     }
 }
 
-// No layer has another's time of application, and none has lost its own. One with a new name has the
-// time of the dropped layer whose place it took, or else has none, and then no time was dropped.
+// No layer has another's time of application, and none has lost its own. One with a new name has
+// the time of the dropped layer whose place it took, or else has none, and then no time was
+// dropped.
 pub spec fn Surface.keeps_own_times_of(self, before: Surface) -> Bool {
   every depth, layer in @layers {
     if before.depth_of(layer.spec.name) is some(was_at) {
       layer.applied_at == before.layers[was_at].applied_at
     } else {
       (@layers.size == before.layers.size
-        and @has_dropped(before.layers[depth])
-        and layer.applied_at == before.layers[depth].applied_at)
+          and @has_dropped(before.layers[depth])
+          and layer.applied_at == before.layers[depth].applied_at)
         or (layer.applied_at is none
           and every was in before.layers { was.applied_at is none or not @has_dropped(was) })
     }
@@ -315,13 +334,10 @@ pub spec fn Surface.is_backdated(self) -> Bool {
   }
 }
 
-// When the layer that has this name in `specs` was applied. A new name may stand for any layer that
-// `specs` leaves out.
-fn Surface.last_applied(self, layer_name: Str, specs: [LayerSpec]) -> Moment? {
-  if @depth_of(layer_name) is some(depth) { return @layers[depth].applied_at }
-  kept = NameSet(specs.map(spec => spec.name))
-  left_out = @layers.filter(layer => not kept.has(layer.spec.name))
-  left_out.filter_map(layer => layer.applied_at).max()
+// When the layer that `specs` has at this depth was applied, under that name or its old one.
+fn Surface.last_applied(self, specs: LayerSpecs, depth: Size) -> Moment? {
+  if @depth_of(specs[depth].name) is some(was_at) { return @layers[was_at].applied_at }
+  if @is_renamed_by(specs) { @layers[depth].applied_at } else { none }
 }
 
 pub fn Surface.depth_of(self, layer_name: Str) -> Size? {
