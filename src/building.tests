@@ -3,6 +3,7 @@
 import random { Rng }
 import ./forecast { Forecast, Slot }
 import ./hours { Hours }
+import ./layers { LayerSpecs }
 import ./names { Name, NameSet }
 import ./plain_forecast { Visit, rehearse }
 import ./plain_hours { is_within, random_hours }
@@ -88,6 +89,11 @@ fn Building.work_on(edit self, job: Job, is_finished: Bool) {
   @record.work_on(chore_of(job), is_finished)
 }
 
+fn Building.give_back_untouched(edit self, job: Job) {
+  @room.give_back(job.id, false, @record.now)
+  _ = @record.holders.swap_remove(chore_of(job))
+}
+
 fn Building.take_random_step(edit self, number: Int, edit rng: Rng) {
   match rng.below(23) {
     0..=1 => @log_fault("fault {number}", edit rng)
@@ -107,10 +113,7 @@ fn Building.take_random_step(edit self, number: Int, edit rng: Rng) {
     else => if not @in_hand.is_empty() {
       job = @in_hand.remove(rng.below(@in_hand.size))
       match rng.below(6) {
-        0 => {
-          @room.give_back(job.id, false, @record.now)
-          _ = @record.holders.swap_remove(chore_of(job))
-        }
+        0 => @give_back_untouched(job)
         1 => @work_on(job, false)
         else => @work_on(job, true)
       }
@@ -201,6 +204,37 @@ test "no run of events does harm, and the work can always be completed" (seed: u
 
   expect building.record.faults.is_empty()
   expect building.record.walls.all((_, coats) => coats.all(coat => coat.is_whole))
+}
+
+test "once a wrong clock is put right, backdating every wall lets the work go on" (seed: u64) {
+  set_time_limit(120s)
+  var rng = random.new(seed)
+  var building = new_building(edit rng)
+  for number in 0..30 { building.take_random_step(number, edit rng) }
+  now = building.record.now
+  building.record.now += 24h * 365
+  for number in 30..90 { building.take_random_step(number, edit rng) }
+
+  building.record.now = now
+  while building.in_hand.pop() is some(job) { building.give_back_untouched(job) }
+  for wall, coats in copy building.record.walls {
+    specs: LayerSpecs = coats.map(coat => coat.spec)
+    building.room.redescribe_surface(wall, wall, specs, true, now)
+    refusal = building.record.correct(wall, specs, true)
+    expect refusal is none
+
+    // The planner may already have forgotten the wait of a coat that's gone.
+    (dry_at, expected) = (building.room.surfaces[wall].dry_at(), building.record.dry_at(wall))
+    expect dry_at <= max(expected, now)
+    expect coats.any(coat => coat.is_gone) or max(dry_at, now) == max(expected, now)
+  }
+
+  building.record.now += 2h  // No layer here takes longer to dry.
+  for number in 90..130 {
+    building.expect_no_harm()
+    building.expect_jobs_of_record()
+    building.take_random_step(number, edit rng)
+  }
 }
 
 fn Building.expect_plain_forecast(self, forecast: Forecast, hours: Hours) {

@@ -70,11 +70,13 @@ fn Coat.taken_away(self) -> Coat {
   Coat { ..self, is_whole: false, is_gone: true, applications }
 }
 
-// The last application is taken to have had the present description, and is all that counts.
-fn Coat.backdated(self) -> Coat {
+// The last application is taken to have had the present description, and to have been made by now,
+// and is all that counts. A coat that's gone only has its wait cut down to that of a new one.
+fn Coat.backdated(self, now: Moment) -> Coat {
   last = @applications.last() else return self
-  if last.is_gone { return self }
-  Coat { ..self, applications: [Application { at: last.at, spec: @spec }] }
+  if last.is_gone and @wet_until() <= now + 1m * @spec.dry_minutes { return self }
+  at = if last.is_gone { now } else { min(last.at, now) }
+  Coat { ..self, applications: [Application { at, spec: @spec, is_gone: last.is_gone }] }
 }
 
 fn Application.dry_at(self, spec: LayerSpec) -> Moment { @at + 1m * spec.dry_minutes }
@@ -157,7 +159,7 @@ pub fn Record.correct(edit self, wall: Str, specs: LayerSpecs, backdate: Bool) -
     return :dust_under_way
   }
 
-  @walls[wall] = if backdate { coats.map(coat => coat.backdated()) } else { coats }
+  @walls[wall] = if backdate { coats.map(coat => coat.backdated(@now)) } else { coats }
   none
 }
 

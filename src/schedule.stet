@@ -147,6 +147,7 @@ pub fn Room.redescribe_surface(
   claim if fails Refusal.layers_in_use { not (old @surfaces)[id].is_kept_by(specs) }
 
   claim if succeeds and backdate { @surfaces[id].is_backdated() }
+  claim if succeeds and backdate { @surfaces[id].dries_in_time_from(now) }
   claim if succeeds { @surfaces[id].is_described_as(specs) } else { identical(self, old self) }
 
   surface = @surfaces.get(id) else fail Refusal.no_such_surface

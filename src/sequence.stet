@@ -334,6 +334,14 @@ pub spec fn Surface.is_backdated(self) -> Bool {
   }
 }
 
+// No layer waits, or keeps dust out, for longer than its drying time from then.
+pub spec fn Surface.dries_in_time_from(self, start: Moment) -> Bool {
+  every layer in @layers {
+    end = start + 1m * layer.spec.dry_minutes
+    not layer.is_wet(end) and not layer.is_wet_paint(end)
+  }
+}
+
 // When the layer that `specs` has at this depth was applied, under that name or its old one.
 fn Surface.last_applied(self, specs: LayerSpecs, depth: Size) -> Moment? {
   if @depth_of(specs[depth].name) is some(was_at) { return @layers[was_at].applied_at }
