@@ -23,6 +23,7 @@ None.
 14. A move that's refused changes nothing.
 15. Anyone who has an account can be added to a crew by the name that they log in with.
 16. Renaming layers never gives one of them another's time of application.
+17. After a backdated correction, no layer of that surface waits longer than its drying time from then.
 
 ## Other rules that a user would notice
 - Defects are "nearby" if they're on the same surface. The two sides of a wall are two surfaces, and a
@@ -62,7 +63,8 @@ None.
 - A correction that's refused without `backdate` is refused with it, even if the backdated layer would
   be dry.
 - Paint that was applied before `backdate` was released keeps dust out for the whole time that it was
-  applied with. A layer that has no recorded time of application keeps its wait too.
+  applied with. A layer that has been removed, or has no recorded time of application, keeps its wait too,
+  but after backdating for no longer than its `dry_minutes` from that correction.
 - A move gets a 409, `dust_under_way`, if the new room would have accepted dusty work beside accepted painting
   or drying paint, whichever of them the surface brings. The manager can take the dusty job back, or wait.
   Work that's only offered never stops a move, and then waits its turn in the new room.

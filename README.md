@@ -71,6 +71,10 @@ To undo a mistake, send it with `"backdate": true`. Each of that surface's layer
 the new `dry_minutes` and `fitting` when it was last applied. That lifts no refusal, and paint that was
 applied before this option was released still keeps dust out for as long as it did.
 
+Backdating also puts right work that was finished while the server's clock was ahead. Once the clock is right,
+send each of those surfaces as it is, with `backdate`. A time of application that's still to come becomes the
+moment of the correction, and none of that surface's layers waits longer than its `dry_minutes` from then.
+
 A surface that was described in the wrong room can be moved to another on the same site. It goes after the
 surfaces that are there, and takes its drying times, its defects, open or closed, and its jobs, accepted or
 not. All of them keep their ids. A move gets 409 `name_taken` or `over_quota` if the surface doesn't fit the
@@ -179,13 +183,16 @@ that people have reported, and the layers as the manager has described them.
   That only unclear corrections get `layers_unclear` is only tested.
 - **Backdating.** Only a backdated correction of its own surface shortens the wait that a layer was applied
   with. The layer then dries for just the time that's described, from when it was last applied, and only
-  keeps dust out if it's described as `wet_paint`. A layer with no recorded time of application keeps its
-  wait. That backdating lifts no refusal is only tested.
+  keeps dust out if it's described as `wet_paint`. A time of application that's still to come becomes the
+  moment of the correction. No layer then waits, or keeps dust out, for longer than its drying time from that
+  moment. One with no recorded time of application keeps its wait up to that limit. That backdating lifts no
+  refusal is only tested.
 - **Correcting.** A correction gives the surface the layers that were sent, or else changes nothing, and
   leaves every other surface as it was. One that only adds layers beneath the others never gets
   `layers_in_use`. The new layers are intact and have never been applied, the old ones keep their condition
-  and time of application, and the defects are unchanged. Any other change to the list of layers needs a
-  surface that's finished and dry. Telling the two kinds apart, by the layers' names, is only tested.
+  and, apart from backdating, their time of application, and the defects are unchanged. Any other change to
+  the list of layers needs a surface that's finished and dry. Telling the two kinds apart, by the layers'
+  names, is only tested.
 - **Moving.** A move puts a surface in the new room just as it was, with its layers, drying times, open
   defects and accepted jobs, and leaves none of those in the old one. Every other surface and accepted job
   stays as it was, and a refused move changes neither room. That the two rooms share no accepted job's id
@@ -246,6 +253,7 @@ which jobs, the holdups, and what the routes pass to the planner, save and send 
   (src/building.tests) and through the routes, with several people whose roles and trades change
   (src/days.tests). Each refusal, job, work list and holdup has to be what a plain record of the building
   expects (src/record.tests).
+- Some of the planner's days have the clock a year ahead. It's then put right, and every wall is backdated.
 - Walls are also moved between two busy rooms, on the planner and through the routes, and both rooms have
   to match their records. src/moving.tests has moves at the quotas, in races and through crashes.
 - On those days, layers have random working times, and through the routes the hours change and everyone asks

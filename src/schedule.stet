@@ -129,17 +129,18 @@ pub fn Room.redescribe_surface(
 
   // Only backdating shortens a wait, on this surface alone, and to the time that's now described.
   claim every surface_id, was in old @surfaces {
+    backdated_at: Moment? = if backdate { now } else { none }
     @surfaces.get(surface_id) is some(surface)
       and if fails or surface_id != id {
         surface == was
       } else if was.is_kept_by(specs) {
         surface.only_adds_sound_layers_to(was)
-          and surface.dries_from_same_times_as(was)
+          and surface.dries_from_same_times_as(was, backdated_at)
           and (backdate or surface.dries_no_sooner_than(was))
       } else {
         not was.has_work_left()
           and (every layer in was.layers { not layer.is_wet(now) })
-          and surface.keeps_own_times_of(was)
+          and surface.keeps_own_times_of(was, backdated_at)
       }
   }
 
@@ -171,7 +172,7 @@ pub fn Room.redescribe_surface(
   }
 
   // This comes last, so that it lifts no refusal. It makes nothing wetter than the correction did.
-  if backdate { corrected.backdate() }
+  if backdate { corrected.backdate(now) }
   @surfaces[id] = corrected
 }
 

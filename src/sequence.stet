@@ -143,11 +143,27 @@ pub spec fn Surface.dries_no_sooner_than(self, before: Surface) -> Bool {
   }
 }
 
-// Each layer keeps its time of application, or else its wait if that time isn't known.
-pub spec fn Surface.dries_from_same_times_as(self, before: Surface) -> Bool {
+// Each layer keeps its time of application, or else its wait if that time isn't known. Backdating
+// only cuts that wait down to a whole drying time.
+pub spec fn Surface.dries_from_same_times_as(self, before: Surface, backdated_at: Moment?) -> Bool {
   @layers.size >= before.layers.size and every depth, was in before.layers {
-    @layers[depth].applied_at == was.applied_at
-      and (was.applied_at is not none or @layers[depth].dry_at == was.dry_at)
+    layer = @layers[depth]
+    layer.has_time_of(was, backdated_at)
+      and if was.applied_at is none {
+        layer.dry_at == match backdated_at {
+          some(now) => min(was.dry_at, now + 1m * layer.spec.dry_minutes)
+          none => was.dry_at
+        }
+      }
+  }
+}
+
+// It has that layer's time of application, unless backdating found that time still to come.
+spec fn Layer.has_time_of(self, was: Layer, backdated_at: Moment?) -> Bool {
+  if was.applied_at is some(then) and backdated_at is some(now) and now < then {
+    @applied_at == now
+  } else {
+    @applied_at == was.applied_at
   }
 }
 
@@ -230,10 +246,10 @@ pub fn Surface.redescribe(edit self, name: Name, specs: LayerSpecs) {
   claim @is_described_as(specs)
   claim if (old self).is_kept_by(specs) {
     @dries_no_sooner_than(old self)
-      and @dries_from_same_times_as(old self)
+      and @dries_from_same_times_as(old self, none)
       and @only_adds_sound_layers_to(old self)
   } else {
-    @keeps_own_times_of(old self)
+    @keeps_own_times_of(old self, none)
   }
 
   // So no job of a new layer gets the id of an old one, even one that was never done.
@@ -272,7 +288,7 @@ pub spec fn Surface.only_adds_sound_layers_to(self, before: Surface) -> Bool {
           and layer.times_opened == was.times_opened
           and layer.times_restored == was.times_restored
       } else {
-        layer.condition is :intact and layer.applied_at is none and layer.dry_at == Moment.epoch()
+        layer.condition is :intact and layer.applied_at is none and layer.dry_at <= Moment.epoch()
       }
     }
 }
@@ -280,14 +296,14 @@ pub spec fn Surface.only_adds_sound_layers_to(self, before: Surface) -> Bool {
 // No layer has another's time of application, and none has lost its own. One with a new name has
 // the time of the dropped layer whose place it took, or else has none, and then no time was
 // dropped.
-pub spec fn Surface.keeps_own_times_of(self, before: Surface) -> Bool {
+pub spec fn Surface.keeps_own_times_of(self, before: Surface, backdated_at: Moment?) -> Bool {
   every depth, layer in @layers {
     if before.depth_of(layer.spec.name) is some(was_at) {
-      layer.applied_at == before.layers[was_at].applied_at
+      layer.has_time_of(before.layers[was_at], backdated_at)
     } else {
       (@layers.size == before.layers.size
           and @has_dropped(before.layers[depth])
-          and layer.applied_at == before.layers[depth].applied_at)
+          and layer.has_time_of(before.layers[depth], backdated_at))
         or (layer.applied_at is none
           and every was in before.layers { was.applied_at is none or not @has_dropped(was) })
     }
@@ -302,19 +318,22 @@ pub spec fn Surface.is_described_as(self, specs: [LayerSpec]) -> Bool {
   @layers.size == specs.size and every depth, spec in specs { @layers[depth].spec == spec }
 }
 
-// Counts each layer as having had its present description when it was last applied.
-pub fn Surface.backdate(edit self) {
-  claim @is_backdated()
+// Counts each layer as having had its present description when it was last applied, which can't
+// have been after `now`, whatever a wrong clock said.
+pub fn Surface.backdate(edit self, now: Moment) {
+  claim @is_backdated() and @dries_in_time_from(now) and @dries_from_same_times_as(old self, now)
   claim @defects == old @defects and @layers.size == old @layers.size
   claim every depth, was in old @layers {
-    layer = @layers[depth]
-    layer == Layer { ..was, dry_at: layer.dry_at, paint_dry_at: layer.paint_dry_at }
-      and (was.applied_at is not none or layer.dry_at == was.dry_at)
+    Layer { applied_at, dry_at, paint_dry_at, .. } = @layers[depth]
+    @layers[depth] == Layer { ..was, applied_at, dry_at, paint_dry_at }
   }
 
   for edit layer in @layers {
-    if layer.applied_at is some(applied_at) {
-      layer.dry_at = applied_at + 1m * layer.spec.dry_minutes
+    drying_time = 1m * layer.spec.dry_minutes
+    layer.applied_at = layer.applied_at.map(then => min(then, now))
+    layer.dry_at = match layer.applied_at {
+      some(then) => then + drying_time
+      none => min(layer.dry_at, now + drying_time)
     }
 
     layer.paint_dry_at = if layer.spec.fitting is :wet_paint { layer.dry_at } else { none }

@@ -48,3 +48,14 @@ test "a shallow repair waits until the deeper work can't spoil it" {
     == "*open board, repair leak, inspect leak, restore board, "
       + "restore plaster, repair crack, inspect crack, restore paint"
 }
+
+test "backdating cuts a wait with no time of application down to the drying time, and no further" {
+  now = Moment.from_seconds(1_800_000_000)
+  var wall = wall_with([])
+  wait = each(1h, 4h, 24h * 365)
+  wall.layers[paint].dry_at = now + wait
+  for later in [0s, 30m] {
+    wall.backdate(now + later)
+    expect wall.dry_at() == now + min(wait, 4h) and wall.paint_wet_until(now) == wall.dry_at()
+  }
+}
