@@ -1,6 +1,7 @@
 import ./forecast { Forecast }
 import ./helpers { wall_layers }
 import ./hours { all_hours }
+import ./layers { LayerSpec }
 
 const paint = 0
 const plaster = 1
@@ -194,6 +195,53 @@ test "that wait follows a surface even once its layers have been replaced" {
   trial.room.redescribe_surface("north", "north", copy wall_layers()[board..], false, trial.now)
   trial.room.move_surface("north", edit hall, trial.now)
   expect hall.legacy_paint_dry_at == trial.now + 4h
+}
+
+// The Kitchen has that wait for its north wall's paint, and the Hall has a board to open.
+fn painted_kitchen_and_hall(is_accepted: Bool) -> (Trial, Trial) {
+  var kitchen = trial_with([("north", "scuff", paint)])
+  kitchen.work(["repair scuff"])
+  kitchen.room.legacy_paint_dry_at = kitchen.now + 4h
+  kitchen.now += 1h
+  var hall = Trial { room: Room("Hall"), now: kitchen.now }
+  hall.room.add_surface("W", "W", copy wall_layers()[board..])
+  hall.room.log_defect("W", "leak", 1)
+  if is_accepted { hall.accept("open W board") }
+  (kitchen, hall)
+}
+
+test "that wait doesn't follow an untouched surface, however its layers have been corrected" {
+  is_accepted = each(false, true)
+  var (kitchen, hall) = painted_kitchen_and_hall(is_accepted)
+  (outer, inner) = (wall_layers()[board], wall_layers()[pipe])
+  kitchen.room.add_surface("V", "V", [outer, inner])
+  corrections: List<LayerSpecs> = [
+    [outer, inner, LayerSpec { ..inner, name: "insulation" }],
+    [LayerSpec { ..outer, name: "lath" }, inner],
+    [outer],
+  ]
+
+  specs = corrections[each(0..3)]
+  kitchen.room.redescribe_surface("V", "V", specs, each(false, true), kitchen.now)
+  kitchen.room.move_surface("V", edit hall.room, hall.now)
+  expect hall.job("open W board").status == if is_accepted { :under_way } else { :ready }
+}
+
+test "that wait does follow the painted surface" {
+  is_accepted = each(false, true)
+  var (kitchen, hall) = painted_kitchen_and_hall(is_accepted)
+
+  // Its own layers then say that it's dry.
+  var quick = wall_layers()
+  quick[paint].dry_minutes = 1
+  kitchen.room.redescribe_surface("north", "north", quick, true, kitchen.now)
+  if is_accepted {
+    expect kitchen.room.move_surface("north", edit hall.room, hall.now) fails :dust_under_way
+  } else {
+    kitchen.room.move_surface("north", edit hall.room, hall.now)
+    status = hall.job("open W board").status
+    expect status == :wet_paint and hall.room.end_of_wait(status, hall.now) == hall.now + 3h
+  }
 }
 
 test "accepted dusty work can't move in until that wait is over" {
