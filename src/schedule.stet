@@ -90,6 +90,14 @@ pub type Room {
         and surface.dries_no_sooner_than(was)
     }
   }
+  // Only work makes a surface count as applied to, and nothing undoes that. These have their own
+  // claims.
+  claim every method except [finish, give_back, move_surface] {
+    every id, was in old @surfaces {
+      @surfaces.get(id) is some(surface)
+        and surface.may_have_been_applied() == was.may_have_been_applied()
+    }
+  }
   // A defect stays open until it's inspected or withdrawn. These have their own claims.
   claim every method except [inspect, withdraw_defect, move_surface] {
     every id, was in old @surfaces {
@@ -108,6 +116,7 @@ pub fn Room.new(name: Name) -> Room {
 // Names are unique, since two descriptions of one wall wouldn't share their work.
 pub fn Room.add_surface(edit self, id: Str, name: Name, specs: LayerSpecs) {
   require not @surfaces.has(id)
+  claim if succeeds { not @surfaces[id].may_have_been_applied() }
 
   if @surfaces.size >= max_surfaces { fail Refusal.too_many_surfaces }
   if @has_surface_named(name) { fail Refusal.name_taken }
@@ -212,13 +221,12 @@ pub fn Room.move_surface(edit self, id: Str, edit to: Room, now: Moment) {
     if succeeds and at >= now { to.is_paint_safe(at) }
   }
 
-  // A whole room's wait for paint still keeps dust from all that it may have been for.
+  // A whole room's wait for paint keeps dust from all that it may have been for, and nothing else.
   claim every at: Moment {
-    if succeeds
-        and at >= now
-        and ((old to).has_legacy_wait(at)
-          or (@has_legacy_wait(at) and to.surfaces[id].may_have_been_applied())) {
+    if succeeds and at >= now {
       to.has_legacy_wait(at)
+        == ((old to).has_legacy_wait(at)
+          or (@has_legacy_wait(at) and to.surfaces[id].may_have_been_applied()))
     }
   }
 

@@ -178,6 +178,7 @@ pub spec fn Surface.shows_work(
 ) -> Bool {
   task.depth < @layers.size
     and @layers.size == before.layers.size
+    and @may_have_been_applied() == (before.may_have_been_applied() or task.step is not :open)
     and (every depth in 0..task.depth { @is_disturbed(depth) })
     and (every depth in task.depth + 1..@layers.size { @layers[depth] == before.layers[depth] })
     and @is_disturbed(task.depth) == match task.step {
