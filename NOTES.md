@@ -70,6 +70,7 @@ None.
   Work that's only offered never stops a move, and then waits its turn in the new room.
 - The wait for paint from before `backdate` was released doesn't say which surface it's for. So it stays in
   its room, and also follows any surface that's moved out, unless nothing was ever applied to that one.
+  So it may hold up two rooms, which is the one exception to rule 13.
 - A move is checked in this order: the surface (404), the new room (400), its number of surfaces, the name,
   its open defects, and then dust and paint.
 - A room's defects are listed in the order that they were logged, in whichever room that was.

@@ -81,6 +81,11 @@ not. All of them keep their ids. A move gets 409 `name_taken` or `over_quota` if
 new room, and 409 `dust_under_way` if that room would have accepted dusty work beside accepted painting or
 drying paint. Take the dusty job back first, or wait. Moving a surface to its own room changes nothing.
 
+Paint from before `backdate` was released has one wait for its whole room. That wait stays in the room, and
+also follows any moved surface that has had a layer repaired or restored. Where older data can't show whether
+a surface was worked on, the wait may still follow it. That's so if an earlier release renamed, removed or
+reordered its layers, or added one among the others.
+
 ## Looking ahead
 
 A manager sets the hours in which a site works:
@@ -200,7 +205,9 @@ that people have reported, and the layers as the manager has described them.
   rooms are saved, and that closed defects and every defect's description and notes follow the surface.
 - **Paint from earlier releases.** Before `backdate` was released, a room had one wait for all of its paint.
   Nothing shortens that wait, so it stays in its room even when the painted surface is moved out. A moved
-  surface may also bring it into the new room. Which surfaces do is only tested.
+  surface brings it into the new room just if that surface counts as worked on. A new one doesn't count, until
+  a repair or a restoration is finished on it or given back as started, and no correction changes whether it
+  does. Which surfaces count in older data is only tested.
 - **Accepting.** An offered job, other than an inspection, can be accepted by anyone of its layer's
   trade, and by nobody else. It has one holder until it's finished or given back, and nobody else can
   finish it. Matching the job's trade with a person's trades is only tested.

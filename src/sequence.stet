@@ -84,10 +84,13 @@ pub fn Task.can_overlap(self, other: Task) -> Bool {
   @depth == other.depth and @defect() is not none and other.defect() is not none
 }
 
+// `was_applied` says whether any layer was ever repaired or restored, even one that has since been
+// dropped. Earlier releases didn't record that.
 pub type Surface {
   pub readonly name: Name,
   pub readonly layers: List<Layer>,
   pub readonly defects: List<Defect> = [],
+  was_applied: Bool? = none,
 }
   claim every defect in @defects { defect.depth < @layers.size }
   // A layer that's dry has no wet paint.
@@ -218,7 +221,7 @@ pub spec fn Surface.shows_repair(self, before: Surface, task: Task, is_finished:
 }
 
 pub fn Surface.new(name: Name, specs: LayerSpecs) -> Surface {
-  Surface { name, layers: specs.map(spec => Layer { spec }) }
+  Surface { name, layers: specs.map(spec => Layer { spec }), was_applied: false }
 }
 
 // Whether `specs` has all of its layers, by name and in order, and any others only beneath them.
@@ -263,6 +266,7 @@ pub fn Surface.redescribe(edit self, name: Name, specs: LayerSpecs) {
   }
 
   @name = name
+  @was_applied = @may_have_been_applied()  // The new layers may no longer show it.
   is_kept = @is_kept_by(specs)
   last_round = @layers.map(layer => max(layer.times_opened, layer.times_restored)).max()
     else panic("a surface has a layer")
@@ -557,9 +561,12 @@ pub fn Surface.has_work_left(self) -> Bool {
   not @defects.is_empty() or @layers.any(layer => layer.condition is not :intact)
 }
 
-// Layers that were replaced leave no trace but the rounds of the new ones.
+// In older data, layers that were replaced left no trace but the rounds of all the new ones. Adding
+// a layer beneath the others only raised its own.
 pub fn Surface.may_have_been_applied(self) -> Bool {
-  @layers.any(layer => layer.dry_at != Moment.epoch() or layer.times_restored > 0)
+  @was_applied
+    else (@layers.any(layer => layer.dry_at != Moment.epoch())
+      or @layers.all(layer => layer.times_restored > 0))
 }
 
 // When its last layer dried, or will.
@@ -678,6 +685,7 @@ fn Surface.disturb(edit self, task: Task, now: Moment) {
   }
 
   if task.step is not :open {
+    @was_applied = true
     edit layer = @layers[task.depth]
     layer.applied_at = max(layer.applied_at else now, now)
     dry_at = now + 1m * layer.spec.dry_minutes

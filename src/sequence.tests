@@ -1,4 +1,4 @@
-import ./helpers { wall_layers }
+import ./helpers { floor_layers, wall_layers }
 
 const paint = 0
 const plaster = 1
@@ -58,4 +58,21 @@ test "backdating cuts a wait with no time of application down to the drying time
     wall.backdate(now + later)
     expect wall.dry_at() == now + min(wait, 4h) and wall.paint_wet_until(now) == wall.dry_at()
   }
+}
+
+test "a surface that an earlier release saved counts as untouched if its layers show that" {
+  var wall = wall_with([])
+  history = each("untouched", "added to", "replaced", "painted")
+  match history {
+    "added to" => wall.redescribe("wall", wall_layers() + floor_layers())
+    "replaced" => wall.redescribe("wall", floor_layers())
+    "painted" => wall.layers[paint].dry_at = Moment.from_seconds(1_800_000_000)
+    else => {}
+  }
+
+  wall.was_applied = none
+  expected = history is "replaced" | "painted"
+  expect wall.may_have_been_applied() == expected
+  wall.redescribe("wall", copy wall_layers()[pipe..])
+  expect wall.may_have_been_applied() == expected
 }
