@@ -83,8 +83,8 @@ drying paint. Take the dusty job back first, or wait. Moving a surface to its ow
 
 Paint from before `backdate` was released has one wait for its whole room. That wait stays in the room, and
 also follows any moved surface that has had a layer repaired or restored. Where older data can't show whether
-a surface was worked on, the wait may still follow it. That's so if an earlier release renamed, removed or
-reordered its layers, or added one among the others.
+a surface was worked on, the wait may still follow it. That's so if it has had a defect, and an earlier
+release renamed, removed or reordered its layers, or added one among the others.
 
 ## Looking ahead
 
@@ -205,9 +205,10 @@ that people have reported, and the layers as the manager has described them.
   rooms are saved, and that closed defects and every defect's description and notes follow the surface.
 - **Paint from earlier releases.** Before `backdate` was released, a room had one wait for all of its paint.
   Nothing shortens that wait, so it stays in its room even when the painted surface is moved out. A moved
-  surface brings it into the new room just if that surface counts as worked on. A new one doesn't count, until
-  a repair or a restoration is finished on it or given back as started, and no correction changes whether it
-  does. Which surfaces count in older data is only tested.
+  surface brings it into the new room just if that surface has had a defect and counts as worked on. A new
+  one doesn't count until a repair or a restoration is finished on it or given back as started, and no
+  correction changes whether it does. Finding whether it has had a defect, and which surfaces count in older
+  data, are only tested.
 - **Accepting.** An offered job, other than an inspection, can be accepted by anyone of its layer's
   trade, and by nobody else. It has one holder until it's finished or given back, and nobody else can
   finish it. Matching the job's trade with a person's trades is only tested.

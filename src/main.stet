@@ -52,7 +52,7 @@ claim before Room.redescribe_surface(_, _, _, _, _, _) inside Database.write {
   access.admit(action: :manage) returned _
 }
 
-claim before Room.move_surface(_, _, _, _) inside Database.write {
+claim before Room.move_surface(_, _, _, _, _) inside Database.write {
   access.admit(action: :manage) returned _
 }
 

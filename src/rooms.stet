@@ -166,7 +166,11 @@ fn move_surface(
       key = viewer.key(move.room)
       var to =
         copy viewer.read(error.check_field("room", state.rooms.get(key), "isn't on this site"))
-      change(edit state, viewer, room, edited => edited.move_surface(surface, edit to, tx.now))
+      has_had_defect = state.reports.count_by(it => it.surface, viewer.key(surface)) > 0
+      change(edit state, viewer, room, edited => {
+        edited.move_surface(surface, edit to, tx.now, has_had_defect)
+      })
+
       state.rooms.put(key, Private(site, to))
     }
 

@@ -186,8 +186,15 @@ pub fn Room.redescribe_surface(
 }
 
 // Moves a surface to the end of another room, with its defects and the jobs that are accepted on
-// it.
-pub fn Room.move_surface(edit self, id: Str, edit to: Room, now: Moment) {
+// it. One that has never had a defect hasn't been worked on, even if its older data can't show
+// that.
+pub fn Room.move_surface(
+  edit self,
+  id: Str,
+  edit to: Room,
+  now: Moment,
+  has_had_defect: Bool = true,
+) {
   require not to.surfaces.has(id)
 
   // allow(slow-guard): a room has at most one booking for each open defect and each surface.
@@ -226,7 +233,7 @@ pub fn Room.move_surface(edit self, id: Str, edit to: Room, now: Moment) {
     if succeeds and at >= now {
       to.has_legacy_wait(at)
         == ((old to).has_legacy_wait(at)
-          or (@has_legacy_wait(at) and to.surfaces[id].may_have_been_applied()))
+          or (@has_legacy_wait(at) and has_had_defect and to.surfaces[id].may_have_been_applied()))
     }
   }
 
@@ -238,7 +245,7 @@ pub fn Room.move_surface(edit self, id: Str, edit to: Room, now: Moment) {
 
   // The room's own wait for paint may be for this surface.
   var legacy_dry_at = max(now, to.legacy_paint_dry_at else now)
-  if surface.may_have_been_applied() {
+  if has_had_defect and surface.may_have_been_applied() {
     legacy_dry_at = max(legacy_dry_at, @legacy_paint_dry_at else now)
   }
 

@@ -1,7 +1,14 @@
+import server/private_rows { Private }
+import server/rules
+import server/saved_state
+import server/scenarios { kill, run_command, start }
 import ./forecast { Forecast }
-import ./helpers { wall_layers }
+import ./helpers { correction_json, go_to, move_json, new_crew, wall_layers }
 import ./hours { all_hours }
 import ./layers { LayerSpec }
+import ./main
+import ./plain_hours { on }
+import ./state { database }
 
 const paint = 0
 const plaster = 1
@@ -242,6 +249,71 @@ test "that wait does follow the painted surface" {
     status = hall.job("open W board").status
     expect status == :wet_paint and hall.room.end_of_wait(status, hall.now) == hall.now + 3h
   }
+}
+
+test "that wait doesn't follow a surface that has had no defect, whatever its layers suggest" {
+  var trial = trial_with([("north", "hole", board)]), hall = Room("Hall")
+  trial.work(["repair hole"])  // This stands in for older data that can't rule work out.
+  trial.room.legacy_paint_dry_at = trial.now + 4h
+  trial.room.move_surface("north", edit hall, trial.now, has_had_defect: false)
+  expect hall.legacy_paint_dry_at is none
+}
+
+// Gives the Kitchen that wait in a stopped server's data, as no route can.
+fn add_legacy_wait(_program: Str) -> u8 {
+  open = database.open_in("data") catch _ { return 1 }
+  operator = open.operator()
+  with saved_state.Store = take open {
+    database.change(rules.no_caller(), (state, tx) => {
+      (site, manager) = state.seats.all().keys()[0]
+      tx.act_for(operator, manager)
+      for key in state.rooms.all().keys() {
+        stored = state.rooms.get(key)?.read(private_rows.read_as(site))
+        var room = copy (stored else panic("a listed room can be read"))
+        if room.name == "Kitchen" { room.legacy_paint_dry_at = on("Mon 14:00") }
+        state.rooms.put(key, Private(site, room))
+      }
+    }) catch _ {
+      return 1
+    }
+
+    database.close() catch _ { return 1 }
+  }
+
+  0
+}
+
+test "through the routes, that wait follows the painted surface alone" with scenarios {
+  scenarios.run(main.main, other_programs: add_legacy_wait, () => {
+    crew = new_crew()
+    (kitchen, hall) = (crew.add_room("Kitchen"), crew.add_room("Hall"))
+    (a, v) = (kitchen.add_wall("A"), kitchen.add_wall("V"))
+    _ = kitchen.log_defect(a, "paint", "scuff")
+    go_to("Mon 10:00")
+    kitchen.work(crew.painter, "repair scuff")
+
+    // A's own layers now say that it's dry, and V has had a defect but no work.
+    var quick = wall_layers()
+    quick[paint].dry_minutes = 1
+    _ = crew.manager.put("{kitchen.path}/surfaces/{a}", correction_json("A", quick, true))
+    leak = kitchen.log_defect(v, "pipe", "leak")
+    expect crew.inspector.post("{kitchen.path}/defects/{leak}/withdraw", "").status() == 204
+    kill()
+    expect run_command("", program: "earlier release").exit_code == 0
+    start([])
+
+    go_to("Mon 11:00")
+    _ = hall.log_defect(hall.add_wall("W"), "pipe", "leak")
+    stripped = correction_json("V", copy wall_layers()[board..], false)
+    expect crew.manager.put("{kitchen.path}/surfaces/{v}", stripped).status() == 200
+    waits: List<(Text, Moment?)> = [(v, none), (a, on("Mon 14:00"))]
+    for (surface, until) in waits {
+      expect crew.manager.post("{kitchen.path}/surfaces/{surface}/move", move_json(hall.id))
+          .status()
+        == 200
+      expect hall.job("open board").until == until
+    }
+  })
 }
 
 test "accepted dusty work can't move in until that wait is over" {
