@@ -333,6 +333,13 @@ pub fn Surface.backdate(edit self, now: Moment) {
     @layers[depth] == Layer { ..was, applied_at, dry_at, paint_dry_at }
   }
 
+  // It makes no paint wet.
+  claim every at: Moment {
+    if at >= now and (old self).has_dry_paint(now) {
+      every layer in @layers { not layer.is_wet_paint(at) }
+    }
+  }
+
   for edit layer in @layers {
     drying_time = 1m * layer.spec.dry_minutes
     layer.applied_at = layer.applied_at.map(then => min(then, now))
@@ -574,6 +581,11 @@ pub fn Surface.dry_at(self) -> Moment {
   @layers.map(layer => layer.wet_until()).max() else panic("a surface has a layer")
 }
 
+// No layer that's described as paint is wet.
+pub spec fn Surface.has_dry_paint(self, at: Moment) -> Bool {
+  every layer in @layers { not (layer.spec.fitting is :wet_paint and layer.is_wet(at)) }
+}
+
 // Returns when its last layer of paint will be dry, or none if none is wet now.
 pub fn Surface.paint_wet_until(self, now: Moment) -> Moment? {
   claim if result is some(dry_at) {
@@ -582,6 +594,7 @@ pub fn Surface.paint_wet_until(self, now: Moment) -> Moment? {
     }
   }
 
+  claim if result is none { @has_dry_paint(now) }
   claim every layer in @layers {
     if layer.is_wet_paint(now) { result is some(dry_at) and not layer.is_wet_paint(dry_at) }
   }
