@@ -239,8 +239,9 @@ fn Surface.is_renamed_by(self, specs: LayerSpecs) -> Bool {
 
 // Whether a new name in `specs` may or may not stand for a dropped layer that has been applied.
 pub fn Surface.is_unclear_in(self, specs: LayerSpecs) -> Bool {
-  specs.any(spec => @depth_of(spec.name) is none)
+  not @is_kept_by(specs)
     and @layers.any(layer => layer.applied_at is not none and layer.is_dropped_by(specs))
+    and specs.any(spec => @depth_of(spec.name) is none)
     and not @is_renamed_by(specs)
 }
 
@@ -268,6 +269,7 @@ pub fn Surface.redescribe(edit self, name: Name, specs: LayerSpecs) {
   @name = name
   @was_applied = @may_have_been_applied()  // The new layers may no longer show it.
   is_kept = @is_kept_by(specs)
+  is_renamed = not is_kept and @is_renamed_by(specs)
   last_round = @layers.map(layer => max(layer.times_opened, layer.times_restored)).max()
     else panic("a surface has a layer")
   @layers = List.filled_by(specs.size, depth => if is_kept and depth < @layers.size {
@@ -275,7 +277,7 @@ pub fn Surface.redescribe(edit self, name: Name, specs: LayerSpecs) {
   } else {
     Layer {
       spec: specs[depth],
-      applied_at: if is_kept { none } else { @last_applied(specs, depth) },
+      applied_at: if is_kept { none } else { @last_applied(specs[depth].name, depth, is_renamed) },
       times_opened: last_round + 1,
       times_restored: last_round + 1,
     }
@@ -298,9 +300,8 @@ pub spec fn Surface.only_adds_sound_layers_to(self, before: Surface) -> Bool {
     }
 }
 
-// No layer has another's time of application, and none has lost its own. One with a new name has
-// the time of the dropped layer whose place it took, or else has none, and then no time was
-// dropped.
+// No layer has another's time of application, or has lost its own. A new name has the time of the
+// dropped layer whose place it took, or else has none, and then no time was dropped.
 pub spec fn Surface.keeps_own_times_of(self, before: Surface, backdated_at: Moment?) -> Bool {
   every depth, layer in @layers {
     if before.depth_of(layer.spec.name) is some(was_at) {
@@ -373,10 +374,10 @@ pub spec fn Surface.dries_in_time_from(self, start: Moment) -> Bool {
   }
 }
 
-// When the layer that `specs` has at this depth was applied, under that name or its old one.
-fn Surface.last_applied(self, specs: LayerSpecs, depth: Size) -> Moment? {
-  if @depth_of(specs[depth].name) is some(was_at) { return @layers[was_at].applied_at }
-  if @is_renamed_by(specs) { @layers[depth].applied_at } else { none }
+// When the layer that a correction puts at this depth was applied, under that name or its old one.
+fn Surface.last_applied(self, layer_name: Str, depth: Size, is_renamed: Bool) -> Moment? {
+  if @depth_of(layer_name) is some(was_at) { return @layers[was_at].applied_at }
+  if is_renamed { @layers[depth].applied_at } else { none }
 }
 
 pub fn Surface.depth_of(self, layer_name: Str) -> Size? {

@@ -68,9 +68,14 @@ fn send(client: web.Client, method: Str, path: Url, body: Str = "") {
 // A name of the full 100 characters, nearly all of which take four bytes.
 fn long_name(number: Int) -> Text { "𐐀".repeat(97) + number.zero_pad(3) }
 
-fn surface_json(number: Int, layer_count: Size, backdate: Bool? = none) -> Text {
+fn surface_json(
+  number: Int,
+  layer_count: Size,
+  backdate: Bool? = none,
+  first_name: Int = 0,
+) -> Text {
   layers = List.filled_by(layer_count, depth => Layer {
-    name: long_name(depth),
+    name: long_name(first_name + depth),
     trade: long_name(49),
     opening: "dusty",
     fitting: "clean",
@@ -99,7 +104,11 @@ fn main() {
     manager.post_json<Made>("/sites/{site}/rooms/{room}/surfaces", surface).id
   })
 
-  send(manager, "PUT", "/sites/{site}/rooms/{room}/surfaces/{surfaces[0]}", surface_json(0, 16))
+  // All of a surface's layers are renamed, and named back, and then sent as they are.
+  for first_name in [16, 0, 0] {
+    corrected = surface_json(0, 16, first_name: first_name)
+    send(manager, "PUT", "/sites/{site}/rooms/{room}/surfaces/{surfaces[0]}", corrected)
+  }
 
   // One defect is at the bottom of each of 99 surfaces, and the other 401 are on top of the last.
   description = "𐐀".repeat(1_000)
