@@ -185,7 +185,8 @@ that people have reported, and the layers as the manager has described them.
 - **Renaming.** When layers are renamed, removed, reordered or added among the others, one that keeps its name
   keeps its time of application. A new name can only have the time of the dropped layer whose place it takes,
   with the number of layers unchanged. It has that time whenever the correction drops a layer that has one.
-  That only unclear corrections get `layers_unclear` is only tested.
+  Backdating may then move a time, as below. Matching the names, and which corrections get `layers_unclear`,
+  are only tested.
 - **Backdating.** Only a backdated correction of its own surface shortens the wait that a layer was applied
   with. The layer then dries for just the time that's described, from when it was last applied, and only
   keeps dust out if it's described as `wet_paint`. A time of application that's still to come becomes the
@@ -261,11 +262,11 @@ which jobs, the holdups, and what the routes pass to the planner, save and send 
   (src/building.tests) and through the routes, with several people whose roles and trades change
   (src/days.tests). Each refusal, job, work list and holdup has to be what a plain record of the building
   expects (src/record.tests).
-- Some of the planner's days have the clock a year ahead. It's then put right, and every wall is backdated.
 - Walls are also moved between two busy rooms, on the planner and through the routes, and both rooms have
   to match their records. src/moving.tests has moves at the quotas, in races and through crashes.
 - On those days, layers have random working times, and through the routes the hours change and everyone asks
   for forecasts. The record's offers go by none of those. It also says whose forecast has which jobs.
+- Some of the planner's days have the clock a year ahead. It's then put right, and every wall is backdated.
 - Random rooms with random hours are forecast. Each forecast has to equal a plain one that's made half an hour
   at a time (src/plain_forecast.tests). It's then followed in the real room, which has to accept each job at
   its start, and be clear at `clear_at` and no sooner.
