@@ -3,9 +3,7 @@
 import json { Json }
 import random { Rng }
 import server/scenarios { Reply, TestClient, checkpoint, kill, move_clock, start }
-import ./helpers {
-  TestRoom, correction_json, defect_json, move_json, new_crew, surface_body, with_server,
-}
+import ./helpers { TestRoom, defect_json, move_json, new_crew, surface_body, with_server }
 import ./job_views { JobView }
 import ./plain_hours { random_hours }
 import ./record { Chore, Coat, Fault, Record, random_layers }
@@ -152,7 +150,7 @@ fn Space.correct_wall(edit self, person: Person, edit rng: Rng) {
   wall = copy (rng.choice(@record.walls.keys()) else return)
   (specs, backdate) = (@record.random_correction(wall, edit rng), rng.below(3) == 0)
   expected = person.turned_away([:manager]) else outcome_of(@record.correct(wall, specs, backdate))
-  body = correction_json(@wall_names[wall], specs, backdate)
+  body = surface_body(@wall_names[wall], specs, backdate)
   expect outcome(person.client.put("{@room.path}/surfaces/{wall}", body)) == expected
 }
 

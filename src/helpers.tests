@@ -99,12 +99,10 @@ pub fn surface_json(name: Str) -> Text {
   `{"name":` + json.quote(name) + `,"layers":` + wall_json + "}"
 }
 
-pub fn surface_body(name: Str, specs: LayerSpecs) -> Text {
-  json.object().put("name", name).put("layers", specs).finish()
-}
-
-pub fn correction_json(name: Str, specs: LayerSpecs, backdate: Bool) -> Text {
-  json.object().put("name", name).put("layers", specs).put("backdate", backdate).finish()
+// A correction may also have `backdate`, which is left out if it's none.
+pub fn surface_body(name: Str, specs: LayerSpecs, backdate: Bool? = none) -> Text {
+  body = json.object().put("name", name).put("layers", specs)
+  if backdate is some(flag) { body.put("backdate", flag).finish() } else { body.finish() }
 }
 
 pub data TestRoom { crew: Crew, id: Text, path: Text }
@@ -121,6 +119,16 @@ pub fn TestRoom.add_wall(self, name: Str) -> Text {
 
 pub fn TestRoom.add_surface(self, name: Str, specs: LayerSpecs) -> Text {
   @crew.manager.post("{@path}/surfaces", surface_body(name, specs)).text_at("id")
+}
+
+pub fn TestRoom.correct(
+  self,
+  surface: Str,
+  name: Str,
+  specs: LayerSpecs,
+  backdate: Bool? = none,
+) -> Reply {
+  @crew.manager.put("{@path}/surfaces/{surface}", surface_body(name, specs, backdate))
 }
 
 pub fn move_json(room: Str) -> Text { json.object().put("room", room).finish() }

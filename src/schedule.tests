@@ -3,7 +3,7 @@ import server/rules
 import server/saved_state
 import server/scenarios { kill, run_command, start }
 import ./forecast { Forecast }
-import ./helpers { correction_json, go_to, move_json, new_crew, wall_layers }
+import ./helpers { go_to, move_json, new_crew, wall_layers }
 import ./hours { all_hours }
 import ./layers { LayerSpec }
 import ./main
@@ -295,7 +295,7 @@ test "through the routes, that wait follows the painted surface alone" with scen
     // A's own layers now say that it's dry, and V has had a defect but no work.
     var quick = wall_layers()
     quick[paint].dry_minutes = 1
-    _ = crew.manager.put("{kitchen.path}/surfaces/{a}", correction_json("A", quick, true))
+    expect kitchen.correct(a, "A", quick, backdate: true).status() == 200
     leak = kitchen.log_defect(v, "pipe", "leak")
     expect crew.inspector.post("{kitchen.path}/defects/{leak}/withdraw", "").status() == 204
     kill()
@@ -304,8 +304,7 @@ test "through the routes, that wait follows the painted surface alone" with scen
 
     go_to("Mon 11:00")
     _ = hall.log_defect(hall.add_wall("W"), "pipe", "leak")
-    stripped = correction_json("V", copy wall_layers()[board..], false)
-    expect crew.manager.put("{kitchen.path}/surfaces/{v}", stripped).status() == 200
+    expect kitchen.correct(v, "V", copy wall_layers()[board..]).status() == 200
     waits: List<(Text, Moment?)> = [(v, none), (a, on("Mon 14:00"))]
     for (surface, until) in waits {
       expect crew.manager.post("{kitchen.path}/surfaces/{surface}/move", move_json(hall.id))

@@ -1,8 +1,7 @@
 // Work that was finished while the server's clock was a year ahead.
 import server/scenarios { kill, move_clock, start }
 import ./helpers {
-  Crew, TestRoom, correction_json, floor_layers, go_to, hire, log_in, minute, new_crew, wall_layers,
-  with_server,
+  Crew, TestRoom, floor_layers, go_to, hire, log_in, minute, new_crew, wall_layers, with_server,
 }
 import ./layers { LayerSpecs }
 
@@ -31,11 +30,6 @@ fn TestRoom.set_clock_ahead(edit self) {
 fn TestRoom.put_clock_right(edit self) {
   go_to("Mon 10:30")
   @log_in_again()
-}
-
-fn TestRoom.send(self, surface: Str, name: Str, specs: LayerSpecs, backdate: Bool) {
-  body = correction_json(name, specs, backdate)
-  expect @crew.manager.put("{@path}/surfaces/{surface}", body).status() == 200
 }
 
 fn TestRoom.standings(self, wanted: [Text]) -> List<Text> {
@@ -68,14 +62,14 @@ test "backdating ends the waits that a wrong clock caused, a surface at a time" 
       "waits_for_drying 2028-03-07T14:00:00.000Z",
       "waits_for_wet_paint 2028-03-07T14:00:00.000Z",
     ]
-    room.send(f, "F", floor_layers(), false)
-    room.send(a, "A", paint, false)
+    expect room.correct(f, "F", floor_layers(), backdate: false).status() == 200
+    expect room.correct(a, "A", paint, backdate: false).status() == 200
     expect room.standings(jobs) == held_up
 
     go_to("Mon 11:00")
-    room.send(f, "F", floor_layers(), true)
+    expect room.correct(f, "F", floor_layers(), backdate: true).status() == 200
     expect room.standings(jobs) == ["offered", held_up[1], held_up[2]]
-    room.send(a, "A", paint, true)
+    expect room.correct(a, "A", paint, backdate: true).status() == 200
     put_right: List<Text> = [
       "offered",
       "waits_for_drying Mon 15:00",
@@ -84,7 +78,7 @@ test "backdating ends the waits that a wrong clock caused, a surface at a time" 
     expect room.standings(jobs) == put_right
 
     go_to("Mon 12:00")
-    room.send(a, "A", paint, true)
+    expect room.correct(a, "A", paint, backdate: true).status() == 200
     expect room.standings(jobs) == put_right
     kill()
     start([])
@@ -107,7 +101,7 @@ test "backdating also ends the wait for paint that has since been removed" {
 
     for time in ["Mon 11:00", "Mon 12:00"] {
       go_to(time)
-      room.send(wall, "W", wall_layers(), true)
+      expect room.correct(wall, "W", wall_layers(), backdate: true).status() == 200
       expect room.standings(["repair leak", "repair hole"])
         == ["waits_for_drying Mon 15:00", "waits_for_wet_paint Mon 15:00"]
     }
