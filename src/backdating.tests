@@ -1,12 +1,10 @@
-// Corrections that also describe what has already been applied. Each scene starts at 09:00.
+// Corrections that also describe what has already been applied.
 import json
 import server/scenarios { kill, move_clock, start }
-import ./helpers { TestRoom, new_crew, surface_body, wall_layers, with_server }
+import ./helpers { TestRoom, go_to, new_crew, surface_body, wall_layers, with_server }
 import ./layers { DryMinutes, LayerSpec, LayerSpecs, Mess }
 
 with scenarios
-
-const nine_o_clock = Moment.from_seconds(1_803_891_600)
 
 fn paint(dry_minutes: DryMinutes, fitting: Mess = :wet_paint) -> LayerSpecs {
   [LayerSpec { name: "paint", trade: "painter", opening: :not_needed, fitting, dry_minutes }]
@@ -22,23 +20,17 @@ fn TestRoom.log_leak_in_b(self) {
   _ = @log_defect(@add_surface("B", copy wall_layers()[2..]), "pipe", "leak")
 }
 
-// A job's status, and how many minutes after 09:00 its wait ends.
-fn TestRoom.standing(self, wanted: Str) -> Text {
-  job = @job(wanted)
-  until = job.until else return job.status
-  "{job.status} {(until - nine_o_clock).seconds() / 60}"
-}
-
-// Surface A has just had a scuff repaired.
+// It's Monday at 09:00, and surface A has just had a scuff repaired.
 fn painted_as(specs: LayerSpecs) -> (TestRoom, Text) {
   room = new_crew().add_room("Kitchen")
   a = room.add_surface("A", specs)
+  go_to("Mon 09:00")
   room.touch_up(a, "scuff")
   (room, a)
 }
 
-// How A's inspection and B's opening stand.
-fn TestRoom.waits(self) -> List<Text> { [@standing("inspect scuff"), @standing("open board")] }
+// A's inspection waits for A to dry, and B's opening for all of the room's paint.
+const waiting: List<Text> = ["inspect scuff", "open board"]
 
 test "a mistyped drying time is only undone by backdating" {
   with_server(() => {
@@ -48,29 +40,34 @@ test "a mistyped drying time is only undone by backdating" {
     move_clock(15m)
     for backdate in [none, some(false)] {
       expect room.correct(a, "A", paint(240), backdate).status() == 200
-      expect room.waits() == ["waits_for_drying 24000", "waits_for_wet_paint 24000"]
+      expect room.standings(waiting) == [
+        "waits_for_drying 2027-03-25T01:00:00.000Z",
+        "waits_for_wet_paint 2027-03-25T01:00:00.000Z",
+      ]
     }
 
     expect room.correct(a, "A", paint(240), backdate: true).status() == 200
-    expect room.waits() == ["waits_for_drying 240", "waits_for_wet_paint 240"]
+    expect room.standings(waiting)
+      == ["waits_for_drying Mon 13:00", "waits_for_wet_paint Mon 13:00"]
     kill()
     start([])
     move_clock(179m)
-    expect room.waits() == ["waits_for_drying 240", "waits_for_wet_paint 240"]
+    expect room.standings(waiting)
+      == ["waits_for_drying Mon 13:00", "waits_for_wet_paint Mon 13:00"]
     move_clock(1m)
-    expect room.waits() == ["offered", "offered"]
+    expect room.standings(waiting) == ["offered", "offered"]
   })
 }
 
 test "backdating leaves other paint wet, and a longer time makes its own wet again" {
   with_server(() => {
     (room, a) = painted_as(paint(24_000))
-    move_clock(30m)
+    go_to("Mon 09:30")
     third = room.add_surface("C", paint(240))
     room.touch_up(third, "smear")
-    move_clock(15m)
+    go_to("Mon 09:45")
     room.log_leak_in_b()
-    move_clock(15m)
+    go_to("Mon 10:00")
 
     // It counts even if it's no longer called paint.
     if each(false, true) {
@@ -78,22 +75,24 @@ test "backdating leaves other paint wet, and a longer time makes its own wet aga
     }
 
     expect room.correct(a, "A", paint(30), backdate: true).status() == 200
-    expect room.waits() == ["offered", "waits_for_wet_paint 270"]
+    expect room.standings(waiting) == ["offered", "waits_for_wet_paint Mon 13:30"]
     expect room.correct(a, "A", paint(600)).status() == 200
-    expect room.waits() == ["waits_for_drying 600", "waits_for_wet_paint 600"]
+    expect room.standings(waiting)
+      == ["waits_for_drying Mon 19:00", "waits_for_wet_paint Mon 19:00"]
   })
 }
 
 test "a layer that's backdated as clean stops keeping dust out, and still has to dry" {
   with_server(() => {
     (room, a) = painted_as(paint(240))
-    move_clock(45m)
+    go_to("Mon 09:45")
     room.log_leak_in_b()
-    move_clock(15m)
+    go_to("Mon 10:00")
     expect room.correct(a, "A", paint(240, :clean)).status() == 200
-    expect room.waits() == ["waits_for_drying 240", "waits_for_wet_paint 240"]
+    expect room.standings(waiting)
+      == ["waits_for_drying Mon 13:00", "waits_for_wet_paint Mon 13:00"]
     expect room.correct(a, "A", paint(240, :clean), backdate: true).status() == 200
-    expect room.waits() == ["waits_for_drying 240", "offered"]
+    expect room.standings(waiting) == ["waits_for_drying Mon 13:00", "offered"]
   })
 }
 
@@ -103,25 +102,27 @@ test "a layer that's backdated as slow paint stays so, whatever its next coat wi
     room.log_leak_in_b()
     expect room.correct(a, "A", paint(600), backdate: true).status() == 200
     expect room.correct(a, "A", paint(0, :clean)).status() == 200
-    expect room.waits() == ["waits_for_drying 600", "waits_for_wet_paint 600"]
+    expect room.standings(waiting)
+      == ["waits_for_drying Mon 19:00", "waits_for_wet_paint Mon 19:00"]
   })
 }
 
 test "a layer that was applied twice is backdated from the second time" {
   with_server(() => {
     (room, a) = painted_as(paint(24_000))
-    move_clock(30m)
+    go_to("Mon 09:30")
     room.touch_up(a, "smear")
     room.log_leak_in_b()
     expect room.correct(a, "A", paint(240), backdate: true).status() == 200
-    expect room.waits() == ["waits_for_drying 270", "waits_for_wet_paint 270"]
+    expect room.standings(waiting)
+      == ["waits_for_drying Mon 13:30", "waits_for_wet_paint Mon 13:30"]
   })
 }
 
 test "backdating lifts no refusal, even where it would leave the layer dry" {
   with_server(() => {
     (room, a) = painted_as(paint(1_440, :clean))
-    move_clock(5h)
+    go_to("Mon 14:00")
     room.log_leak_in_b()
     expect room.act(room.crew.plasterer, "open board", "accept").status() == 204
     before = room.jobs()

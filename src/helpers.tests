@@ -160,6 +160,14 @@ pub fn TestRoom.job(self, wanted: Str) -> JobView {
   @jobs().first_where(job => label(job) == wanted) else panic("no such job")
 }
 
+// The status of each of these jobs, and when its wait ends.
+pub fn TestRoom.standings(self, wanted: [Text]) -> List<Text> {
+  wanted.map(name => {
+    job = @job(name)
+    if job.until is some(until) { "{job.status} {minute(until)}" } else { job.status }
+  })
+}
+
 pub fn TestRoom.job_path(self, wanted: Str) -> Text { "{@path}/jobs/{@job(wanted).id}" }
 
 pub fn TestRoom.act(self, client: TestClient, wanted: Str, verb: Str, body: Str = "") -> Reply {

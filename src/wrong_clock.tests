@@ -1,7 +1,7 @@
 // Work that was finished while the server's clock was a year ahead.
 import server/scenarios { kill, move_clock, start }
 import ./helpers {
-  Crew, TestRoom, floor_layers, go_to, hire, log_in, minute, new_crew, wall_layers, with_server,
+  Crew, TestRoom, floor_layers, go_to, hire, log_in, new_crew, wall_layers, with_server,
 }
 import ./layers { LayerSpecs }
 
@@ -30,13 +30,6 @@ fn TestRoom.set_clock_ahead(edit self) {
 fn TestRoom.put_clock_right(edit self) {
   go_to("Mon 10:30")
   @log_in_again()
-}
-
-fn TestRoom.standings(self, wanted: [Text]) -> List<Text> {
-  wanted.map(label => {
-    job = @job(label)
-    if job.until is some(until) { "{job.status} {minute(until)}" } else { job.status }
-  })
 }
 
 test "backdating ends the waits that a wrong clock caused, a surface at a time" {
