@@ -1,7 +1,7 @@
 // Anyone who has an account can be added to a crew, by the name that they log in with.
 import json { Json }
 import server/scenarios { Reply, TestClient, anonymous, as_user, kill, start }
-import ./helpers { defect_json, surface_body, wall_layers, with_server }
+import ./helpers { defect_json, seat_json, surface_body, wall_layers, with_server }
 import ./main
 
 with scenarios
@@ -23,8 +23,7 @@ fn start_site(manager: TestClient) -> Site {
 }
 
 fn Site.seat(self, name: Str, role: Str, trades: List<Text> = []) -> Reply {
-  seat = json.object().put("name", name).put("role", role).put("trades", trades)
-  @manager.post("{@path}/crew", seat.finish())
+  @manager.post("{@path}/crew", seat_json(name, role, trades))
 }
 
 data SeatShown is Json { name: Text, role: Text }

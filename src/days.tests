@@ -3,7 +3,9 @@
 import json { Json }
 import random { Rng }
 import server/scenarios { Reply, TestClient, checkpoint, kill, move_clock, start }
-import ./helpers { TestRoom, defect_json, move_json, new_crew, surface_body, with_server }
+import ./helpers {
+  TestRoom, defect_json, move_json, new_crew, seat_json, surface_body, with_server,
+}
 import ./job_views { JobView }
 import ./plain_hours { random_hours }
 import ./record { Chore, Coat, Fault, Record, random_layers }
@@ -55,8 +57,7 @@ fn new_site(edit rng: Rng) -> Site {
     var space = Space { room: crew.add_room(name), name, record: Record { now } }
     for number in 0..walls {
       specs = random_layers(edit rng, 1 + rng.below(3))
-      body = surface_body("wall {number}", specs)
-      wall = crew.manager.post("{space.room.path}/surfaces", body).text_at("id")
+      wall = space.room.add_surface("wall {number}", specs)
       space.record.walls[wall] = specs.map(spec => Coat { spec })
       space.wall_names[wall] = "wall {number}"
     }
@@ -78,8 +79,7 @@ fn Site.reseat(edit self, at: Size, role: Role?, edit rng: Rng) {
 
   if role is some(new) {
     trades = person.trades.map(trade => " {trade.upper_ascii()}")
-    seat = json.object().put("name", person.name).put("role", new.name).put("trades", trades)
-    expect manager.post("{@path}/crew", seat.finish()).status() == 200
+    expect manager.post("{@path}/crew", seat_json(person.name, new.name, trades)).status() == 200
   } else {
     status = manager.delete("{@path}/crew/{person.id}").status()
     expect status == if person.role is none { 404 } else { 204 }

@@ -1,8 +1,8 @@
 // The ticket's cases through the routes. forecast.tests has the rest of their times.
 import server/scenarios { TestClient }
 import ./helpers {
-  Crew, TestRoom, go_to, hire, minute, new_crew, surface_body, surface_json, timed_wall,
-  weekdays_json, with_server,
+  Crew, TestRoom, go_to, hire, minute, new_crew, surface_json, timed_wall, weekdays_json,
+  with_server,
 }
 import ./layers { LayerSpec }
 import ./plain_hours { on }
@@ -18,7 +18,7 @@ fn weekday_crew() -> Crew {
 // A room whose wall W has a leak.
 fn Crew.add_leaky_room(self, name: Str) -> TestRoom {
   room = @add_room(name)
-  wall = @manager.post("{room.path}/surfaces", surface_body("W", timed_wall())).text_at("id")
+  wall = room.add_surface("W", timed_wall())
   _ = room.log_defect(wall, "pipe", "leak")
   room
 }
@@ -57,17 +57,15 @@ test "the crew sees when each of a room's jobs will be done, and which trades it
     }
 
     for name in ["mill-plumber", "mill-plasterer", "mill-painter"] {
-      seat = json.object().put("name", name).put("role", "inspector").finish()
-      expect crew.manager.post("{crew.path}/crew", seat).status() == 200
+      expect crew.seat(name, "inspector").status() == 200
     }
 
     _ = hire(crew.manager, crew.path, "dan", "subcontractor", ["Dryliner"])
     expect room.forecast(crew.manager).missing_trades == ["plumber", "plasterer", "painter"]
 
     // This pipe is bare, so its repair comes first.
-    bare = surface_body("X", [LayerSpec { ..timed_wall()[3], trade: "PLUMBER" }])
-    surface = crew.manager.post("{room.path}/surfaces", bare).text_at("id")
-    _ = room.log_defect(surface, "pipe", "drip")
+    bare = room.add_surface("X", [LayerSpec { ..timed_wall()[3], trade: "PLUMBER" }])
+    _ = room.log_defect(bare, "pipe", "drip")
     expect room.forecast(crew.manager).missing_trades == ["PLUMBER", "plasterer", "painter"]
   })
 }
@@ -119,9 +117,7 @@ test "a site's forecast has each person's own jobs, up to a time" {
   with_server(() => {
     crew = weekday_crew()
     (room, hall) = (crew.add_leaky_room("Kitchen"), crew.add_room("Hall"))
-    expect crew.manager.post("{crew.path}/crew", `{"name":"mill-plumber","role":"manager"}`)
-        .status()
-      == 200
+    expect crew.seat("mill-plumber", "manager").status() == 200
 
     // Work then starts at exactly 08:00.
     go_to("Mon 07:59")
@@ -165,9 +161,8 @@ test "an accepted job is only in its own subcontractor's forecast" {
     expect room.act(crew.plumber, "repair leak", "accept").status() == 204
 
     // It's still theirs if their trade changes.
-    seat = `{"name":"mill-plumber","role":"subcontractor","trades":["roofer"]}`
     if each(false, true) {
-      expect crew.manager.post("{crew.path}/crew", seat).status() == 200
+      expect crew.seat("mill-plumber", "subcontractor", ["roofer"]).status() == 200
     }
 
     go_to("Mon 12:00")

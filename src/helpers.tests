@@ -45,6 +45,10 @@ pub fn new_crew(name: Str = "mill") -> Crew {
   }
 }
 
+pub fn seat_json(name: Str, role: Str, trades: List<Text> = []) -> Text {
+  json.object().put("name", name).put("role", role).put("trades", trades).finish()
+}
+
 pub fn hire(
   manager: TestClient,
   path: Str,
@@ -53,9 +57,13 @@ pub fn hire(
   trades: List<Text> = [],
 ) -> TestClient {
   client = sign_up(name)
-  seat = json.object().put("name", name).put("role", role).put("trades", trades).finish()
-  expect manager.post("{path}/crew", seat).status() == 200
+  expect manager.post("{path}/crew", seat_json(name, role, trades)).status() == 200
   client
+}
+
+// Adds a member to the crew, or changes their seat.
+pub fn Crew.seat(self, name: Str, role: Str, trades: List<Text> = []) -> Reply {
+  @manager.post("{@path}/crew", seat_json(name, role, trades))
 }
 
 // The member id of the crew's latest arrival.

@@ -60,8 +60,7 @@ test "the manager sees when nobody on the crew can do the next job" {
     move_clock(4h)
 
     for name in ["mill-painter", "mill-inspector"] {
-      seat = json.object().put("name", name).put("role", "manager").finish()
-      expect crew.manager.post("{crew.path}/crew", seat).status() == 200
+      expect crew.seat(name, "manager").status() == 200
     }
 
     expect holdups(crew)[0]

@@ -3,8 +3,7 @@ import json { Json }
 import tasks
 import server/scenarios { Reply, kill, start }
 import ./helpers {
-  Crew, TestRoom, defect_json, go_to, label, minute, move_json, new_crew, surface_body, wall_layers,
-  with_server,
+  Crew, TestRoom, defect_json, go_to, label, minute, move_json, new_crew, wall_layers, with_server,
 }
 import ./layers { LayerSpec }
 
@@ -17,7 +16,7 @@ fn new_flat() -> Flat {
   crew = new_crew()
   (kitchen, hall) = (crew.add_room("Kitchen"), crew.add_room("Hall"))
   tile = LayerSpec { name: "tile", trade: "tiler", opening: :clean, fitting: :clean }
-  f = crew.manager.post("{hall.path}/surfaces", surface_body("F", [tile])).text_at("id")
+  f = hall.add_surface("F", [tile])
   Flat { crew, kitchen, hall, w: kitchen.add_wall("W"), f }
 }
 

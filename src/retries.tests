@@ -1,8 +1,8 @@
 // What a repeated idempotency key gets depends only on the caller's seat on that write's own site.
-import json
 import server/scenarios { Reply, TestClient }
 import ./helpers {
-  Crew, defect_json, hire, move_json, new_crew, sign_up, surface_json, weekdays_json, with_server,
+  Crew, defect_json, hire, move_json, new_crew, seat_json, sign_up, surface_json, weekdays_json,
+  with_server,
 }
 import ./state { Role }
 
@@ -16,7 +16,7 @@ data Pat { crew: Crew, client: TestClient, writes: List<Write> = [] }
 // Returns the path of Pat's seat.
 fn seat_pat(manager: TestClient, site: Str, role: Role) -> Text {
   trades: List<Text> = if role is :subcontractor { ["dryliner"] } else { [] }
-  seat = json.object().put("name", "pat").put("role", role.name).put("trades", trades).finish()
+  seat = seat_json("pat", role.name, trades)
   "{site}/crew/{manager.post("{site}/crew", seat).text_at("id")}"
 }
 
@@ -31,7 +31,7 @@ fn Pat.send(edit self, role: Role, method: Str, path: Str, body: Str = "") -> Re
 
 fn Pat.use_every_write_route(edit self) {
   (site, room) = (copy @crew.path, @crew.add_room("Kitchen"))
-  seat = @send(:manager, "POST", "{site}/crew", `{"name":"mill-painter","role":"inspector"}`)
+  seat = @send(:manager, "POST", "{site}/crew", seat_json("mill-painter", "inspector"))
   _ = @send(:manager, "DELETE", "{site}/crew/{seat.text_at("id")}")
   _ = @send(:manager, "PUT", "{site}/hours", weekdays_json)
   hall = @send(:manager, "POST", "{site}/rooms", `{"name":"Hall"}`).text_at("id")

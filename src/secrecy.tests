@@ -2,7 +2,8 @@
 import server/scenarios
 import server/two_worlds
 import ./helpers {
-  defect_json, hire, move_json, new_crew, sign_up, surface_json, weekdays_json, with_server,
+  defect_json, hire, move_json, new_crew, seat_json, sign_up, surface_json, weekdays_json,
+  with_server,
 }
 
 with scenarios
@@ -38,7 +39,7 @@ fn requests_about(ids: [Text]) -> List<(Text, Text, Text)> {
   ]
 
   writes: List<(Text, Text, Text)> = [
-    ("POST", "{site}/crew", `{"name":"mill-painter","role":"inspector"}`),
+    ("POST", "{site}/crew", seat_json("mill-painter", "inspector")),
     ("DELETE", "{site}/crew/{member}", ""),
     ("PUT", "{site}/hours", weekdays_json),
     ("POST", "{site}/rooms", `{"name":"Kitchen"}`),

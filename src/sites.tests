@@ -66,7 +66,7 @@ test "a stranger who adds someone to their own site doesn't spoil that person's 
     (crew, other) = (new_crew("mill"), new_crew("dock"))
     sender = crew.manager.with_header("idempotency-key", "k")
     first = sender.post("{crew.path}/rooms", `{"name":"Kitchen"}`)
-    seat = other.manager.post("{other.path}/crew", `{"name":"mill-manager","role":"inspector"}`)
+    seat = other.seat("mill-manager", "inspector")
     expect other.manager.delete("{other.path}/crew/{seat.text_at("id")}").status() == 204
     expect sender.post("{crew.path}/rooms", `{"name":"Kitchen"}`).body == first.body
   })
