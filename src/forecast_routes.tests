@@ -1,7 +1,7 @@
 // The ticket's cases through the routes. forecast.tests has the rest of their times.
 import server/scenarios { TestClient }
 import ./helpers {
-  Crew, TestRoom, go_to, hire, minute, new_crew, surface_json, timed_wall, weekdays_json,
+  Crew, TestRoom, go_to, hire, minute, new_crew, timed_wall, wall_with_paint, weekdays_json,
   with_server,
 }
 import ./layers { LayerSpec }
@@ -183,9 +183,8 @@ test "a manager's forecast has a room until it's clear, even if what's left take
 
     expect room.act(crew.inspector, "inspect scuff", "pass").status() == 204
     expect crew.outlook(crew.manager) == []
-    slower = surface_json("W").replace("240", "600")
     wall = crew.manager.get(room.path).text_at("surfaces.0.id")
-    expect crew.manager.put("{room.path}/surfaces/{wall}", slower).status() == 200
+    expect room.correct(wall, "W", wall_with_paint(600)).status() == 200
     expect crew.outlook(crew.manager) == [[]] and crew.outlook(crew.painter) == []
     expect minute(room.forecast(crew.manager).clear_at) == "Mon 18:00"
   })

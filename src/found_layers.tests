@@ -1,6 +1,7 @@
 // Layers that are added to a wall while it's being worked on.
+import json
 import server/scenarios { kill, move_clock, start }
-import ./helpers { TestRoom, new_crew, surface_body, wall_layers, with_server }
+import ./helpers { TestRoom, new_crew, wall_layers, with_server }
 import ./layers { LayerSpec, LayerSpecs }
 
 with scenarios
@@ -63,8 +64,8 @@ test "any other change to an opened wall's layers still waits, and it has at mos
 
     deepest = wall_layers() + List.filled_by(12, i => LayerSpec { ..insulation, name: "batt {i}" })
     expect room.correct(wall, "W", deepest).status() == 200
-    one_more = surface_body("W", deepest)
-      .replace("}]", `},{"name":"brick","trade":"mason","opening":"dusty","fitting":"dusty"}]`)
+    too_many: List<LayerSpec> = deepest + [LayerSpec { ..insulation, name: "brick" }]
+    one_more = json.object().put("name", "W").put("layers", too_many).finish()
     expect room.crew.manager.put("{room.path}/surfaces/{wall}", one_more).status() == 400
   })
 }

@@ -2,7 +2,7 @@
 import json
 import server/scenarios { Reply, TestClient, anonymous, as_user, checkpoint, move_clock }
 import ./job_views { JobView }
-import ./layers { LayerSpec, LayerSpecs }
+import ./layers { DryMinutes, LayerSpec, LayerSpecs, Mess }
 import ./main
 import ./plain_hours { on, shown }
 
@@ -86,6 +86,13 @@ pub const wall_json = """
   """
 
 pub fn wall_layers() -> LayerSpecs { json.decode<LayerSpecs>(wall_json) }
+
+// The same wall, with another description of its paint.
+pub fn wall_with_paint(dry_minutes: DryMinutes, fitting: Mess = :wet_paint) -> LayerSpecs {
+  var specs = wall_layers()
+  specs[0] = LayerSpec { ..specs[0], fitting, dry_minutes }
+  specs
+}
 
 // The same wall with working times. Those that it leaves out are an hour.
 pub fn timed_wall() -> LayerSpecs {

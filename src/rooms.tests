@@ -1,6 +1,8 @@
 import tasks
 import server/scenarios { kill, move_clock, start }
-import ./helpers { TestRoom, new_crew, surface_json, with_server }
+import ./helpers { TestRoom, new_crew, surface_json, wall_layers, wall_with_paint, with_server }
+import ./layers { LayerSpec, LayerSpecs }
+import ./names { Name }
 
 with scenarios
 
@@ -21,21 +23,31 @@ test "a room and its surfaces outlast a crash" {
   })
 }
 
+// A surface whose one layer has this JSON in that field, which a LayerSpec may not be able to hold.
+fn tiles_with(field: Str, value: Str) -> Text {
+  `{"name":"tiles","layers":[{"name":"tile","trade":"tiler","opening":"clean","fitting":"clean",`
+    + "{json.quote(field)}:{value}}]}"
+}
+
 test "a layer's working times are 1 to 2,400 minutes, and outlast a crash" {
   with_server(() => {
     crew = new_crew()
     room = crew.add_room("Kitchen")
-    path = "{room.path}/surfaces/{room.add_wall("north")}"
+    wall = room.add_wall("north")
+    path = "{room.path}/surfaces/{wall}"
     for field in ["opening_minutes", "fitting_minutes"] {
       for minutes in ["0", "2401", "1.5", "null"] {
-        body = surface_json("east").replace("240", "240,{json.quote(field)}:{minutes}")
+        body = tiles_with(field, minutes)
         expect crew.manager.post("{room.path}/surfaces", body).status() == 400
         expect crew.manager.put(path, body).status() == 400
       }
+
+      expect crew.manager.put(path, tiles_with(field, "30")).status() == 200
     }
 
-    timed = surface_json("north").replace("240", `240,"opening_minutes":1,"fitting_minutes":2400`)
-    expect crew.manager.put(path, timed).status() == 200
+    var timed = wall_layers()
+    timed[0] = LayerSpec { ..timed[0], opening_minutes: 1, fitting_minutes: 2_400 }
+    expect room.correct(wall, "north", timed).status() == 200
     kill()
     start([])
 
@@ -59,53 +71,58 @@ test "a room or a surface can't be described twice" {
   })
 }
 
+fn wall_with_board_named(name: Name) -> LayerSpecs {
+  var specs = wall_layers()
+  specs[2].name = name
+  specs
+}
+
 test "a layer's details can be corrected between jobs, and the layers once the surface is done" {
   with_server(() => {
     crew = new_crew()
     room = crew.add_room("Kitchen")
     (wall, _) = (room.add_wall("north wall"), room.add_wall("east wall"))
-    path = "{room.path}/surfaces/{wall}"
-    retraded = surface_json("north wall").replace("plasterer", "plumber")
-    relayered = surface_json("north wall").replace("board", "lath")
-    expect crew.manager.put(path, surface_json("East Wall")).text_at("error") == "name_taken"
-    expect crew.manager.put("{room.path}/surfaces/nonsense", retraded).status() == 404
+    var retraded = wall_layers()
+    retraded[1].trade = "plumber"
+    relayered = wall_with_board_named("lath")
+    expect room.correct(wall, "East Wall", wall_layers()).text_at("error") == "name_taken"
+    expect room.correct("nonsense", "north wall", retraded).status() == 404
 
     _ = room.log_defect(wall, "plaster", "crack")
-    expect crew.manager.put(path, relayered).text_at("error") == "layers_in_use"
-    expect crew.manager.put(path, retraded).status() == 200
+    expect room.correct(wall, "north wall", relayered).text_at("error") == "layers_in_use"
+    expect room.correct(wall, "north wall", retraded).status() == 200
     expect room.act(crew.plumber, "repair crack", "accept").status() == 204
-    expect crew.manager.put(path, retraded).text_at("error") == "work_under_way"
+    expect room.correct(wall, "north wall", retraded).text_at("error") == "work_under_way"
 
     expect room.act(crew.plumber, "repair crack", "finish").status() == 204
     move_clock(24h)
     expect room.act(crew.inspector, "inspect crack", "pass").status() == 204
     first_painting = room.job("restore paint").id
     room.work(crew.painter, "restore paint")
-    expect crew.manager.put(path, relayered).text_at("error") == "layers_in_use"
+    expect room.correct(wall, "north wall", relayered).text_at("error") == "layers_in_use"
 
     move_clock(4h)
-    expect crew.manager.put(path, relayered).text_at("layers.2.name") == "lath"
+    expect room.correct(wall, "north wall", relayered).text_at("layers.2.name") == "lath"
     _ = room.log_defect(wall, "lath", "rot")
     expect room.job("restore paint").id != first_painting
   })
 }
 
-// Finishes a repair to paint that was described as clean, and returns its surface's path.
-fn apply_misdescribed_paint(room: TestRoom) -> Text {
-  mistaken = surface_json("north wall").replace("wet_paint", "clean")
-  wall = room.crew.manager.post("{room.path}/surfaces", mistaken).text_at("id")
-  _ = room.log_defect(wall, "paint", "scuff")
-  room.work(room.crew.painter, "repair scuff")
-  "{room.path}/surfaces/{wall}"
+// Adds a north wall with these layers, finishes a repair to the outer one, and returns its id.
+fn TestRoom.add_touched_up_wall(self, specs: LayerSpecs) -> Text {
+  wall = @add_surface("north wall", specs)
+  _ = @log_defect(wall, specs[0].name, "scuff")
+  @work(@crew.painter, "repair scuff")
+  wall
 }
 
 test "a drying layer that's corrected to wet paint keeps dust out until it's dry" {
   with_server(() => {
     crew = new_crew()
     room = crew.add_room("Kitchen")
-    path = apply_misdescribed_paint(room)
+    wall = room.add_touched_up_wall(wall_with_paint(240, :clean))
     move_clock(1h)
-    expect crew.manager.put(path, surface_json("north wall")).status() == 200
+    expect room.correct(wall, "north wall", wall_layers()).status() == 200
     _ = room.log_defect(room.add_wall("east wall"), "pipe", "leak")
 
     move_clock(179m)
@@ -121,10 +138,10 @@ test "a drying layer can't be corrected to wet paint while dusty work is under w
   with_server(() => {
     crew = new_crew()
     room = crew.add_room("Kitchen")
-    path = apply_misdescribed_paint(room)
+    wall = room.add_touched_up_wall(wall_with_paint(240, :clean))
     _ = room.log_defect(room.add_wall("east wall"), "pipe", "leak")
     expect room.act(crew.plasterer, "open board", "accept").status() == 204
-    expect crew.manager.put(path, surface_json("north wall")).text_at("error") == "dust_under_way"
+    expect room.correct(wall, "north wall", wall_layers()).text_at("error") == "dust_under_way"
 
     is_taken_back = each(true, false)
     if is_taken_back {
@@ -133,7 +150,7 @@ test "a drying layer can't be corrected to wet paint while dusty work is under w
       move_clock(4h)
     }
 
-    expect crew.manager.put(path, surface_json("north wall")).status() == 200
+    expect room.correct(wall, "north wall", wall_layers()).status() == 200
     expect room.job("open board").status
       == if is_taken_back { "waits_for_wet_paint" } else { "under_way" }
   })
@@ -143,11 +160,11 @@ test "when paint is corrected just as dusty work is accepted, only one of them s
   with_server(() => {
     crew = new_crew()
     room = crew.add_room("Kitchen")
-    path = apply_misdescribed_paint(room)
+    wall = room.add_touched_up_wall(wall_with_paint(240, :clean))
     _ = room.log_defect(room.add_wall("east wall"), "pipe", "leak")
     opening = room.job_path("open board")
     statuses = simulate(only: [], () => tasks.map_index(2, i => if i == 0 {
-      crew.manager.put(path, surface_json("north wall")).status()
+      room.correct(wall, "north wall", wall_layers()).status()
     } else {
       crew.plasterer.post("{opening}/accept", "").status()
     }))
@@ -160,14 +177,9 @@ test "paint whose drying time is corrected stays wet for that long, from when it
   with_server(() => {
     crew = new_crew()
     room = crew.add_room("Kitchen")
-    mistake = each(`"clean"`, `"wet_paint","dry_minutes":24`)
-    mistaken = surface_json("north wall").replace(`"wet_paint","dry_minutes":240`, mistake)
-    wall = crew.manager.post("{room.path}/surfaces", mistaken).text_at("id")
-    _ = room.log_defect(wall, "paint", "scuff")
-    room.work(crew.painter, "repair scuff")
+    wall = room.add_touched_up_wall(each(wall_with_paint(0, :clean), wall_with_paint(24)))
     move_clock(1h)
-    expect crew.manager.put("{room.path}/surfaces/{wall}", surface_json("north wall")).status()
-      == 200
+    expect room.correct(wall, "north wall", wall_layers()).status() == 200
     _ = room.log_defect(room.add_wall("east wall"), "pipe", "leak")
 
     move_clock(179m)
@@ -179,35 +191,38 @@ test "paint whose drying time is corrected stays wet for that long, from when it
   })
 }
 
-test "fresh paint is still known to be wet when its corrections also rename or add a layer" {
+// A surface's only layer, described as one that needs no drying.
+fn clean_coat(name: Name) -> LayerSpecs {
+  [LayerSpec { name, trade: "painter", opening: :not_needed, fitting: :clean }]
+}
+
+fn TestRoom.expect_dust_to_wait_four_hours(self) {
+  _ = @log_defect(@add_wall("east wall"), "pipe", "leak")
+  move_clock(239m)
+  expect @job("open board").status == "waits_for_wet_paint"
+  move_clock(1m)
+  expect @job("open board").status == "offered"
+}
+
+test "fresh paint is still known to be wet when its correction also adds layers" {
   with_server(() => {
-    crew = new_crew()
-    room = crew.add_room("Kitchen")
-    name = each("paint", "top coat")
-    coat = json.object()
-      .put("name", name)
-      .put("trade", "painter")
-      .put("opening", "not_needed")
-      .put("fitting", "clean")
-      .finish()
-    mistaken = `{"name":"north wall","layers":[` + coat + "]}"
-    wall = crew.manager.post("{room.path}/surfaces", mistaken).text_at("id")
-    _ = room.log_defect(wall, name, "scuff")
-    room.work(crew.painter, "repair scuff")
-    expect room.act(crew.inspector, "inspect scuff", "pass").status() == 204
-    path = "{room.path}/surfaces/{wall}"
-    if name != "paint" {
-      expect crew.manager.put(path, surface_json("north wall")).text_at("error") == "layers_unclear"
-      expect crew.manager.put(path, mistaken.replace(name, "paint")).status() == 200
-    }
+    room = new_crew().add_room("Kitchen")
+    wall = room.add_touched_up_wall(clean_coat("paint"))
+    expect room.act(room.crew.inspector, "inspect scuff", "pass").status() == 204
+    expect room.correct(wall, "north wall", wall_layers()).status() == 200
+    room.expect_dust_to_wait_four_hours()
+  })
+}
 
-    expect crew.manager.put(path, surface_json("north wall")).status() == 200
-    _ = room.log_defect(room.add_wall("east wall"), "pipe", "leak")
-
-    move_clock(239m)
-    expect room.job("open board").status == "waits_for_wet_paint"
-    move_clock(1m)
-    expect room.job("open board").status == "offered"
+test "fresh paint is still known to be wet when it's renamed, and layers are added in a second step" {
+  with_server(() => {
+    room = new_crew().add_room("Kitchen")
+    wall = room.add_touched_up_wall(clean_coat("top coat"))
+    expect room.act(room.crew.inspector, "inspect scuff", "pass").status() == 204
+    expect room.correct(wall, "north wall", wall_layers()).text_at("error") == "layers_unclear"
+    expect room.correct(wall, "north wall", clean_coat("paint")).status() == 200
+    expect room.correct(wall, "north wall", wall_layers()).status() == 200
+    room.expect_dust_to_wait_four_hours()
   })
 }
 
@@ -215,13 +230,10 @@ test "a slip in a correction can be undone, but not to less than the time that p
   with_server(() => {
     crew = new_crew()
     room = crew.add_room("Kitchen")
-    wall = room.add_wall("north wall")
-    _ = room.log_defect(wall, "paint", "scuff")
-    room.work(crew.painter, "repair scuff")
+    wall = room.add_touched_up_wall(wall_layers())
     _ = room.log_defect(room.add_wall("east wall"), "pipe", "leak")
-    for minutes in ["24000", "24"] {
-      corrected = surface_json("north wall").replace("240", minutes)
-      expect crew.manager.put("{room.path}/surfaces/{wall}", corrected).status() == 200
+    for minutes in [24_000, 24] {
+      expect room.correct(wall, "north wall", wall_with_paint(minutes)).status() == 200
     }
 
     move_clock(239m)
@@ -239,8 +251,8 @@ test "an offer from before the layers were replaced can't be accepted afterward"
     leak = room.log_defect(wall, "pipe", "leak")
     old_offer = room.job_path("open board")
     expect crew.inspector.post("{room.path}/defects/{leak}/withdraw", "").status() == 204
-    relayered = surface_json("north wall").replace("board", "marble")
-    expect crew.manager.put("{room.path}/surfaces/{wall}", relayered).status() == 200
+    relayered = wall_with_board_named("marble")
+    expect room.correct(wall, "north wall", relayered).status() == 200
 
     _ = room.log_defect(wall, "pipe", "rattle")
     expect crew.plasterer.post("{old_offer}/accept", "").status() == 404

@@ -3,7 +3,7 @@ import server/rules
 import server/saved_state
 import server/scenarios { kill, run_command, start }
 import ./forecast { Forecast }
-import ./helpers { go_to, move_json, new_crew, wall_layers }
+import ./helpers { go_to, move_json, new_crew, wall_layers, wall_with_paint }
 import ./hours { all_hours }
 import ./layers { LayerSpec }
 import ./main
@@ -239,9 +239,7 @@ test "that wait does follow the painted surface" {
   var (kitchen, hall) = painted_kitchen_and_hall(is_accepted)
 
   // Its own layers then say that it's dry.
-  var quick = wall_layers()
-  quick[paint].dry_minutes = 1
-  kitchen.room.redescribe_surface("north", "north", quick, true, kitchen.now)
+  kitchen.room.redescribe_surface("north", "north", wall_with_paint(1), true, kitchen.now)
   if is_accepted {
     expect kitchen.room.move_surface("north", edit hall.room, hall.now) fails :dust_under_way
   } else {
@@ -293,9 +291,7 @@ test "through the routes, that wait follows the painted surface alone" with scen
     kitchen.work(crew.painter, "repair scuff")
 
     // A's own layers now say that it's dry, and V has had a defect but no work.
-    var quick = wall_layers()
-    quick[paint].dry_minutes = 1
-    expect kitchen.correct(a, "A", quick, backdate: true).status() == 200
+    expect kitchen.correct(a, "A", wall_with_paint(1), backdate: true).status() == 200
     leak = kitchen.log_defect(v, "pipe", "leak")
     expect crew.inspector.post("{kitchen.path}/defects/{leak}/withdraw", "").status() == 204
     kill()
