@@ -1,4 +1,4 @@
-// The ticket's cases, on the planner itself and to the microsecond.
+// Forecasts that were worked out by hand, checked on the planner itself and to the microsecond.
 import json
 import ./helpers { timed_wall, weekdays_json }
 import ./hours { all_hours }

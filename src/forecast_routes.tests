@@ -1,4 +1,4 @@
-// The ticket's cases through the routes. forecast.tests has the rest of their times.
+// What each person is shown of a forecast. forecast.tests has more on the times themselves.
 import server/scenarios { TestClient }
 import ./helpers {
   Crew, TestRoom, go_to, hire, minute, new_crew, timed_wall, wall_with_paint, weekdays_json,

@@ -1,4 +1,4 @@
-// Moving a surface to another room: the ticket's cases, and then dust, paint and races.
+// Moving a surface to another room: what goes with it, when that's refused, and races.
 import json { Json }
 import tasks
 import server/scenarios { Reply, kill, start }

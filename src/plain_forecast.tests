@@ -1,5 +1,5 @@
-// A forecast in the ticket's own words, made by watching a plain record half an hour at a time. So
-// every time that it's given has to be on the half hour.
+// A forecast by the rules in README.md and NOTES.md, made by watching a plain record half an hour
+// at a time. So every time that it's given has to be on the half hour.
 import ./hours { Hours }
 import ./plain_hours { is_within }
 import ./record { Chore, Record }

@@ -101,7 +101,7 @@ test "a manager sets a site's hours, which its crew can read after a crash" {
   })
 }
 
-test "any other hours get a 400" {
+test "hours that are malformed or out of range get a 400" {
   with_server(() => {
     crew = new_crew()
     changes: List<(Text, Text)> = [
