@@ -1,7 +1,9 @@
 // Corrections to a surface's list of layers: when they're allowed, and what they keep.
 import json
 import server/scenarios { kill, move_clock, start }
-import ./helpers { TestRoom, floor_layers, go_to, hire, minute, new_crew, wall_layers, with_server }
+import ./helpers {
+  TestRoom, defect_json, floor_layers, go_to, hire, minute, new_crew, wall_layers, with_server,
+}
 import ./layers { LayerSpec, LayerSpecs }
 import ./names { Name }
 
@@ -241,6 +243,41 @@ test "a renamed layer dries from its own time of application" {
     specs[0].dry_minutes = 240
     expect room.correct(floor, "F", specs, each(false, true)).status() == 200
     expect room.clear_at() == "Mon 14:00"
+  })
+}
+
+test "a reordered layer keeps its own time of application" {
+  with_server(() => {
+    (room, floor) = repaired_floor()
+    var specs = layers_named(["screed", "tile"])
+    expect room.correct(floor, "F", specs).status() == 200
+    expect room.clear_at() == "Mon 11:00"
+    specs[1].dry_minutes = 240
+    expect room.correct(floor, "F", specs).status() == 200
+    expect room.clear_at() == "Mon 14:00"
+  })
+}
+
+test "a layer that's only respelled keeps its jobs, and a closed defect keeps the name it had" {
+  with_server(() => {
+    (room, floor) = new_floor()
+    crew = room.crew
+    _ = room.log_defect(floor, "tile", "chip")
+    ids = room.jobs().map(job => job.id)
+    var specs = floor_layers()
+    specs[0].name = "TILE"
+    expect room.correct(floor, "F", specs).status() == 200
+    expect room.jobs().map(job => job.id) == ids
+    expect room.jobs().map(job => "{job.kind} {job.layer}") == ["repair TILE", "inspect TILE"]
+
+    room.work(hire(crew.manager, crew.path, "tim", "subcontractor", ["tiler"]), "repair chip")
+    expect room.act(crew.inspector, "inspect chip", "pass").status() == 204
+    specs[0].name = "slate"
+    expect room.correct(floor, "F", specs).status() == 200
+    listed = crew.manager.get("{room.path}/defects")
+    expect listed.text_at("items.0.layer") == "tile"
+      and listed.text_at("items.0.status") == "passed"
+    expect room.send_defects([defect_json(floor, "tile", "crack")]).status() == 400
   })
 }
 

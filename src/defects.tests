@@ -1,6 +1,6 @@
 import tasks
 import server/scenarios { move_clock }
-import ./helpers { defect_json, new_crew, with_server }
+import ./helpers { defect_json, floor_layers, hire, label, new_crew, with_server }
 
 with scenarios
 
@@ -157,6 +157,39 @@ test "a failed inspection that blames a deeper layer has the wall opened down to
     ]
     expect room.job("repair stain").trade == "plumber"
     expect crew.manager.get("{room.path}/defects").text_at("items.0.layer") == "pipe"
+  })
+}
+
+test "a failed inspection that blames an outer layer has the wall closed up to it" {
+  with_server(() => {
+    crew = new_crew()
+    room = crew.add_room("Kitchen")
+    _ = room.log_defect(room.add_wall("W"), "pipe", "leak")
+    room.work(crew.plasterer, "open board")
+    room.work(crew.plumber, "repair leak")
+    blame = `{"note":"damp","layer":"plaster"}`
+    expect room.act(crew.inspector, "inspect leak", "fail", blame).status() == 204
+
+    expect room.jobs().map(job => "{job.kind} {job.layer}")
+      == ["restore board", "restore plaster", "repair plaster", "inspect plaster", "restore paint"]
+    expect room.jobs().filter(job => job.status == "offered").map(job => label(job))
+      == ["restore board"]
+    expect room.job("repair leak").trade == "plasterer"
+  })
+}
+
+test "a subcontractor may pass their own repair only once they've been made an inspector" {
+  with_server(() => {
+    crew = new_crew()
+    room = crew.add_room("Kitchen")
+    tiler = hire(crew.manager, crew.path, "tim", "subcontractor", ["tiler"])
+    _ = room.log_defect(room.add_surface("F", floor_layers()), "tile", "chip")
+    room.work(tiler, "repair chip")
+    expect room.act(tiler, "inspect chip", "pass").status() == 403
+
+    id = crew.seat("tim", "inspector").text_at("id")
+    expect room.act(tiler, "inspect chip", "pass").status() == 204
+    expect crew.manager.get("{room.path}/defects").text_at("items.0.last_inspection.by") == id
   })
 }
 

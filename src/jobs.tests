@@ -128,3 +128,21 @@ test "a job stays booked when its subcontractor leaves, until a manager takes it
     expect room.job("repair scuff").status == "offered"
   })
 }
+
+test "an opening that's given back as started is offered again, and its wall has to be restored" {
+  with_server(() => {
+    crew = new_crew()
+    room = crew.add_room("Kitchen")
+    leak = room.log_defect(room.add_wall("W"), "pipe", "leak")
+    id = room.job("open board").id
+    expect room.act(crew.plasterer, "open board", "accept").status() == 204
+    expect room.act(crew.plasterer, "open board", "give-back", `{"started":true}`).status() == 204
+
+    shown = crew.manager.get(room.path)
+    expect List.filled_by(4, depth => shown.text_at("surfaces.0.layers.{depth}.condition"))
+      == ["removed", "removed", "damaged", "intact"]
+    expect room.job("open board").status == "offered" and room.job("open board").id == id
+    expect crew.inspector.post("{room.path}/defects/{leak}/withdraw", "").status() == 204
+    expect room.labels() == ["restore board", "restore plaster", "restore paint"]
+  })
+}

@@ -87,3 +87,7 @@ test "no sequence of requests breaks a rule or causes a panic" (seed: request_se
   set_time_limit(3m)
   request_search.run(with_server, seed, set_up_customer)
 }
+
+test "the health check needs no token" {
+  with_server(() => { expect anonymous().get("/healthz").status() == 200 })
+}

@@ -178,6 +178,29 @@ test "a move can give a room its 500th open defect, but no more" {
   })
 }
 
+test "a move is refused for its name, then for its open defects, and then for dust" {
+  with_server(() => {
+    flat = new_flat()
+    Flat { crew, kitchen, hall, w, .. } = flat
+    _ = kitchen.log_defect(w, "paint", "scuff")
+    kitchen.work(crew.painter, "repair scuff")
+    namesake = hall.add_wall("w")
+    for list in List.filled(499, defect_json(namesake, "board", "hole")).chunks(200) {
+      expect hall.send_defects(list).status() == 201
+    }
+
+    last = hall.log_defect(namesake, "board", "dent")
+    expect hall.act(crew.plasterer, "repair hole", "accept").status() == 204
+    flat.expect_refusal("name_taken")
+    expect kitchen.correct(w, "V", wall_layers()).status() == 200
+    flat.expect_refusal("over_quota")
+    expect crew.inspector.post("{hall.path}/defects/{last}/withdraw", "").status() == 204
+    flat.expect_refusal("dust_under_way")
+    expect hall.act(crew.plasterer, "repair hole", "give-back", `{"started":false}`).status() == 204
+    expect flat.move_w().status() == 200
+  })
+}
+
 test "only a manager moves a surface, and only to a room of its own site" {
   with_server(() => {
     flat = new_flat()

@@ -69,3 +69,17 @@ test "a room or a surface can't be described twice" {
     _ = new_crew("dock").add_room("Kitchen")
   })
 }
+
+test "a page has 50 rooms, unless a limit of 1 to 200 is given" {
+  with_server(() => {
+    crew = new_crew()
+    for number in 0..51 { _ = crew.add_room("room {number}") }
+    first = crew.manager.get("{crew.path}/rooms")
+    second = crew.manager.get("{crew.path}/rooms?from={first.text_at("next")}")
+    expect (first.int_at("items.size"), second.int_at("items.size")) == (50, 1)
+    expect second.json_at("next") == "null"
+    for (limit, status) in [(0, 400), (1, 200), (200, 200), (201, 400)] {
+      expect crew.manager.get("{crew.path}/rooms?limit={limit}").status() == status
+    }
+  })
+}
