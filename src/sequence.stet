@@ -2,7 +2,7 @@
 //
 // No list of jobs is stored. A surface records the condition of its layers and its open defects,
 // and `plan` derives the remaining work from those, so any change to them rebuilds the sequence.
-part progress
+part drying, corrections, progress
 
 import server/store
 import ./layers { LayerSpec, LayerSpecs, Mess }
@@ -28,30 +28,9 @@ fn Layer.needs_opening(self) -> Bool {
   @condition is not :removed and @spec.opening is not :not_needed
 }
 
-fn Layer.is_dropped_by(self, specs: LayerSpecs) -> Bool {
-  not specs.any(spec => names.same(spec.name, @spec.name))
-}
-
 fn Layer.remove(edit self) {
   @condition = :removed
   @applied_at = none
-}
-
-fn Layer.wet_until(self) -> Moment {
-  applied_at = @applied_at else return @dry_at
-  max(@dry_at, applied_at + 1m * @spec.dry_minutes)
-}
-
-// It hasn't had all of its drying time, as that was when it was applied or as it's described now.
-pub spec fn Layer.is_wet(self, at: Moment) -> Bool {
-  at < @dry_at or (@applied_at is some(applied_at) and at < applied_at + 1m * @spec.dry_minutes)
-}
-
-// It's wet, and is described as paint, or was when it was applied.
-pub spec fn Layer.is_wet_paint(self, at: Moment) -> Bool {
-  was_worked_on = @applied_at is not none or @dry_at != Moment.epoch()
-  (@spec.fitting is :wet_paint and was_worked_on and @is_wet(at))
-    or (@paint_dry_at is some(dry_at) and at < dry_at)
 }
 
 // A defect that awaits repair, or inspection if it `is_repaired`. `depth` is the layer that it's
@@ -132,44 +111,6 @@ pub spec fn Surface.is_as_disturbed_as(self, before: Surface) -> Bool {
   }
 }
 
-// Each layer keeps the waits that it was applied with, and its time of application until it's gone.
-pub spec fn Surface.dries_no_sooner_than(self, before: Surface) -> Bool {
-  @layers.size >= before.layers.size and every depth, was in before.layers {
-    @layers[depth].dry_at >= was.dry_at
-      and if was.paint_dry_at is some(then) {
-        @layers[depth].paint_dry_at is some(latest) and latest >= then
-      }
-      and if was.applied_at is some(then) {
-        @layers[depth].condition is :removed
-          or (@layers[depth].applied_at is some(latest) and latest >= then)
-      }
-  }
-}
-
-// Each layer keeps its time of application, or else its wait if that time isn't known. Backdating
-// only cuts that wait down to a whole drying time.
-pub spec fn Surface.dries_from_same_times_as(self, before: Surface, backdated_at: Moment?) -> Bool {
-  @layers.size >= before.layers.size and every depth, was in before.layers {
-    layer = @layers[depth]
-    layer.has_time_of(was, backdated_at)
-      and if was.applied_at is none {
-        layer.dry_at == match backdated_at {
-          some(now) => min(was.dry_at, now + 1m * layer.spec.dry_minutes)
-          none => was.dry_at
-        }
-      }
-  }
-}
-
-// It has that layer's time of application, unless backdating found that time still to come.
-spec fn Layer.has_time_of(self, was: Layer, backdated_at: Moment?) -> Bool {
-  if was.applied_at is some(then) and backdated_at is some(now) and now < then {
-    @applied_at == now
-  } else {
-    @applied_at == was.applied_at
-  }
-}
-
 // What this task does to the layers, whether it's finished or only begun. It disturbs all that's
 // over it, and nothing beneath it. What it applies has to dry.
 pub spec fn Surface.shows_work(
@@ -222,162 +163,6 @@ pub spec fn Surface.shows_repair(self, before: Surface, task: Task, is_finished:
 
 pub fn Surface.new(name: Name, specs: LayerSpecs) -> Surface {
   Surface { name, layers: specs.map(spec => Layer { spec }), was_applied: false }
-}
-
-// Whether `specs` has all of its layers, by name and in order, and any others only beneath them.
-pub fn Surface.is_kept_by(self, specs: LayerSpecs) -> Bool {
-  specs.size >= @layers.size
-    and every depth, layer in @layers { names.same(specs[depth].name, layer.spec.name) }
-}
-
-// Whether `specs` has as many layers, and each new name stands where a dropped one stood.
-fn Surface.is_renamed_by(self, specs: LayerSpecs) -> Bool {
-  specs.size == @layers.size and every depth, spec in specs {
-    @depth_of(spec.name) is not none or @layers[depth].is_dropped_by(specs)
-  }
-}
-
-// Whether a new name in `specs` may or may not stand for a dropped layer that has been applied.
-pub fn Surface.is_unclear_in(self, specs: LayerSpecs) -> Bool {
-  not @is_kept_by(specs)
-    and @layers.any(layer => layer.applied_at is not none and layer.is_dropped_by(specs))
-    and specs.any(spec => @depth_of(spec.name) is none)
-    and not @is_renamed_by(specs)
-}
-
-// Corrects the description. While there's work left, the layers that it has must stay in place.
-pub fn Surface.redescribe(edit self, name: Name, specs: LayerSpecs) {
-  require @is_kept_by(specs) or not @has_work_left(), not @is_unclear_in(specs)
-  claim @is_described_as(specs)
-  claim if (old self).is_kept_by(specs) {
-    @dries_no_sooner_than(old self)
-      and @dries_from_same_times_as(old self, none)
-      and @only_adds_sound_layers_to(old self)
-  } else {
-    @keeps_own_times_of(old self, none)
-  }
-
-  // So no job of a new layer gets the id of an old one, even one that was never done.
-  claim every depth, layer in @layers {
-    if depth >= old @layers.size or not (old self).is_kept_by(specs) {
-      every was in old @layers {
-        layer.times_opened > was.times_opened and layer.times_restored > was.times_restored
-      }
-    }
-  }
-
-  @name = name
-  @was_applied = @may_have_been_applied()  // The new layers may no longer show it.
-  is_kept = @is_kept_by(specs)
-  is_renamed = not is_kept and @is_renamed_by(specs)
-  last_round = @layers.map(layer => max(layer.times_opened, layer.times_restored)).max()
-    else panic("a surface has a layer")
-  @layers = List.filled_by(specs.size, depth => if is_kept and depth < @layers.size {
-    Layer { ..@layers[depth], spec: specs[depth] }
-  } else {
-    Layer {
-      spec: specs[depth],
-      applied_at: if is_kept { none } else { @last_applied(specs[depth].name, depth, is_renamed) },
-      times_opened: last_round + 1,
-      times_restored: last_round + 1,
-    }
-  })
-}
-
-// Its defects, and its old layers' conditions and rounds, are as they were. Any new layers are
-// intact, and have never been applied.
-pub spec fn Surface.only_adds_sound_layers_to(self, before: Surface) -> Bool {
-  @defects == before.defects
-    and @layers.size >= before.layers.size
-    and every depth, layer in @layers {
-      if before.layers.get(depth) is some(was) {
-        layer.condition == was.condition
-          and layer.times_opened == was.times_opened
-          and layer.times_restored == was.times_restored
-      } else {
-        layer.condition is :intact and layer.applied_at is none and layer.dry_at <= Moment.epoch()
-      }
-    }
-}
-
-// No layer has another's time of application, or has lost its own. A new name has the time of the
-// dropped layer whose place it took, or else has none, and then no time was dropped.
-pub spec fn Surface.keeps_own_times_of(self, before: Surface, backdated_at: Moment?) -> Bool {
-  every depth, layer in @layers {
-    if before.depth_of(layer.spec.name) is some(was_at) {
-      layer.has_time_of(before.layers[was_at], backdated_at)
-    } else {
-      (@layers.size == before.layers.size
-          and @has_dropped(before.layers[depth])
-          and layer.has_time_of(before.layers[depth], backdated_at))
-        or (layer.applied_at is none
-          and every was in before.layers { was.applied_at is none or not @has_dropped(was) })
-    }
-  }
-}
-
-spec fn Surface.has_dropped(self, was: Layer) -> Bool {
-  every layer in @layers { not names.same(layer.spec.name, was.spec.name) }
-}
-
-pub spec fn Surface.is_described_as(self, specs: [LayerSpec]) -> Bool {
-  @layers.size == specs.size and every depth, spec in specs { @layers[depth].spec == spec }
-}
-
-// Counts each layer as having had its present description when it was last applied, which can't
-// have been after `now`, whatever a wrong clock said.
-pub fn Surface.backdate(edit self, now: Moment) {
-  claim @is_backdated() and @dries_in_time_from(now) and @dries_from_same_times_as(old self, now)
-  claim @defects == old @defects and @layers.size == old @layers.size
-  claim every depth, was in old @layers {
-    Layer { applied_at, dry_at, paint_dry_at, .. } = @layers[depth]
-    @layers[depth] == Layer { ..was, applied_at, dry_at, paint_dry_at }
-  }
-
-  // It makes no paint wet.
-  claim every at: Moment {
-    if at >= now and (old self).has_dry_paint(now) {
-      every layer in @layers { not layer.is_wet_paint(at) }
-    }
-  }
-
-  for edit layer in @layers {
-    drying_time = 1m * layer.spec.dry_minutes
-    layer.applied_at = layer.applied_at.map(then => min(then, now))
-    layer.dry_at = match layer.applied_at {
-      some(then) => then + drying_time
-      none => min(layer.dry_at, now + drying_time)
-    }
-
-    layer.paint_dry_at = if layer.spec.fitting is :wet_paint { layer.dry_at } else { none }
-  }
-}
-
-// Each layer waits for just the time that's described, and only keeps dust out if it's called
-// paint.
-pub spec fn Surface.is_backdated(self) -> Bool {
-  every layer in @layers {
-    (if layer.applied_at is some(then) { layer.dry_at == then + 1m * layer.spec.dry_minutes })
-      and if layer.spec.fitting is :wet_paint {
-        layer.paint_dry_at == layer.dry_at
-      } else {
-        layer.paint_dry_at is none
-      }
-  }
-}
-
-// No layer waits, or keeps dust out, for longer than its drying time from then.
-pub spec fn Surface.dries_in_time_from(self, start: Moment) -> Bool {
-  every layer in @layers {
-    end = start + 1m * layer.spec.dry_minutes
-    not layer.is_wet(end) and not layer.is_wet_paint(end)
-  }
-}
-
-// When the layer that a correction puts at this depth was applied, under that name or its old one.
-fn Surface.last_applied(self, layer_name: Str, depth: Size, is_renamed: Bool) -> Moment? {
-  if @depth_of(layer_name) is some(was_at) { return @layers[was_at].applied_at }
-  if is_renamed { @layers[depth].applied_at } else { none }
 }
 
 pub fn Surface.depth_of(self, layer_name: Str) -> Size? {
@@ -575,59 +360,6 @@ pub fn Surface.may_have_been_applied(self) -> Bool {
   @was_applied
     else (@layers.any(layer => layer.dry_at != Moment.epoch())
       or @layers.all(layer => layer.times_restored > 0))
-}
-
-// When its last layer dried, or will.
-pub fn Surface.dry_at(self) -> Moment {
-  @layers.map(layer => layer.wet_until()).max() else panic("a surface has a layer")
-}
-
-// No layer that's described as paint is wet.
-pub spec fn Surface.has_dry_paint(self, at: Moment) -> Bool {
-  every layer in @layers { not (layer.spec.fitting is :wet_paint and layer.is_wet(at)) }
-}
-
-// Returns when its last layer of paint will be dry, or none if none is wet now.
-pub fn Surface.paint_wet_until(self, now: Moment) -> Moment? {
-  claim if result is some(dry_at) {
-    now < dry_at and any layer in @layers {
-      layer.is_wet_paint(now) or (layer.spec.fitting is :wet_paint and layer.is_wet(now))
-    }
-  }
-
-  claim if result is none { @has_dry_paint(now) }
-  claim every layer in @layers {
-    if layer.is_wet_paint(now) { result is some(dry_at) and not layer.is_wet_paint(dry_at) }
-  }
-
-  var until = now
-  for layer in @layers {
-    until = max(until, layer.paint_dry_at else now)
-    if layer.spec.fitting is :wet_paint { until = max(until, layer.wet_until()) }
-  }
-
-  if until > now { until } else { none }
-}
-
-// Returns when the surface will be dry enough for this task, or none if it is now. A repair doesn't
-// wait for its own layer, so that a trade can do all of its work there in one visit.
-pub fn Surface.drying_until(self, task: Task, now: Moment) -> Moment? {
-  claim (result is none) == @is_dry_for(task, now)
-  claim if result is some(dry_at) { @is_dry_for(task, dry_at) }
-
-  var until = now
-  for depth, layer in @layers {
-    if task.step is :repair(_) and depth == task.depth { continue }
-    until = max(until, layer.wet_until())
-  }
-
-  if until > now { until } else { none }
-}
-
-pub spec fn Surface.is_dry_for(self, task: Task, now: Moment) -> Bool {
-  every depth, layer in @layers {
-    not layer.is_wet(now) or (task.step is :repair(_) and depth == task.depth)
-  }
 }
 
 // Records that a trade has done this task.
