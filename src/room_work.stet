@@ -80,7 +80,6 @@ pub fn Job.is_for(self, trades: NameSet) -> Bool { @trade is some(needed) and tr
 // then opens its layer again.
 pub fn Room.finish(edit self, job_id: Str, by: Str, now: Moment) {
   claim if succeeds { (old self).booking(job_id)?.by == by }
-  claim if succeeds { @waits_for_paint_of(old self, job_id, now) }
   claim if succeeds { @shows_work_of(old self, job_id, true, now) }
   claim if succeeds {
     @bookings == (old @bookings).filter(booking => booking.job != job_id)
@@ -97,7 +96,6 @@ pub fn Room.finish(edit self, job_id: Str, by: Str, now: Moment) {
 // Puts an accepted job back among those to be offered. If it was started, its layer is left damaged
 // and what was applied has to dry.
 pub fn Room.give_back(edit self, job_id: Str, was_started: Bool, now: Moment) {
-  claim if succeeds and was_started { @waits_for_paint_of(old self, job_id, now) }
   claim if succeeds and was_started { @shows_work_of(old self, job_id, false, now) }
   claim if not was_started { identical(@surfaces, old @surfaces) }
   claim if succeeds {
@@ -182,16 +180,4 @@ spec fn Room.shows_work_of(
           surface == was
         }
     }
-}
-
-// If that job was painting, its layer now counts as wet paint for at least its drying time.
-spec fn Room.waits_for_paint_of(self, before: Room, job_id: Str, now: Moment) -> Bool {
-  if before.knows_its_messes()
-      and before.booking(job_id) is some(booking)
-      and booking.mess is :wet_paint {
-    @surfaces.get(booking.surface) is some(surface)
-      and surface.layers.get(booking.task.depth) is some(layer)
-      and layer.paint_dry_at is some(dry_at)
-      and dry_at >= now + 1m * layer.spec.dry_minutes
-  }
 }
