@@ -56,7 +56,7 @@ fn Building.withdraw_fault(edit self, edit rng: Rng) {
 fn Building.correct_wall(edit self, edit rng: Rng) {
   wall = copy (rng.choice(@record.walls.keys()) else return)
   (specs, backdate) = (@record.random_correction(wall, edit rng), rng.below(3) == 0)
-  refusal = refusal_of(() => @room.redescribe_surface(wall, wall, specs, backdate, @record.now))
+  refusal = refusal_of(() => @room.correct_surface(wall, wall, specs, backdate, @record.now))
   expected = @record.correct(wall, specs, backdate)
   expect refusal == expected
 }
@@ -219,7 +219,7 @@ test "once a wrong clock is put right, backdating every wall lets the work go on
   while building.in_hand.pop() is some(job) { building.give_back_untouched(job) }
   for wall, coats in copy building.record.walls {
     specs: LayerSpecs = coats.map(coat => coat.spec)
-    building.room.redescribe_surface(wall, wall, specs, true, now)
+    building.room.correct_surface(wall, wall, specs, true, now)
     refusal = building.record.correct(wall, specs, true)
     expect refusal is none
 

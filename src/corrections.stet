@@ -27,7 +27,7 @@ fn Layer.is_dropped_by(self, specs: LayerSpecs) -> Bool {
 }
 
 // Corrects the description. While there's work left, the layers that it has must stay in place.
-pub fn Surface.redescribe(edit self, name: Name, specs: LayerSpecs) {
+pub fn Surface.correct(edit self, name: Name, specs: LayerSpecs) {
   require @is_kept_by(specs) or not @has_work_left(), not @is_unclear_in(specs)
   claim @is_described_as(specs)
   claim if (old self).is_kept_by(specs) {

@@ -125,10 +125,10 @@ test "paint that's already drying holds up dust, for less time once it's backdat
   expect before.last() == "clear: Wed 16:30"
 
   quick = LayerSpec { ..timed_wall()[paint], dry_minutes: 60 }
-  room.redescribe_surface("A", "A", [quick], false, on("Mon 10:00"))
+  room.correct_surface("A", "A", [quick], false, on("Mon 10:00"))
   expect lines(room, "Mon 10:00") == before
 
-  room.redescribe_surface("A", "A", [quick], true, on("Mon 10:00"))
+  room.correct_surface("A", "A", [quick], true, on("Mon 10:00"))
   after = lines(room, "Mon 10:00")
   expect after[..2]
     == ["scuff-inspect-0: Mon 10:30 to Mon 10:30", "W-open-2-0: Mon 10:30 to Mon 11:00"]

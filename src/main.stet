@@ -48,7 +48,7 @@ claim before Room.add_surface(_, _, _, _) inside Database.write {
   access.admit(action: :manage) returned _
 }
 
-claim before Room.redescribe_surface(_, _, _, _, _, _) inside Database.write {
+claim before Room.correct_surface(_, _, _, _, _, _) inside Database.write {
   access.admit(action: :manage) returned _
 }
 

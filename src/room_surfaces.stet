@@ -18,7 +18,7 @@ fn Room.has_surface_named(self, name: Str) -> Bool {
 }
 
 // An accepted job keeps the terms that it was offered on, so this waits until there's none.
-pub fn Room.redescribe_surface(
+pub fn Room.correct_surface(
   edit self,
   id: Str,
   name: Name,
@@ -67,7 +67,7 @@ pub fn Room.redescribe_surface(
   var corrected = copy surface
 
   // allow(slow-guard): a surface has at most 16 layers.
-  corrected.redescribe(name, specs)
+  corrected.correct(name, specs)
 
   // A layer may have turned out to be paint, or to be slower to dry.
   if @has_booked(:dusty) and corrected.paint_wet_until(now) is not none {

@@ -18,7 +18,7 @@ pub fn add_routes(edit router: http.Router<Text>) {
   router.read("GET /sites/:site/rooms", list)
   router.read("GET /sites/:site/rooms/:room", show)
   router.write("POST /sites/:site/rooms/:room/surfaces", add_surface)
-  router.write("PUT /sites/:site/rooms/:room/surfaces/:surface", redescribe_surface)
+  router.write("PUT /sites/:site/rooms/:room/surfaces/:surface", correct_surface)
   router.write("POST /sites/:site/rooms/:room/surfaces/:surface/move", move_surface)
 }
 
@@ -132,7 +132,7 @@ fn add_surface(
 // coats.
 data Correction is Json { name: Name, layers: LayerSpecs, backdate: Bool = false }
 
-fn redescribe_surface(
+fn correct_surface(
   caller: SignedIn<Text>,
   request: Request,
   site: Str,
@@ -143,7 +143,7 @@ fn redescribe_surface(
   access.write(request, caller, site, (state, tx) => {
     viewer = access.admit(state, caller, site, :manage)
     change(edit state, viewer, room, edited => {
-      edited.redescribe_surface(surface, new.name, new.layers, new.backdate, tx.now)
+      edited.correct_surface(surface, new.name, new.layers, new.backdate, tx.now)
       http.json_of(200, surface_view(surface, edited.surfaces[surface]))
     })
   })

@@ -70,7 +70,7 @@ pub type Room {
     if (old self).knows_its_messes() { @knows_its_messes() }
   }
   // No paint is wet beside accepted dusty work. These two claim it from their own `now` on.
-  claim every method except [accept, redescribe_surface] {
+  claim every method except [accept, correct_surface] {
     every at: Moment { @keeps_paint_safe(old self, at) }
   }
   // A disturbed layer stays so until its restoration is finished. These have their own claims.
@@ -80,7 +80,7 @@ pub type Room {
     }
   }
   // No layer is counted as dry any sooner. These have their own claims.
-  claim every method except [redescribe_surface, move_surface] {
+  claim every method except [correct_surface, move_surface] {
     every id, was in old @surfaces {
       @surfaces.get(id) is some(surface)
         and surface.layers.size == was.layers.size

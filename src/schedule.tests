@@ -158,7 +158,7 @@ test "painting that's given back half done still has to dry" {
 test "a wait for paint that an earlier release saved for the whole room still keeps dust out" {
   var trial = trial_with([("east", "hole", board)])
   trial.room.legacy_paint_dry_at = trial.now + 4h
-  trial.room.redescribe_surface("north", "north", wall_layers(), true, trial.now)
+  trial.room.correct_surface("north", "north", wall_layers(), true, trial.now)
   expect trial.room.end_of_wait(trial.job("repair hole").status, trial.now) == trial.now + 4h
   trial.now += 4h
   trial.work(["repair hole"])
@@ -199,7 +199,7 @@ test "that wait follows a surface even once its layers have been replaced" {
   trial.now += 4h
   trial.pass("inspect scuff")
   trial.room.legacy_paint_dry_at = trial.now + 4h
-  trial.room.redescribe_surface("north", "north", copy wall_layers()[board..], false, trial.now)
+  trial.room.correct_surface("north", "north", copy wall_layers()[board..], false, trial.now)
   trial.room.move_surface("north", edit hall, trial.now)
   expect hall.legacy_paint_dry_at == trial.now + 4h
 }
@@ -229,7 +229,7 @@ test "that wait doesn't follow an untouched surface, however its layers have bee
   ]
 
   specs = corrections[each(0..3)]
-  kitchen.room.redescribe_surface("V", "V", specs, each(false, true), kitchen.now)
+  kitchen.room.correct_surface("V", "V", specs, each(false, true), kitchen.now)
   kitchen.room.move_surface("V", edit hall.room, hall.now)
   expect hall.job("open W board").status == if is_accepted { :under_way } else { :ready }
 }
@@ -239,7 +239,7 @@ test "that wait does follow the painted surface" {
   var (kitchen, hall) = painted_kitchen_and_hall(is_accepted)
 
   // Its own layers then say that it's dry.
-  kitchen.room.redescribe_surface("north", "north", wall_with_paint(1), true, kitchen.now)
+  kitchen.room.correct_surface("north", "north", wall_with_paint(1), true, kitchen.now)
   if is_accepted {
     expect kitchen.room.move_surface("north", edit hall.room, hall.now) fails :dust_under_way
   } else {

@@ -64,8 +64,8 @@ test "a surface that an earlier release saved counts as untouched if its layers 
   var wall = wall_with([])
   history = each("untouched", "added to", "replaced", "painted")
   match history {
-    "added to" => wall.redescribe("wall", wall_layers() + floor_layers())
-    "replaced" => wall.redescribe("wall", floor_layers())
+    "added to" => wall.correct("wall", wall_layers() + floor_layers())
+    "replaced" => wall.correct("wall", floor_layers())
     "painted" => wall.layers[paint].dry_at = Moment.from_seconds(1_800_000_000)
     else => {}
   }
@@ -73,6 +73,6 @@ test "a surface that an earlier release saved counts as untouched if its layers 
   wall.was_applied = none
   expected = history is "replaced" | "painted"
   expect wall.may_have_been_applied() == expected
-  wall.redescribe("wall", copy wall_layers()[pipe..])
+  wall.correct("wall", copy wall_layers()[pipe..])
   expect wall.may_have_been_applied() == expected
 }

@@ -42,9 +42,9 @@ pub type Surface {
   }
   // Only `finish` counts a layer as restored.
   claim every method except [finish] { @is_as_disturbed_as(old self) }
-  // Only `backdate` cuts short the wait that a layer was applied with, though `redescribe` may
+  // Only `backdate` cuts short the wait that a layer was applied with, though `correct` may
   // replace the layers.
-  claim every method except [backdate, redescribe] {
+  claim every method except [backdate, correct] {
     @layers.size == old @layers.size and @dries_no_sooner_than(old self)
   }
   // Only `finish` counts a defect as repaired.
