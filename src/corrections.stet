@@ -1,74 +1,91 @@
 // Correcting a surface's description, and backdating that to what has already been applied.
 part of sequence
 
-// Whether `specs` has all of its layers, by name and in order, and any others only beneath them.
-pub fn Surface.is_kept_by(self, specs: LayerSpecs) -> Bool {
-  specs.size >= @layers.size
-    and every depth, layer in @layers { names.same(specs[depth].name, layer.spec.name) }
-}
+// What a correction does to a surface's list of layers, going by their names.
+type LayerChange =
+  | kept      // They're all there and in order, and any new ones are beneath them.
+  | renamed   // There are as many, and each new name stands where a dropped one stood.
+  | replaced  // It's any other list, in which no new name can be a layer that has been applied.
+  | unclear   // A new name may or may not stand for a dropped layer that has been applied.
 
-// Whether `specs` has as many layers, and each new name stands where a dropped one stood.
-fn Surface.is_renamed_by(self, specs: LayerSpecs) -> Bool {
-  specs.size == @layers.size and every depth, spec in specs {
-    @depth_of(spec.name) is not none or @layers[depth].is_dropped_by(specs)
+fn Surface.change_to(self, specs: LayerSpecs) -> LayerChange {
+  claim @is_changed_as(result, specs)
+
+  had = @layers.map(layer => names.key(layer.spec.name))
+  sent = specs.map(spec => names.key(spec.name))
+  prove every depth, spec in specs { had.has(sent[depth]) == @has_layer_named(spec.name) }
+  prove every depth, layer in @layers { sent.has(had[depth]) == is_listed(layer, specs) }
+
+  if sent.size >= had.size and every depth, name in had { sent[depth] == name } { return :kept }
+  if sent.size == had.size
+      and every depth, name in sent { had.has(name) or not sent.has(had[depth]) } {
+    return :renamed
   }
+
+  brings_in = sent.any(name => not had.has(name))
+  drops_applied = any depth, layer in @layers {
+    layer.applied_at is not none and not sent.has(had[depth])
+  }
+
+  if brings_in and drops_applied { :unclear } else { :replaced }
 }
 
-// Whether a new name in `specs` may or may not stand for a dropped layer that has been applied.
-pub fn Surface.is_unclear_in(self, specs: LayerSpecs) -> Bool {
-  not @is_kept_by(specs)
-    and @layers.any(layer => layer.applied_at is not none and layer.is_dropped_by(specs))
-    and specs.any(spec => @depth_of(spec.name) is none)
-    and not @is_renamed_by(specs)
-}
+pub type LayersRefusal = in_use | unclear
 
-fn Layer.is_dropped_by(self, specs: LayerSpecs) -> Bool {
-  not specs.any(spec => names.same(spec.name, @spec.name))
-}
-
-// Corrects the description. While there's work left, the layers that it has must stay in place.
-pub fn Surface.correct(edit self, name: Name, specs: LayerSpecs) {
-  require @is_kept_by(specs) or not @has_work_left(), not @is_unclear_in(specs)
-  claim @is_described_as(specs)
+// Until its work is done and dry, the layers that it has must stay in place.
+pub fn Surface.correct(edit self, name: Name, specs: LayerSpecs, now: Moment) {
+  claim if succeeds { @is_described_as(specs) } else { identical(self, old self) }
   claim if (old self).is_kept_by(specs) {
-    @dries_no_sooner_than(old self)
+    succeeds
+      and @dries_no_sooner_than(old self)
       and @dries_from_same_times_as(old self, none)
       and @only_adds_sound_layers_to(old self)
-  } else {
-    @keeps_own_times_of(old self, none)
+  } else if succeeds {
+    not (old self).has_work_left()
+      and (every layer in old @layers { not layer.is_wet(now) })
+      and @keeps_own_times_of(old self, none)
   }
 
   // So no job of a new layer gets the id of an old one, even one that was never done.
   claim every depth, layer in @layers {
-    if depth >= old @layers.size or not (old self).is_kept_by(specs) {
+    if succeeds and (depth >= old @layers.size or not (old self).is_kept_by(specs)) {
       every was in old @layers {
         layer.times_opened > was.times_opened and layer.times_restored > was.times_restored
       }
     }
   }
 
-  @name = name
-  @was_applied = @may_have_been_applied()  // The new layers may no longer show it.
-  is_kept = @is_kept_by(specs)
-  is_renamed = not is_kept and @is_renamed_by(specs)
+  change = @change_to(specs)
+  is_in_use = @has_work_left() or now < @dry_at()
+  if is_in_use and change is not :kept { fail LayersRefusal.in_use }
+
   last_round = @layers.map(layer => max(layer.times_opened, layer.times_restored)).max()
     else panic("a surface has a layer")
-  @layers = List.filled_by(specs.size, depth => if is_kept and depth < @layers.size {
-    Layer { ..@layers[depth], spec: specs[depth] }
-  } else {
-    Layer {
-      spec: specs[depth],
-      applied_at: if is_kept { none } else { @last_applied(specs[depth].name, depth, is_renamed) },
-      times_opened: last_round + 1,
-      times_restored: last_round + 1,
-    }
+  new = specs.map(spec => Layer {
+    spec,
+    times_opened: last_round + 1,
+    times_restored: last_round + 1,
   })
-}
 
-// When the layer that a correction puts at this depth was applied, under that name or its old one.
-fn Surface.last_applied(self, layer_name: Str, depth: Size, is_renamed: Bool) -> Moment? {
-  if @depth_of(layer_name) is some(was_at) { return @layers[was_at].applied_at }
-  if is_renamed { @layers[depth].applied_at } else { none }
+  corrected = match change {
+    :kept => List.filled_by(new.size, depth => match @layers.get(depth) {
+      some(was) => Layer { ..was, spec: specs[depth] }
+      none => new[depth]
+    })
+    :renamed => List.filled_by(new.size, depth => {
+      was_at = @depth_of(specs[depth].name) else depth
+      Layer { ..new[depth], applied_at: @layers[was_at].applied_at }
+    })
+    :replaced => new.map(layer => match @depth_of(layer.spec.name) {
+      some(was_at) => Layer { ..layer, applied_at: @layers[was_at].applied_at }
+      none => layer
+    })
+    :unclear => fail LayersRefusal.unclear
+  }
+
+  @name = name
+  @was_applied = @may_have_been_applied()  // The new layers may no longer show it.
+  @layers = corrected
 }
 
 // Counts each layer as having had its present description when it was last applied, which can't
@@ -101,6 +118,32 @@ pub fn Surface.backdate(edit self, now: Moment) {
 }
 
 // ---- The terms that the claims use. None of this is built into the program. ----
+
+// What `correct` relies on of each kind of change.
+spec fn Surface.is_changed_as(self, change: LayerChange, specs: [LayerSpec]) -> Bool {
+  (change is :kept) == @is_kept_by(specs) and match change {
+    :renamed => specs.size == @layers.size and every depth, spec in specs {
+      @has_layer_named(spec.name) or not is_listed(@layers[depth], specs)
+    }
+    :replaced => (every spec in specs { @has_layer_named(spec.name) })
+      or every layer in @layers { layer.applied_at is none or is_listed(layer, specs) }
+    :kept | :unclear => true
+  }
+}
+
+spec fn Surface.has_layer_named(self, name: Str) -> Bool {
+  any layer in @layers { names.same(layer.spec.name, name) }
+}
+
+spec fn is_listed(layer: Layer, specs: [LayerSpec]) -> Bool {
+  any spec in specs { names.same(spec.name, layer.spec.name) }
+}
+
+// `specs` has all of its layers, by name and in order, and any others only beneath them.
+pub spec fn Surface.is_kept_by(self, specs: [LayerSpec]) -> Bool {
+  specs.size >= @layers.size
+    and every depth, layer in @layers { names.same(specs[depth].name, layer.spec.name) }
+}
 
 pub spec fn Surface.is_described_as(self, specs: [LayerSpec]) -> Bool {
   @layers.size == specs.size and every depth, spec in specs { @layers[depth].spec == spec }

@@ -60,14 +60,14 @@ pub fn Room.correct_surface(
   }
 
   if @bookings.any(booking => booking.surface == id) { fail Refusal.work_under_way }
-  is_in_use = surface.has_work_left() or now < surface.dry_at()
-  if is_in_use and not surface.is_kept_by(specs) { fail Refusal.layers_in_use }
-  if surface.is_unclear_in(specs) { fail Refusal.layers_unclear }
 
   var corrected = copy surface
-
-  // allow(slow-guard): a surface has at most 16 layers.
-  corrected.correct(name, specs)
+  corrected.correct(name, specs, now) catch refusal {
+    fail match refusal {
+      :in_use => Refusal.layers_in_use
+      :unclear => Refusal.layers_unclear
+    }
+  }
 
   // A layer may have turned out to be paint, or to be slower to dry.
   if @has_booked(:dusty) and corrected.paint_wet_until(now) is not none {

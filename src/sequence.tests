@@ -61,18 +61,19 @@ test "backdating cuts a wait with no time of application down to the drying time
 }
 
 test "a surface that an earlier release saved counts as untouched if its layers show that" {
+  now = Moment.from_seconds(1_800_000_000)
   var wall = wall_with([])
   history = each("untouched", "added to", "replaced", "painted")
   match history {
-    "added to" => wall.correct("wall", wall_layers() + floor_layers())
-    "replaced" => wall.correct("wall", floor_layers())
-    "painted" => wall.layers[paint].dry_at = Moment.from_seconds(1_800_000_000)
+    "added to" => wall.correct("wall", wall_layers() + floor_layers(), now)
+    "replaced" => wall.correct("wall", floor_layers(), now)
+    "painted" => wall.layers[paint].dry_at = now
     else => {}
   }
 
   wall.was_applied = none
   expected = history is "replaced" | "painted"
   expect wall.may_have_been_applied() == expected
-  wall.correct("wall", copy wall_layers()[pipe..])
+  wall.correct("wall", copy wall_layers()[pipe..], now)
   expect wall.may_have_been_applied() == expected
 }
