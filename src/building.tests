@@ -325,7 +325,7 @@ fn Building.belongings(self) -> List<(Text, Text, Moment, Moment)> {
 fn Building.move_wall(edit self, edit to: Building, edit rng: Rng) {
   wall = copy (rng.choice(@record.walls.keys()) else return)
   (left, entered, belongings) = (copy @room, copy to.room, @belongings() + to.belongings())
-  refusal = refusal_of(() => @room.move_surface(wall, edit to.room, @record.now))
+  refusal = refusal_of(() => @room.move_surface(wall, edit to.room, @record.now, true))
   expected = @record.move_wall(wall, edit to.record)
   expect refusal == expected
   expect (@belongings() + to.belongings()).sorted() == belongings.sorted()

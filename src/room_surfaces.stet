@@ -80,15 +80,8 @@ pub fn Room.correct_surface(
 }
 
 // Moves a surface to the end of another room, with its defects and the jobs that are accepted on
-// it. One that has never had a defect hasn't been worked on, even if its older data can't show
-// that.
-pub fn Room.move_surface(
-  edit self,
-  id: Str,
-  edit to: Room,
-  now: Moment,
-  has_had_defect: Bool = true,
-) {
+// it. `has_had_defect` only matters to older data (see legacy_paint.stet).
+pub fn Room.move_surface(edit self, id: Str, edit to: Room, now: Moment, has_had_defect: Bool) {
   require not to.surfaces.has(id)
 
   // allow(slow-guard): a room has at most one booking for each open defect and each surface.
@@ -137,32 +130,15 @@ pub fn Room.move_surface(
   if to.has_surface_named(surface.name) { fail Refusal.name_taken }
   if to.open_defects() + surface.defects.size > max_open_defects { fail Refusal.too_many_defects }
 
-  // The room's own wait for paint may be for this surface.
-  var legacy_dry_at = max(now, to.legacy_paint_dry_at else now)
-  if has_had_defect and surface.may_have_been_applied() {
-    legacy_dry_at = max(legacy_dry_at, @legacy_paint_dry_at else now)
-  }
-
+  legacy_paint_dry_at = to.legacy_wait_on_taking(surface, self, has_had_defect, now)
   var joined = copy to.surfaces
   joined[id] = surface
-  has_paint = legacy_dry_at > now
+  has_paint = legacy_paint_dry_at is not none
     or bookings.any(booking => booking.mess is :wet_paint)
     or joined.any((_, other) => other.paint_wet_until(now) is not none)
   if has_paint and bookings.any(booking => booking.mess is :dusty) { fail Refusal.dust_under_way }
 
-  to = Room {
-    name: to.name,
-    surfaces: joined,
-    bookings,
-    legacy_paint_dry_at: if legacy_dry_at > now { legacy_dry_at } else { none },
-  }
-
+  to = Room { name: to.name, surfaces: joined, bookings, legacy_paint_dry_at }
   @surfaces.retain((other, _) => other != id)
   @bookings.retain(booking => booking.surface != id)
-}
-
-// ---- The terms that the claims use. None of this is built into the program. ----
-
-spec fn Room.has_legacy_wait(self, at: Moment) -> Bool {
-  @legacy_paint_dry_at is some(dry_at) and at < dry_at
 }

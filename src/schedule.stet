@@ -1,5 +1,5 @@
 // One room, and which of its jobs may start.
-part room_work, room_surfaces, dust_and_paint
+part room_work, room_surfaces, legacy_paint, dust_and_paint
 
 import server/store
 import ./layers { LayerSpecs, Mess }
@@ -40,8 +40,7 @@ pub data Job { id: Text, surface: Text, task: Task, trade: Name?, mess: Mess, st
 // A job that a subcontractor has accepted.
 pub data Booking { job: Text, surface: Text, task: Task, mess: Mess, by: Text, since: Moment }
 
-// Earlier releases kept one wait for all of a room's paint. It doesn't say which layers it's for,
-// so `legacy_paint_dry_at` is left to run out.
+// `legacy_paint_dry_at` comes from older data (see legacy_paint.stet).
 pub type Room {
   pub readonly name: Name,
   pub readonly surfaces: Map<Text, Surface> = Map(),
@@ -57,7 +56,7 @@ pub type Room {
   claim every i in 0..@bookings.size {
     every j in 0..i { @bookings[i].job != @bookings[j].job }
   }
-  // Nothing cuts that wait short. `accept` has its own claim.
+  // Nothing cuts the legacy wait short. `accept` has its own claim.
   claim every method except [accept] {
     if old @legacy_paint_dry_at is some(was) {
       @legacy_paint_dry_at is some(dry_at) and dry_at >= was
@@ -307,7 +306,7 @@ spec fn Room.could_go_on(self, surface: Surface, now: Moment) -> Bool {
 }
 
 spec fn Room.has_drying_paint(self, now: Moment) -> Bool {
-  (@legacy_paint_dry_at is some(dry_at) and now < dry_at) or @has_wet_layer_of_paint(now)
+  @has_legacy_wait(now) or @has_wet_layer_of_paint(now)
 }
 
 spec fn Room.schedules_dust(self, jobs: [Job]) -> Bool {
@@ -318,5 +317,5 @@ spec fn Room.schedules_dust(self, jobs: [Job]) -> Bool {
 spec fn Room.schedules_paint(self, jobs: [Job], now: Moment) -> Bool {
   (any job in jobs { job.status is :ready and job.mess is :wet_paint })
     or (any booking in @bookings { booking.mess is :wet_paint })
-    or (@legacy_paint_dry_at is some(dry_at) and now < dry_at)
+    or @has_legacy_wait(now)
 }

@@ -28,7 +28,7 @@ pub data Defect {
 }
 
 // `was_applied` says whether any layer was ever repaired or restored, even one that has since been
-// dropped. Earlier releases didn't record that.
+// dropped. It's none in older data, and only a move needs it (see legacy_paint.stet).
 pub type Surface {
   pub readonly name: Name,
   pub readonly layers: List<Layer>,
