@@ -150,7 +150,8 @@ pub spec fn Surface.is_described_as(self, specs: [LayerSpec]) -> Bool {
 }
 
 // Its defects, and its old layers' conditions and rounds, are as they were. Any new layers are
-// intact, and have never been applied.
+// intact, and have never been applied. Backdating by a clock that's set before `untouched_dry_at`
+// brings their `dry_at` earlier still.
 pub spec fn Surface.only_adds_sound_layers_to(self, before: Surface) -> Bool {
   @defects == before.defects
     and @layers.size >= before.layers.size
@@ -160,7 +161,7 @@ pub spec fn Surface.only_adds_sound_layers_to(self, before: Surface) -> Bool {
           and layer.times_opened == was.times_opened
           and layer.times_restored == was.times_restored
       } else {
-        layer.condition is :intact and layer.applied_at is none and layer.dry_at <= Moment.epoch()
+        layer.condition is :intact and layer.applied_at is none and layer.dry_at <= untouched_dry_at
       }
     }
 }

@@ -55,9 +55,10 @@ pub spec fn Layer.is_wet(self, at: Moment) -> Bool {
   at < @dry_at or (@applied_at is some(applied_at) and at < applied_at + 1m * @spec.dry_minutes)
 }
 
-// It's wet, and is described as paint, or was when it was applied.
+// It's wet, and is described as paint, or was when it was applied. A layer that has been removed
+// has no `applied_at`, so only its `dry_at` shows that it was worked on.
 pub spec fn Layer.is_wet_paint(self, at: Moment) -> Bool {
-  was_worked_on = @applied_at is not none or @dry_at != Moment.epoch()
+  was_worked_on = @applied_at is not none or @dry_at != untouched_dry_at
   (@spec.fitting is :wet_paint and was_worked_on and @is_wet(at))
     or (@paint_dry_at is some(dry_at) and at < dry_at)
 }

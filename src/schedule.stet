@@ -4,7 +4,7 @@ part room_work, room_surfaces, legacy_paint, dust_and_paint
 import server/store
 import ./layers { LayerSpecs, Mess }
 import ./names { Name, NameSet }
-import ./sequence { Defect, Surface, Task }
+import ./sequence { Defect, Surface, Task, untouched_dry_at }
 
 pub type Refusal =
   | name_taken
@@ -240,10 +240,11 @@ fn Room.has_wet_paint(self, now: Moment) -> Bool {
 
 // Returns when the last of the room's paint will be dry, or none if none is wet now.
 fn Room.paint_wet_until(self, now: Moment) -> Moment? {
+  // By a clock that's set before `untouched_dry_at`, even paint that was never applied has a wait.
   claim if @has_drying_paint(now) {
     result is not none
   } else {
-    result is none or now < Moment.epoch()
+    result is none or now < untouched_dry_at
   }
 
   var until = max(now, @legacy_paint_dry_at else now)

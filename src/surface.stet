@@ -4,6 +4,10 @@ part of sequence
 // A damaged layer is partly there, so it's in the way of work beneath it and needs restoring too.
 pub type Condition = intact | damaged | removed
 
+// The `dry_at` of a layer that has never been applied, which is how every release has saved that.
+// It's long past, so such a layer is dry with no special case, unless the clock is set before 1970.
+pub const untouched_dry_at = Moment.epoch()
+
 // `applied_at` is when it was last repaired or restored, unless it has since been removed. `dry_at`
 // goes by the drying time that it had then, which may have been corrected since.
 // `paint_dry_at` covers what was described as paint when it was applied, whatever it's called now.
@@ -11,7 +15,7 @@ pub data Layer {
   spec: LayerSpec,
   condition: Condition = :intact,
   applied_at: Moment? = none,
-  dry_at: Moment = Moment.epoch(),
+  dry_at: Moment = untouched_dry_at,
   paint_dry_at: Moment? = none,
   times_opened: Int = 0,
   times_restored: Int = 0,
@@ -70,11 +74,11 @@ pub fn Surface.defect(self, id: Str) -> read Defect? {
   @defects.first_where(defect => defect.id == id)
 }
 
-// In older data, layers that were replaced left no trace but the rounds of all the new ones. Adding
-// a layer beneath the others only raised its own.
+// Where older data doesn't say, this goes by the layers. Those that were replaced left no trace but
+// the rounds of all the new ones. Adding a layer beneath the others only raised its own.
 pub fn Surface.may_have_been_applied(self) -> Bool {
   @was_applied
-    else (@layers.any(layer => layer.dry_at != Moment.epoch())
+    else (@layers.any(layer => layer.dry_at != untouched_dry_at)
       or @layers.all(layer => layer.times_restored > 0))
 }
 
