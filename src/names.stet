@@ -5,11 +5,10 @@ pub type Name = Text
   where not it.is_blank() and it.char_count() <= 100,
     "must have 1 to 100 characters, and not be blank"
 
-// Two names that differ only in case, or in spaces at either end, mean the same thing.
-pub fn same(a: Str, b: Str) -> Bool { unicode.name_key(a) == unicode.name_key(b) }
-
-// Two names have the same key just if they're the `same`.
+// Names that differ only in case, or in spaces at either end, mean the same thing and have one key.
 pub fn key(name: Str) -> Text { unicode.name_key(name) }
+
+pub fn same(a: Str, b: Str) -> Bool { key(a) == key(b) }
 
 // Names that are compared as `same` does, for when many lookups would make that slow.
 pub type NameSet { keys: Set<Text> = Set() }
@@ -21,7 +20,7 @@ pub fn NameSet.new(names: [Name]) -> NameSet {
 }
 
 pub fn NameSet.extend(edit self, names: [Name]) {
-  for name in names { @keys.add(unicode.name_key(name)) }
+  for name in names { @keys.add(key(name)) }
 }
 
-pub fn NameSet.has(self, name: Str) -> Bool { @keys.has(unicode.name_key(name)) }
+pub fn NameSet.has(self, name: Str) -> Bool { @keys.has(key(name)) }

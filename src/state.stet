@@ -1,6 +1,5 @@
 // The stored data, and the rules that every change to it has to pass.
 import json { Json }
-import unicode
 import server/private_rows { Private }
 import server/saved_state { Tx }
 import server/store { InMemory, Index, Table }
@@ -59,7 +58,7 @@ pub data RoomIndexes { name: Index<Key> }
 
 pub RoomIndexes is store.Indexes<Key, Private<Room>> {
   fn add_keys(edit self, key: Key, room: Private<Room>) {
-    @name.add_unique((key.0, unicode.name_key(room.read_for_index(@name).name)))
+    @name.add_unique((key.0, names.key(room.read_for_index(@name).name)))
   }
 }
 
