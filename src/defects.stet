@@ -181,9 +181,8 @@ fn pass_inspection(
   access.write(request, caller, site, (state, tx) => {
     viewer = access.admit(state, caller, site, :inspect)
     id = rooms.change(edit state, viewer, room, edited => edited.inspect(job, :passed, tx.now))
-    var report = find_report(state, viewer, id)
-    report.last_inspection = Inspection { passed: true, note: none, by: viewer.id, at: tx.now }
-    state.reports.put(viewer.key(id), Private(site, report))
+    inspection = Inspection { passed: true, note: none, by: viewer.id, at: tx.now }
+    save_verdict(edit state, viewer, id, inspection)
     http.empty(204)
   })
 }
@@ -202,28 +201,34 @@ fn fail_inspection(
   access.write(request, caller, site, (state, tx) => {
     viewer = access.admit(state, caller, site, :inspect)
     (id, layer) = rooms.change(edit state, viewer, room, edited => {
-      inspection = edited.job(job, tx.now)
-      surface = edited.surfaces[inspection.surface]
+      inspected = edited.job(job, tx.now)
+      surface = edited.surfaces[inspected.surface]
       depth = if failure.layer is some(name) {
         error.check_field("layer", surface.depth_of(name), "isn't in this surface")
       } else {
-        inspection.task.depth
+        inspected.task.depth
       }
 
       at_fault = copy surface.layers[depth].spec.name
       (edited.inspect(job, :failed(depth), tx.now), at_fault)
     })
 
-    var report = find_report(state, viewer, id)
-    report.layer = layer
-    report.last_inspection = Inspection {
-      passed: false,
-      note: failure.note,
-      by: viewer.id,
-      at: tx.now,
-    }
-
-    state.reports.put(viewer.key(id), Private(site, report))
+    inspection = Inspection { passed: false, note: failure.note, by: viewer.id, at: tx.now }
+    save_verdict(edit state, viewer, id, inspection, blamed: layer)
     http.empty(204)
   })
+}
+
+// Writes an inspection on its defect's report. A failed one also says which layer is at fault.
+fn save_verdict(
+  edit state: State,
+  viewer: Viewer,
+  id: Str,
+  take inspection: Inspection,
+  take blamed: Name? = none,
+) {
+  var report = find_report(state, viewer, id)
+  report.last_inspection = inspection
+  if blamed is some(layer) { report.layer = layer }
+  state.reports.put(viewer.key(id), Private(viewer.site(), report))
 }
