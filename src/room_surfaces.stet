@@ -83,8 +83,6 @@ pub fn Room.correct_surface(
 // it. `has_had_defect` only matters to older data (see legacy_paint.stet).
 pub fn Room.move_surface(edit self, id: Str, edit to: Room, now: Moment, has_had_defect: Bool) {
   require not to.surfaces.has(id)
-
-  // allow(slow-guard): a room has at most one booking for each open defect and each surface.
   require every ours in @bookings {
     every theirs in to.bookings { ours.job != theirs.job }
   }

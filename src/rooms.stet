@@ -168,6 +168,7 @@ fn move_surface(
         copy viewer.read(error.check_field("room", state.rooms.get(key), "isn't on this site"))
       has_had_defect = state.reports.count_by(it => it.surface, viewer.key(surface)) > 0
       change(edit state, viewer, room, edited => {
+        // allow(slow-guard): a room has at most one booking for each open defect and each surface.
         edited.move_surface(surface, edit to, tx.now, has_had_defect)
       })
 
