@@ -77,7 +77,7 @@ If you already have data, read [Upgrading, and older data](#upgrading-and-older-
 
 A manager adds people to a crew by the names that they log in with. An email address is just a name here,
 and nobody checks whose it is, so ask each person which name they signed up with. Passwords can't be reset,
-so give each site two managers.
+so give each site two managers. A site's only manager can't leave it.
 
 ### Describing a surface
 

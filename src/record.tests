@@ -1,5 +1,5 @@
 // A plain record of what has physically been done in one room, and of what should happen next. It's
-// written from SPEC.md and NOTES.md, and shares types with the planner but no logic.
+// written from SPEC.md, README.md and NOTES.md, and shares types with the planner but no logic.
 import random { Rng }
 import ./layers { LayerSpec, LayerSpecs, Mess, Opening }
 import ./names { Name }
