@@ -1,8 +1,16 @@
 // Turns inspectors' defect lists into jobs for building trades, in the order that they can be done.
 //
-// sequence.stet orders the work on one surface, and schedule.stet decides what may start in a room.
-// forecast.stet plays a room forward by those rules.
-// state.stet has the stored data, and access.stet says who may do what. NOTES.md lists the rules.
+// The planner is plain values, and uses no port:
+// - sequence.stet orders the work on one surface. Its parts are surface.stet for what's recorded,
+//   drying.stet, corrections.stet, and the proofs in progress.stet.
+// - schedule.stet decides what may start in a room. Its parts are room_work.stet for what the crew
+//   does, room_surfaces.stet for a manager's changes, legacy_paint.stet for older data, and the
+//   proofs in dust_and_paint.stet.
+// - forecast.stet plays a room forward by those rules, within the working time of hours.stet. Its
+//   proofs are in followable.stet.
+//
+// Around it, state.stet has the stored data, access.stet says who may do what, and `add_routes`
+// below names the modules of routes. NOTES.md lists the rules.
 
 import cores
 import settings
