@@ -99,6 +99,8 @@ pub fn Hours.end_of_work(self, start: Moment, minutes: WorkMinutes) -> Moment {
   claim result > start and @is_open(result.micros() - 1)
 
   var at = @next_start(start), left = 1m * minutes
+
+  // No working time passes between `start` and the first open moment.
   proof none_is_worked(self, start.micros(), start.micros(), at.micros())
   loop {
     invariant at >= start and @is_open(at.micros()) and left > 0s
