@@ -33,5 +33,6 @@ pub type LayerSpecs = List<LayerSpec>
     "must be 1 to 16 layers with different names"
 
 fn have_distinct_names(specs: [LayerSpec]) -> Bool {
-  specs.all(spec => specs.count(other => names.same(spec.name, other.name)) == 1)
+  keys = specs.map(spec => names.key(spec.name))
+  keys.all(key => keys.count(other => other == key) == 1)
 }
