@@ -49,21 +49,6 @@ pub const all_hours = Hours {
   utc_offset_minutes: 0,
 }
 
-// Whether the microsecond that begins at this many since 1970 is within the hours.
-pub spec fn Hours.is_open(self, micros: Int) -> Bool {
-  local = micros + 60_000_000 * @utc_offset_minutes
-  since_monday = (local + 3 * 86_400_000_000).floor_mod(7 * 86_400_000_000)
-  minute = since_monday % 86_400_000_000 / 60_000_000
-  @days.has(Day.all[since_monday / 86_400_000_000]) and @from.minutes <= minute < @to.minutes
-}
-
-spec fn Hours.micros_worked(self, start: Int, end: Int) -> Int {
-  decreases end - start
-
-  if end <= start { return 0 }
-  @micros_worked(start, end - 1) + if @is_open(end - 1) { 1 } else { 0 }
-}
-
 // Local days are numbered from Thursday, 1 January 1970.
 fn Hours.day_of(self, at: Moment) -> Int {
   (at.seconds() + 60 * @utc_offset_minutes).floor_div(86_400)
@@ -112,6 +97,23 @@ pub fn Hours.end_of_work(self, start: Moment, minutes: WorkMinutes) -> Moment {
     left -= closing - at
     at = @next_start(closing)
   }
+}
+
+// ---- The terms that the claims use. None of this is built into the program. ----
+
+// Whether the microsecond that begins at this many since 1970 is within the hours.
+pub spec fn Hours.is_open(self, micros: Int) -> Bool {
+  local = micros + 60_000_000 * @utc_offset_minutes
+  since_monday = (local + 3 * 86_400_000_000).floor_mod(7 * 86_400_000_000)
+  minute = since_monday % 86_400_000_000 / 60_000_000
+  @days.has(Day.all[since_monday / 86_400_000_000]) and @from.minutes <= minute < @to.minutes
+}
+
+spec fn Hours.micros_worked(self, start: Int, end: Int) -> Int {
+  decreases end - start
+
+  if end <= start { return 0 }
+  @micros_worked(start, end - 1) + if @is_open(end - 1) { 1 } else { 0 }
 }
 
 proof fn all_is_worked(hours: Hours, start: Int, from: Int, to: Int) {
